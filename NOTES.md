@@ -1,0 +1,22 @@
+# Notes
+
+## Open questions about the spec
+- **May two statuses that aren't deliveries combine into one?** If `delivered` is the least status
+  over `sent` and `failed`, those two receipts make a part delivered though no carrier said so. The
+  spec's check passes such a definition, and it can be meant (two halves of a confirmation), so it's
+  accepted, with a warning that names the pair.
+- **May a delivery be taken back?** If `disputed` supersedes `delivered`, a delivered message can
+  stop being delivered. That's the definition's choice, so it's accepted, with a warning.
+- **How do attempts add up?** The spec doesn't say. A part is delivered if any attempt at it is,
+  since the handset then has it. Otherwise the highest-numbered attempt with a receipt decides.
+
+## Rules that must always hold
+1. A definition is refused if any pair of statuses lacks a single least status covering both, and
+   the pair that's named really is at fault.
+2. Two statuses combine into the least one that covers both, by the order that I wrote and no other.
+3. The same receipts give the same result in any order and with any repeats.
+4. A message is delivered only when every one of its parts is.
+5. A receipt that a region has acknowledged is never lost, and a crash never changes what a region
+   has reported.
+6. Whatever the network drops, repeats or delays, all regions end with the same statuses: those of
+   merging every receipt in one place.
