@@ -1,0 +1,121 @@
+// Merged receipts: one status for each attempt at each part of each message.
+import ./order { Order }
+import ./ranking { Status }
+
+// Parts and attempts are counted from 1.
+pub type Number = Int where it >= 1
+
+pub data Message { id: Text, parts: Number }
+
+// What a receipt is about. Receipts are only ever combined with others for the same slot.
+pub data Slot { message: Message, part: Number, attempt: Number }
+
+pub data Receipt { slot: Slot, status: Status }
+
+pub type Attempts = Map<Number, Status>
+pub type Parts = Map<Number, Attempts>
+pub type Ledger { pub readonly messages: Map<Message, Parts> = Map() }
+
+pub fn Ledger.new() -> Ledger { Ledger {} }
+
+pub fn Ledger.status(self, slot: Slot) -> Status? {
+  parts = try @messages.get(slot.message)
+  attempts = try parts.get(slot.part)
+  attempts.get(slot.attempt)
+}
+
+// True if the receipt has nothing to add.
+pub fn Ledger.covers(self, order: Order, receipt: Receipt) -> Bool {
+  @status(receipt.slot) is some(held) and order.covers(held, receipt.status)
+}
+
+pub spec fn covers_all(order: Order, status: Status, receipts: [Receipt], slot: Slot) -> Bool {
+  every receipt in receipts { receipt.slot != slot or order.covers(status, receipt.status) }
+}
+
+// True if `held` is the least status that covers the slot's receipts, or none if it has none.
+pub spec fn is_merged(order: Order, held: Status?, receipts: [Receipt], slot: Slot) -> Bool {
+  status = held else return every receipt in receipts { receipt.slot != slot }
+  status < order.count()
+    and covers_all(order, status, receipts, slot)
+    and (any receipt in receipts { receipt.slot == slot })
+    and every other in 0..order.count() {
+      if covers_all(order, other, receipts, slot) { order.covers(other, status) }
+    }
+}
+
+pub spec fn Ledger.is_merge_of(self, order: Order, receipts: [Receipt]) -> Bool {
+  every slot: Slot { is_merged(order, @status(slot), receipts, slot) }
+}
+
+pub fn Ledger.add(edit self, order: Order, receipt: Receipt) {
+  require receipt.status < order.count()
+  claim @status(receipt.slot) == match (old self).status(receipt.slot) {
+    some(held) => order.combine(held, receipt.status)
+    none => receipt.status
+  }
+
+  claim every slot: Slot {
+    slot == receipt.slot or @status(slot) == (old self).status(slot)
+  }
+
+  slot = receipt.slot
+  merged = if @status(slot) is some(held) {
+    order.combine(held, receipt.status)
+  } else {
+    receipt.status
+  }
+
+  edit parts = @messages.get_or_insert(slot.message, Map())
+  edit attempts = parts.get_or_insert(slot.part, Map())
+  attempts[slot.attempt] = merged
+}
+
+pub fn Ledger.of(order: Order, receipts: [Receipt]) -> Ledger {
+  claim result.is_merge_of(order, receipts)
+
+  var ledger = Ledger.new()
+  for at, receipt in receipts {
+    invariant ledger.is_merge_of(order, receipts[..at])
+
+    ledger.add(order, receipt)
+  }
+
+  ledger
+}
+
+pub spec fn are_same_receipts(xs: [Receipt], ys: [Receipt]) -> Bool {
+  (every receipt in xs { ys.has(receipt) }) and every receipt in ys { xs.has(receipt) }
+}
+
+// The same receipts give each slot the same status, in any order and with any repeats.
+pub proof fn order_and_repeats_are_ignored(
+  order: Order,
+  a: Ledger,
+  xs: [Receipt],
+  b: Ledger,
+  ys: [Receipt],
+) {
+  require a.is_merge_of(order, xs) and b.is_merge_of(order, ys) and are_same_receipts(xs, ys)
+  claim every slot: Slot { a.status(slot) == b.status(slot) } by {
+    has_one_merge(order, slot, a.status(slot), xs, b.status(slot), ys)
+  }
+}
+
+proof fn has_one_merge(
+  order: Order,
+  slot: Slot,
+  a: Status?,
+  xs: [Receipt],
+  b: Status?,
+  ys: [Receipt],
+) {
+  require is_merged(order, a, xs, slot) and is_merged(order, b, ys, slot)
+  require are_same_receipts(xs, ys)
+  claim a == b
+
+  if a is some(x) and b is some(y) {
+    prove covers_all(order, x, ys, slot) and covers_all(order, y, xs, slot)
+    prove order.covers(x, y) and order.covers(y, x)
+  }
+}
