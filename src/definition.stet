@@ -19,6 +19,10 @@ pub fn Definition.name(self, status: Status) -> Str { @names.all[status] }
 
 pub fn Definition.meaning(self, status: Status) -> Outcome { @meanings[status] }
 
+pub fn Definition.means(self, status: Status, meaning: Outcome) -> Bool {
+  @meanings.get(status) == meaning
+}
+
 // The file's statements, before they're checked against each other.
 type Draft { names: Names, steps: List<Step> = [], meanings: Map<Status, Outcome> = Map() }
 
