@@ -18,17 +18,25 @@ pub spec fn part_delivered(
   }
 }
 
+pub spec fn is_latest(merged: Ledger, slot: Slot) -> Bool {
+  every attempt: Number {
+    attempt <= slot.attempt or merged.status(Slot { ..slot, attempt }) is none
+  }
+}
+
+pub spec fn part_failed(
+  statuses: Definition,
+  merged: Ledger,
+  message: Message,
+  part: Number,
+) -> Bool {
+  not part_delivered(statuses, merged, message, part) and any attempt: Number {
+    slot_means(statuses, merged, Slot { message, part, attempt }, :failed)
+      and is_latest(merged, Slot { message, part, attempt })
+  }
+}
+
 // One delivery is enough, since a retry that fails can't take the part off the handset.
-fn is_delivered(statuses: Definition, attempts: Attempts) -> Bool {
-  attempts.any((_, status) => statuses.means(status, :delivered))
-}
-
-// An earlier failure doesn't count while a retry is under way.
-fn has_failed(statuses: Definition, attempts: Attempts) -> Bool {
-  latest = attempts.keys().max() else return false
-  statuses.means(attempts[latest], :failed) and not is_delivered(statuses, attempts)
-}
-
 fn is_part_delivered(statuses: Definition, merged: Ledger, message: Message, part: Number) -> Bool {
   claim result == part_delivered(statuses, merged, message, part)
 
@@ -39,7 +47,39 @@ fn is_part_delivered(statuses: Definition, merged: Ledger, message: Message, par
       == statuses.means(status, :delivered)
   }
 
-  is_delivered(statuses, attempts)
+  attempts.any((_, status) => statuses.means(status, :delivered))
+}
+
+fn latest_attempt(attempts: Attempts) -> Number? {
+  claim if result is some(latest) { attempts.has(latest) }
+  claim every attempt, _ in attempts { result is some(latest) and attempt <= latest }
+
+  attempts.keys().max()
+}
+
+// An earlier failure doesn't count while a retry is under way.
+fn has_part_failed(statuses: Definition, merged: Ledger, message: Message, part: Number) -> Bool {
+  claim result == part_failed(statuses, merged, message, part)
+
+  parts = merged.messages.get(message) else return false
+  attempts = parts.get(part) else return false
+  attempt = latest_attempt(attempts) else return false
+  prove is_latest(merged, Slot { message, part, attempt })
+  prove slot_means(statuses, merged, Slot { message, part, attempt }, :failed)
+    == statuses.means(attempts[attempt], :failed)
+  statuses.means(attempts[attempt], :failed)
+    and not is_part_delivered(statuses, merged, message, part)
+}
+
+fn has_any_failed(statuses: Definition, merged: Ledger, message: Message) -> Bool {
+  claim result == any part: Number { part_failed(statuses, merged, message, part) }
+
+  parts = merged.messages.get(message) else return false
+  for part, _ in parts {
+    if has_part_failed(statuses, merged, message, part) { return true }
+  }
+
+  false
 }
 
 // This goes by the message's number of parts, so a part with no receipt yet holds it back.
@@ -59,10 +99,35 @@ fn is_all_delivered(statuses: Definition, merged: Ledger, message: Message) -> B
 pub fn of(statuses: Definition, merged: Ledger, message: Message) -> Outcome {
   claim (result == :delivered)
     == every part in 1..=message.parts { part_delivered(statuses, merged, message, part) }
+  claim if result != :delivered {
+    (result == :failed) == any part: Number { part_failed(statuses, merged, message, part) }
+  }
 
   if is_all_delivered(statuses, merged, message) { return :delivered }
-  parts = merged.messages.get(message) else return :pending
-  if parts.any((_, attempts) => has_failed(statuses, attempts)) { :failed } else { :pending }
+  if has_any_failed(statuses, merged, message) { :failed } else { :pending }
+}
+
+// The same receipts give each message the same outcome, in any order and with any repeats.
+pub proof fn order_and_repeats_are_ignored(
+  statuses: Definition,
+  a: Ledger,
+  xs: [Receipt],
+  b: Ledger,
+  ys: [Receipt],
+  message: Message,
+) {
+  require a.is_merge_of(statuses.order, xs) and b.is_merge_of(statuses.order, ys)
+  require ledger.are_same_receipts(xs, ys)
+  claim of(statuses, a, message) == of(statuses, b, message)
+
+  ledger.order_and_repeats_are_ignored(statuses.order, a, xs, b, ys)
+  prove every part: Number {
+    part_delivered(statuses, a, message, part) == part_delivered(statuses, b, message, part)
+  }
+
+  prove every part: Number {
+    part_failed(statuses, a, message, part) == part_failed(statuses, b, message, part)
+  }
 }
 
 // However the statuses are defined, a message isn't delivered while a part has had no receipt.
