@@ -23,6 +23,8 @@ pub fn Definition.means(self, status: Status, meaning: Outcome) -> Bool {
   @meanings.get(status) == meaning
 }
 
+pub fn Definition.can_deliver(self) -> Bool { @meanings.has(:delivered) }
+
 // The file's statements, before they're checked against each other.
 type Draft { names: Names, steps: List<Step> = [], meanings: Map<Status, Outcome> = Map() }
 

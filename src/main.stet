@@ -5,6 +5,7 @@ import system
 import ./definition { Definition, Refused }
 import ./lines { Mistake }
 import ./report
+import ./warnings
 
 // Merges delivery receipts by a status order of your own.
 data Options { command: Command }
@@ -33,12 +34,16 @@ fn mistake_in(path: Path, mistake: Mistake) -> Failure {
 
 fn read_definition(path: Path) -> Definition {
   text = read_text(path)
-  definition.parse(text) catch e {
+  statuses = definition.parse(text) catch e {
     fail match e {
       Mistake(mistake) => mistake_in(path, mistake)
       Refused(refused) => Failure { trouble: :refused, message: "refused: {refused.message}" }
     }
   }
+
+  for warning in warnings.of(statuses) { io.print_error("receipts: warning: {warning}") }
+
+  statuses
 }
 
 fn run(command: Command) {

@@ -40,6 +40,16 @@ test "an unusable definition exits with 1, and names the pair" with scenarios {
   })
 }
 
+test "a warning goes to standard error, and doesn't stop the command" with scenarios {
+  with_tool(() => {
+    write_file("lone", "statuses: sent")
+    ran = run_command("check lone")
+    expect ran.exit_code == 0 and ran.stdout.starts_with("Every pair")
+    expect ran.stderr
+      == "receipts: warning: no status means delivered, so no message ever will be\n"
+  })
+}
+
 test "a file that's missing or has a mistake exits with 2" with scenarios {
   with_tool(() => {
     write_file("typo", "statuses: sent\nsent supersedes queued")
