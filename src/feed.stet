@@ -1,0 +1,65 @@
+// Reads the receipts file: the regions, and the receipts that carriers send to each, in order.
+import ./definition { Definition }
+import ./ledger { Message, Number, Receipt, Slot }
+import ./lines { Line, Mistake, Names }
+
+// A region is its position in the file's list.
+pub type RegionId = Size
+
+pub data Arrival { region: RegionId, receipt: Receipt }
+
+pub data Feed {
+  regions: Names,
+  messages: Map<Text, Message> = Map(),  // by id, in the order of first mention
+  arrivals: List<Arrival> = [],
+}
+
+pub fn Feed.receipts(self) -> List<Receipt> { @arrivals.map(arrival => arrival.receipt) }
+
+fn parse_number(line: Line, word: Str, what: Str) -> Number {
+  if word.parse_digits(10) is some(digits) and Number.of(digits) is some(number) { return number }
+  fail line.mistake("{what} has to be a whole number, from 1 up")
+}
+
+fn parse_slot(line: Line, id: Str, fraction: Str, attempt: Str) -> Slot {
+  (before, some(after)) =
+    fraction.cut('/') else fail line.mistake("expected PART/PARTS, such as 1/3")
+  part = parse_number(line, before, "the part")
+  parts = parse_number(line, after, "the number of parts")
+  if part > parts {
+    fail line.mistake("there's no part {part} in a message of {parts}")
+  }
+
+  Slot { message: Message { id, parts }, part, attempt: parse_number(line, attempt, "the attempt") }
+}
+
+fn Feed.read(edit self, statuses: Definition, line: Line) {
+  match line.words {
+    ["regions:", _, ..] => for name in line.words[1..] { @regions.declare(line, name) }
+    [region_name, id, fraction, attempt, status_name] => {
+      region = @regions.find(line, region_name)
+      slot = parse_slot(line, id, fraction, attempt)
+      status = statuses.names.find(line, status_name)
+
+      // Believing the smaller of two counts could deliver a message that has a part missing.
+      known = @messages.get_or_insert(id, slot.message).parts
+      if known != slot.message.parts {
+        fail line.mistake("an earlier line gives {id} {known.with_noun("part", "parts")}")
+      }
+
+      @arrivals.push(Arrival { region, receipt: Receipt { slot, status } })
+    }
+    else =>
+      fail line.mistake("expected `regions: A B ...` or `REGION MESSAGE PART/PARTS ATTEMPT STATUS`")
+  }
+}
+
+pub fn parse(statuses: Definition, text: Str) -> Feed {
+  var feed = Feed { regions: Names.new("region") }
+  lines.each_line(text, line => feed.read(statuses, line))
+  if feed.regions.all.is_empty() {
+    fail Mistake { line_number: none, message: "no regions are declared" }
+  }
+
+  feed
+}

@@ -1,0 +1,46 @@
+import ./samples { receipt }
+
+fn mistake(text: Str) -> Text? {
+  _ = parse(samples.statuses(), text) catch found {
+    return "{found.line_number else 0}: {found.message}"
+  }
+
+  none
+}
+
+test "receipts keep their order, and each has its region" {
+  feed = parse(samples.statuses(), "regions: eu us\nus m2 2/2 3 read  # late\neu m1 1/1 1 sent")
+  expect feed.messages.keys() == ["m2", "m1"]
+  expect feed.arrivals == [
+    Arrival { region: 1, receipt: receipt(2, 2, 3, :read) },
+    Arrival { region: 0, receipt: receipt(1, 1, 1, :sent) },
+  ]
+}
+
+test "a mistake names its line" {
+  expect mistake("") == "0: no regions are declared"
+  expect mistake("regions: eu eu") == "1: the region eu is declared twice"
+  for (line, message) in [
+    ("us m 1/2 1 sent", "the region us hasn't been declared"),
+    ("eu m 1/2 1 lost", "the status lost hasn't been declared"),
+    ("eu m 1 1 sent", "expected PART/PARTS, such as 1/3"),
+    ("eu m 0/2 1 sent", "the part has to be a whole number, from 1 up"),
+    (
+      "eu m 1/99999999999999999999 1 sent",
+      "the number of parts has to be a whole number, from 1 up",
+    ),
+    ("eu m 1/2 -1 sent", "the attempt has to be a whole number, from 1 up"),
+    ("eu m 3/2 1 sent", "there's no part 3 in a message of 2"),
+    ("eu m 1/1 1 delivered", "an earlier line gives m 2 parts"),
+    ("eu m 1/2 sent", "expected `regions: A B ...` or `REGION MESSAGE PART/PARTS ATTEMPT STATUS`"),
+  ] {
+    expect mistake("regions: eu\neu m 1/2 1 sent\n{line}") == "3: {message}"
+  }
+}
+
+test "damaged text is read or rejected, and never causes a panic" (position: u16, byte: u8?) {
+  var bytes = copy "regions: a b\na m 1/2 1 sent # x\nb m 2/2 10 read\n".bytes
+  at = Int(position) % bytes.size
+  if byte is some(new) { bytes[at] = new } else { bytes.truncate(at) }
+  _ = parse(samples.statuses(), bytes.utf8_lossy()) catch _ { return }
+}
