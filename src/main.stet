@@ -3,6 +3,8 @@ import cli
 import io
 import system
 import ./definition { Definition, Refused }
+import ./feed { Feed }
+import ./ledger { Ledger }
 import ./lines { Mistake }
 import ./report
 import ./warnings
@@ -12,6 +14,7 @@ data Options { command: Command }
 
 type Command =
   | check(statuses: cli.File)  // show how each pair of statuses combines, or a pair that can't
+  | merge(statuses: cli.File, receipts: cli.File)  // merge all the receipts in one place
 
 Options is cli.Cli { command as "COMMAND" }
 
@@ -46,9 +49,19 @@ fn read_definition(path: Path) -> Definition {
   statuses
 }
 
+fn read_feed(statuses: Definition, path: Path) -> Feed {
+  text = read_text(path)
+  feed.parse(statuses, text) catch mistake { fail mistake_in(path, mistake) }
+}
+
 fn run(command: Command) {
   output = match command {
     :check(file) => report.combinations(read_definition(file.path()))
+    :merge(statuses_file, receipts_file) => {
+      statuses = read_definition(statuses_file.path())
+      input = read_feed(statuses, receipts_file.path())
+      report.outcomes(statuses, Ledger.of(statuses.order, input.receipts()))
+    }
   }
 
   io.with_stdout(add => add(output)) catch e {

@@ -63,6 +63,41 @@ test "a file that's missing or has a mistake exits with 2" with scenarios {
   })
 }
 
+test "merge prints the same text for the receipts backward and repeated" with scenarios {
+  with_tool(() => {
+    receipts: List<Text> = [
+      "eu b 3/3 10 sent",
+      "eu b 3/3 9 failed",
+      "eu b 1/3 1 delivered",
+      "eu a 1/1 1 delivered",
+      "eu a 1/1 1 failed",
+    ]
+    expected = """
+      a: delivered
+        part 1/1: attempt 1 delivered
+      b: pending
+        part 1/3: attempt 1 delivered
+        part 3/3: attempt 9 failed, attempt 10 sent
+        no receipt for 1 part
+
+      """
+    for listed in [receipts, receipts.reversed() + receipts] {
+      write_file("in", "regions: eu\n" + listed.join("\n"))
+      expect run_command("merge chain in") == CommandResult { stdout: expected }
+    }
+  })
+}
+
+test "a mistake among the receipts exits with 2, and nothing is merged" with scenarios {
+  with_tool(() => {
+    write_file("in", "regions: eu\neu a 1/1 1 sent\neu a 1/1 1 lost")
+    expect run_command("merge chain in") == CommandResult {
+      exit_code: 2,
+      stderr: "receipts: in:3: the status lost hasn't been declared\n",
+    }
+  })
+}
+
 test "a reader that goes away ends the tool with 141" with scenarios {
   with_tool(() => {
     process = start_command("check chain")

@@ -26,6 +26,10 @@ expect_text out 'Every pair of statuses has one combination.'
 expect_exit 1 "$PROGRAM" check "$examples/ambiguous.txt"
 expect_text err 'failed and delivered have no single combination: disputed and refunded cover both'
 
+expect_exit 0 "$PROGRAM" merge "$examples/statuses.txt" "$examples/receipts.txt"
+expect_text out 'invoice: delivered'
+expect_text out 'part 2/3: attempt 1 undeliverable'
+
 expect_exit 2 "$PROGRAM" check missing
 expect_text err 'no such file or folder'
 
