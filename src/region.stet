@@ -1,0 +1,105 @@
+// The rules that each region follows. They use no clock, disk or network of their own.
+//
+// Receipts come in batches, from a carrier or a peer, and wait in memory until the next save. Only
+// then does the region report them, acknowledge them or pass them on, so that a crash loses nothing
+// that anyone else has relied on. A receipt that adds something goes on the end of the region's
+// journal, which it offers to each peer until that peer has acknowledged all of it.
+import ./feed { RegionId }
+import ./ledger { Ledger, Receipt }
+import ./order { Order }
+
+// A longer journal is offered in pieces.
+const batch_size = 256
+
+// What a sender is owed once its batch has been saved.
+pub type Ack = to_carrier(arrival: Size) | to_peer(peer: RegionId, journal_end: Size)
+
+pub data Batch { receipts: List<Receipt>, ack: Ack }
+
+pub type Region {
+  id: RegionId,
+  order: Frozen<Order>,
+
+  // These two are on disk. `confirmed` says how much of the journal each region has saved.
+  pub readonly journal: List<Receipt> = [],
+  confirmed: List<Size>,
+
+  // These two are in memory.
+  pub readonly merged: Ledger = Ledger.new(),
+  pub readonly inbox: List<Batch> = [],
+}
+  // What a region reports is exactly the merge of what it has on disk.
+  claim @merged.is_merge_of(@order.value, @journal)
+
+pub fn Region.new(order: Frozen<Order>, id: RegionId, region_count: Size) -> Region {
+  Region { id, order, confirmed: List.filled(region_count, 0) }
+}
+
+pub fn Region.receive(edit self, take batch: Batch) { @inbox.push(batch) }
+
+pub spec fn Region.holds(self, receipt: Receipt) -> Bool { @merged.covers(@order.value, receipt) }
+
+// Returns true if the receipt added something.
+fn Region.save_receipt(edit self, receipt: Receipt) -> Bool {
+  claim @holds(receipt) and @inbox == old @inbox
+  claim every earlier: Receipt {
+    if (old self).holds(earlier) { @holds(earlier) }
+  }
+
+  if @merged.covers(@order.value, receipt) { return false }
+  @merged.add(@order.value, receipt)
+  @journal.push(receipt)
+  true
+}
+
+// Saves the batch that has waited longest, and returns its acknowledgment. `on_change` is told of
+// each receipt that adds something, along with the ledger just after it.
+pub fn Region.save_next(edit self, on_change: fn(Receipt, Ledger)) -> Ack? {
+  // A batch is only acknowledged once all of it is held, and nothing that was held is lost.
+  claim (result is none) == (old @inbox).is_empty()
+  claim if result is some(ack) {
+    ack == (old @inbox)[0].ack and every receipt in (old @inbox)[0].receipts { @holds(receipt) }
+  }
+
+  claim every earlier: Receipt {
+    if (old self).holds(earlier) { @holds(earlier) }
+  }
+
+  if @inbox.is_empty() { return none }
+  batch = @inbox.remove(0)
+  for at, receipt in batch.receipts {
+    invariant every done in batch.receipts[..at] { @holds(done) }
+    invariant every earlier: Receipt {
+      if (old self).holds(earlier) { @holds(earlier) }
+    }
+
+    if @save_receipt(receipt) { on_change(receipt, @merged) }
+  }
+
+  batch.ack
+}
+
+// Returns the next piece of the journal that the peer hasn't acknowledged, if there is one.
+pub fn Region.offer(self, peer: RegionId) -> Batch? {
+  start = @confirmed[peer]
+  if peer == @id or start == @journal.size { return none }
+  end = min(start + batch_size, @journal.size)
+  Batch { receipts: copy @journal[start..end], ack: :to_peer(@id, end) }
+}
+
+// An offer starts where the peer's acknowledgments had reached, so each one vouches for the whole
+// journal up to its end. That makes a late or repeated one harmless.
+pub fn Region.confirm(edit self, peer: RegionId, journal_end: Size) {
+  @confirmed[peer] = max(@confirmed[peer], journal_end)
+}
+
+// Forgets all that was in memory, and starts again from the disk.
+pub fn Region.crash(edit self) {
+  // A crash changes no status that the region has reported.
+  claim every slot: ledger.Slot { @merged.status(slot) == (old self).merged.status(slot) }
+
+  spec before = @merged
+  @inbox.clear()
+  @merged = Ledger.of(@order.value, @journal)
+  proof ledger.order_and_repeats_are_ignored(@order.value, before, @journal, @merged, @journal)
+}

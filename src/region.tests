@@ -1,0 +1,47 @@
+import ./samples { receipt }
+
+fn region(id: RegionId) -> Region { Region.new(Frozen.of(samples.statuses().order), id, 2) }
+
+fn Region.save(edit self, take batch: Batch) -> Ack? {
+  @receive(batch)
+  @save_next((_, _) => {})
+}
+
+fn from_carrier(take receipts: List<Receipt>) -> Batch { Batch { receipts, ack: :to_carrier(7) } }
+
+test "a receipt isn't reported, offered or acknowledged until it's saved" {
+  var eu = region(0)
+  eu.receive(from_carrier([receipt(1, 1, 1, :sent)]))
+  expect eu.merged == Ledger.new() and eu.offer(1) is none
+  eu.crash()
+  expect eu.save_next((_, _) => {}) is none
+}
+
+test "a saved receipt survives a crash, and is still offered" {
+  var eu = region(0)
+  sent = receipt(1, 1, 1, :sent)
+  expect eu.save(from_carrier([sent])) == :to_carrier(7)
+  eu.crash()
+  expect eu.merged.status(sent.slot) == sent.status
+  expect eu.offer(1) == Batch { receipts: [sent], ack: :to_peer(0, 1) }
+  expect eu.offer(0) is none
+}
+
+test "a stale or repeated receipt is acknowledged, but isn't passed on" {
+  var eu = region(0)
+  delivered = receipt(1, 1, 1, :delivered)
+  _ = eu.save(from_carrier([delivered]))
+  expect eu.save(from_carrier([delivered, receipt(1, 1, 1, :sent)])) == :to_carrier(7)
+  expect eu.journal == [delivered]
+}
+
+test "a long journal is offered in pieces, and a late acknowledgment undoes nothing" {
+  var eu = region(0)
+  _ = eu.save(from_carrier(List.filled_by(batch_size + 1, at => receipt(1, 1, at + 1, :sent))))
+  expect eu.offer(1)?.ack == :to_peer(0, batch_size)
+  eu.confirm(1, batch_size)
+  expect eu.offer(1)?.receipts == [receipt(1, 1, batch_size + 1, :sent)]
+  eu.confirm(1, batch_size + 1)
+  eu.confirm(1, batch_size)
+  expect eu.offer(1) is none
+}
