@@ -1,0 +1,60 @@
+// A simulated network that loses, repeats and reorders packets. Time is in milliseconds.
+import random
+
+// Below 100, so that a sender who keeps trying gets through in the end.
+pub type LossPercent = Int where 0 <= it <= 99
+pub type Percent = Int where 0 <= it <= 100
+
+const usual_delay = 60
+
+// A few packets take much longer, so that they turn up after retries and restarts.
+const straggler_percent = 5
+const straggler_delay = 1000
+
+pub data Traffic { sent: Int = 0, lost: Int = 0, repeated: Int = 0 }
+
+type InFlight<P> { due: Int, serial: Int, packet: P }
+
+fn comes_first<P>(a: InFlight<P>, b: InFlight<P>) -> Bool { (a.due, a.serial) < (b.due, b.serial) }
+
+pub type Network<P> {
+  rng: random.Rng,
+  loss: LossPercent,
+  repeats: Percent,
+  in_flight: Heap<InFlight<P>>,
+  pub readonly traffic: Traffic = Traffic {},
+}
+
+pub fn Network.new<P>(rng: random.Rng, loss: LossPercent, repeats: Percent) -> Network<P> {
+  Network { rng, loss, repeats, in_flight: Heap() }
+}
+
+fn Network.happens(edit self, percent: Percent) -> Bool { @rng.below(100) < percent }
+
+fn Network.launch(edit self, now: Int, take packet: P) {
+  longest = if @happens(straggler_percent) { straggler_delay } else { usual_delay }
+  due = now + @rng.between(1, longest)
+  @in_flight.push(InFlight { due, serial: @traffic.sent, packet }, comes_first)
+}
+
+pub fn Network.send<P: Copy>(edit self, now: Int, take packet: P) {
+  @traffic.sent += 1
+  if @happens(@loss) {
+    @traffic.lost += 1
+    return
+  }
+
+  if @happens(@repeats) {
+    @traffic.repeated += 1
+    @launch(now, packet)
+  }
+
+  @launch(now, packet)
+}
+
+// Returns a packet that's due by now, earliest first.
+pub fn Network.next_due(edit self, now: Int) -> P? {
+  if (try @in_flight.peek()).due > now { return none }
+  first = try @in_flight.pop(comes_first)
+  first.packet
+}
