@@ -87,6 +87,15 @@ pub fn Region.offer(self, peer: RegionId) -> Batch? {
   Batch { receipts: copy @journal[start..end], ack: :to_peer(@id, end) }
 }
 
+// True if every peer has acknowledged the whole journal.
+pub fn Region.is_passed_on(self) -> Bool {
+  for peer, end in @confirmed {
+    if peer != @id and end < @journal.size { return false }
+  }
+
+  true
+}
+
 // An offer starts where the peer's acknowledgments had reached, so each one vouches for the whole
 // journal up to its end. That makes a late or repeated one harmless.
 pub fn Region.confirm(edit self, peer: RegionId, journal_end: Size) {
