@@ -4,6 +4,7 @@ import ./definition { Definition, Outcome }
 import ./feed { Feed, RegionId }
 import ./ledger { Ledger, Slot }
 import ./network { LossPercent, Network, Percent, Traffic }
+import ./outages { Kind, Outage, Schedule }
 import ./outcome
 import ./ranking { Status }
 import ./region { Ack, Batch, Region }
@@ -14,7 +15,10 @@ const save_interval = 20
 const offer_interval = 100
 const retry_interval = 200
 
-pub data Faults { seed: Int, loss: LossPercent, repeats: Percent }
+// Outages can start until this long after the last receipt is sent, while it's still spreading.
+const spreading_time = 300
+
+pub data Faults { seed: Int, loss: LossPercent, repeats: Percent, crashes: u16, partitions: u16 }
 
 // A slot's new status in one region, and the message's outcome there just afterward.
 pub data Change { time: Int, region: RegionId, slot: Slot, status: Status, outcome: Outcome }
@@ -22,6 +26,7 @@ pub data Change { time: Int, region: RegionId, slot: Slot, status: Status, outco
 pub data Run {
   ledgers: List<Ledger>,  // by region
   changes: List<Change>,
+  outages: List<Outage>,
   traffic: Traffic,
   duration: Int,
 }
@@ -33,6 +38,7 @@ data Retry { due: Int, arrival: Size }
 type Cluster {
   regions: List<Region>,
   network: Network<Packet>,
+  schedule: Schedule,
   now: Int = 0,
   changes: List<Change> = [],
 
@@ -63,7 +69,18 @@ fn Cluster.run_carriers(edit self, input: Feed) {
   }
 }
 
+// A partition only separates regions. Each region's carriers can still reach it.
+fn Cluster.can_arrive(self, packet: Packet) -> Bool {
+  match packet {
+    :batch(to, Batch { ack: :to_carrier(_), .. }) => not @schedule.is_down(to, @now)
+    :batch(to, Batch { ack: :to_peer(from, _), .. }) => @schedule.can_reach(from, to, @now)
+    :ack(_, :to_carrier(_)) => true
+    :ack(from, :to_peer(to, _)) => @schedule.can_reach(from, to, @now)
+  }
+}
+
 fn Cluster.deliver(edit self, take packet: Packet) {
+  if not @can_arrive(packet) { return }
   match take packet {
     :batch(to, batch) => @regions[to].receive(batch)
     :ack(_, :to_carrier(index)) => _ = @unacknowledged.swap_remove(index)
@@ -95,17 +112,30 @@ fn Cluster.is_quiet(self, input: Feed) -> Bool {
   @next_arrival == input.arrivals.size
     and @unacknowledged.is_empty()
     and @regions.all(each => each.is_passed_on())
+    and @schedule.is_over(@now)
 }
 
 fn Cluster.tick(edit self, statuses: Definition, input: Feed) {
+  while @schedule.start_next(@now) is some(outage) {
+    if outage.kind is :crash { @regions[outage.region].crash() }
+  }
+
   @run_carriers(input)
   while @network.next_due(@now) is some(packet) { @deliver(packet) }
   for id in 0..@regions.size {
+    if @schedule.is_down(id, @now) { continue }
     if @now % save_interval == 0 { @save(statuses, id) }
     if @now % offer_interval == 0 { @offer(id) }
   }
 
   @now += 1
+}
+
+fn plan_outages(input: Feed, faults: Faults) -> List<Outage> {
+  var rng = random.stream(faults.seed, 1)
+  kinds = List.filled(faults.crashes, Kind.crash) + List.filled(faults.partitions, Kind.partition)
+  horizon = input.arrivals.size * receipt_interval + spreading_time
+  outages.plan(edit rng, kinds, input.regions.all.size, horizon)
 }
 
 pub fn run(statuses: Definition, input: Feed, faults: Faults) -> Run {
@@ -114,6 +144,7 @@ pub fn run(statuses: Definition, input: Feed, faults: Faults) -> Run {
   var cluster = Cluster {
     regions: List.filled_by(count, id => Region.new(order, id, count)),
     network: Network.new<Packet>(random.stream(faults.seed, 0), faults.loss, faults.repeats),
+    schedule: Schedule.new(plan_outages(input, faults), count),
   }
 
   while not cluster.is_quiet(input) { cluster.tick(statuses, input) }
@@ -121,6 +152,7 @@ pub fn run(statuses: Definition, input: Feed, faults: Faults) -> Run {
   Run {
     ledgers: cluster.regions.map(each => each.merged),
     changes: cluster.changes,
+    outages: cluster.schedule.planned,
     traffic: cluster.network.traffic,
     duration: cluster.now,
   }

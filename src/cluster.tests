@@ -3,6 +3,7 @@ import ./ledger { Receipt }
 import ./samples { Few, Sample }
 
 type RegionCount = Int where 1 <= it <= 4
+type OutageCount = u16 where it <= 12
 
 // Higher losses only make a run longer. A plain test has the highest.
 type Loss = Int where 0 <= it <= 80
@@ -51,6 +52,12 @@ fn expect_agreement(input: Feed, faults: Faults) -> ignorable Run {
   expect ran.ledgers
     == List.filled(input.regions.all.size, Ledger.of(statuses.order, input.receipts()))
   expect_sound_histories(statuses, ran)
+  for crash in ran.outages.filter(outage => outage.kind == :crash) {
+    expect not ran.changes.any(
+      change => change.region == crash.region and crash.start <= change.time < crash.end
+    )
+  }
+
   ran
 }
 
@@ -68,17 +75,51 @@ test "whatever goes wrong, every region ends with the merge of all the receipts"
   seed: Int,
   loss: Loss,
   repeats: Percent,
+  crashes: OutageCount,
+  partitions: OutageCount,
 ) {
   input = feed_of(region_count, drawn.map(((to, sample)) => (to, sample.receipt())))
-  expect_agreement(input, Faults { seed, loss, repeats })
+  expect_agreement(input, Faults { seed, loss, repeats, crashes, partitions })
+}
+
+test "crashes in the middle of a long stream lose no receipt" {
+  expect_agreement(distinct_receipts(400), Faults {
+    seed: each(0..10),
+    loss: 30,
+    repeats: 30,
+    crashes: 15,
+    partitions: 10,
+  })
+}
+
+test "a region that's cut off saves its own receipts, and the others only get them afterward" {
+  input = feed_of(2, [(0, samples.receipt(1, 1, 1, :delivered))])
+
+  // So many partitions leave no gap between them.
+  ran = expect_agreement(input, Faults {
+    seed: 1,
+    loss: 0,
+    repeats: 0,
+    crashes: 0,
+    partitions: 500,
+  })
+
+  healed = ran.outages.map(outage => outage.end).max() else panic("there are outages")
+  expect ran.changes.size == 2 and ran.changes[0].time < healed <= ran.changes[1].time
 }
 
 test "receipts get through a network that loses nearly everything" {
-  expect_agreement(distinct_receipts(3), Faults { seed: 1, loss: 99, repeats: 100 })
+  expect_agreement(distinct_receipts(3), Faults {
+    seed: 1,
+    loss: 99,
+    repeats: 100,
+    crashes: 1,
+    partitions: 1,
+  })
 }
 
 test "a seed repeats its run, and another gives other histories" {
-  faults = Faults { seed: 1, loss: 20, repeats: 10 }
+  faults = Faults { seed: 1, loss: 20, repeats: 10, crashes: 2, partitions: 1 }
   first = expect_agreement(distinct_receipts(9), faults)
   expect expect_agreement(distinct_receipts(9), faults) == first
   expect expect_agreement(distinct_receipts(9), Faults { ..faults, seed: 2 }).changes
