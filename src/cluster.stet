@@ -1,4 +1,5 @@
 // Runs the regions and the carriers on the simulated network, until nobody has more to send.
+import cli
 import random
 import ./definition { Definition, Outcome }
 import ./feed { Feed, RegionId }
@@ -18,7 +19,15 @@ const retry_interval = 200
 // Outages can start until this long after the last receipt is sent, while it's still spreading.
 const spreading_time = 300
 
-pub data Faults { seed: Int, loss: LossPercent, repeats: Percent, crashes: u16, partitions: u16 }
+pub data Faults {
+  seed: Int = 1,           // the same seed repeats a run
+  loss: LossPercent = 20,  // lose N percent of the packets
+  repeats: Percent = 10,   // deliver N percent of the rest twice
+  crashes: u16 = 2,        // crash a region N times
+  partitions: u16 = 1,     // cut a region off from the others N times
+}
+
+Faults is cli.Cli
 
 // A slot's new status in one region, and the message's outcome there just afterward.
 pub data Change { time: Int, region: RegionId, slot: Slot, status: Status, outcome: Outcome }

@@ -2,6 +2,7 @@
 import cli
 import io
 import system
+import ./cluster { Faults }
 import ./definition { Definition, Refused }
 import ./feed { Feed }
 import ./ledger { Ledger }
@@ -15,6 +16,7 @@ data Options { command: Command }
 type Command =
   | check(statuses: cli.File)  // show how each pair of statuses combines, or a pair that can't
   | merge(statuses: cli.File, receipts: cli.File)  // merge all the receipts in one place
+  | simulate(statuses: cli.File, receipts: cli.File, Faults)  // show each region's status histories
 
 Options is cli.Cli { command as "COMMAND" }
 
@@ -61,6 +63,11 @@ fn run(command: Command) {
       statuses = read_definition(statuses_file.path())
       input = read_feed(statuses, receipts_file.path())
       report.outcomes(statuses, Ledger.of(statuses.order, input.receipts()))
+    }
+    :simulate(statuses_file, receipts_file, faults) => {
+      statuses = read_definition(statuses_file.path())
+      input = read_feed(statuses, receipts_file.path())
+      report.histories(statuses, input, cluster.run(statuses, input, faults))
     }
   }
 

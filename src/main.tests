@@ -98,6 +98,59 @@ test "a mistake among the receipts exits with 2, and nothing is merged" with sce
   })
 }
 
+const two_parts = """
+  regions: eu us
+  eu a 1/2 1 delivered
+  us a 2/2 1 failed
+  us a 2/2 2 delivered
+  """
+
+test "simulate prints the faults, and each region's history" with scenarios {
+  with_tool(() => {
+    write_file("in", two_parts)
+    expect run_command("simulate chain in --crashes 1") == CommandResult {
+      stdout: """
+        packets: 23 sent, 1 lost at random, 3 repeated
+        us is cut off from 26 to 346 ms
+        us is down from 89 to 583 ms
+
+        a: delivered
+          part 1/2: attempt 1 delivered
+          part 2/2: attempt 1 failed, attempt 2 delivered
+          history:
+            eu   40 ms  part 1 attempt 1  delivered  -> pending
+            eu  640 ms  part 2 attempt 1  failed     -> failed
+            eu  640 ms  part 2 attempt 2  delivered  -> delivered
+            us   40 ms  part 2 attempt 1  failed     -> failed
+            us   80 ms  part 2 attempt 2  delivered  -> pending
+            us  660 ms  part 1 attempt 1  delivered  -> delivered
+
+        All regions agree after 771 ms.
+
+        """,
+    }
+  })
+}
+
+test "simulate ends with what merge prints, whatever the seed" (seed: Int) with scenarios {
+  with_tool(() => {
+    write_file("in", two_parts)
+    ran = run_command("simulate chain in --loss 50 --crashes 5 --seed {seed}")
+    expect ran.exit_code == 0 and ran.stdout.contains(run_command("merge chain in").stdout)
+  })
+}
+
+test "simulate runs nothing by a refused definition, or on a network that loses everything"
+    with scenarios {
+  with_tool(() => {
+    write_file("in", two_parts)
+    write_file("fork", "statuses: failed delivered")
+    expect run_command("simulate fork in") == run_command("check fork")
+    expect run_command("simulate chain in --loss 100")
+      == CommandResult { exit_code: 2, stderr: "receipts: --loss must be 0 to 99 (see --help)\n" }
+  })
+}
+
 test "a reader that goes away ends the tool with 141" with scenarios {
   with_tool(() => {
     process = start_command("check chain")

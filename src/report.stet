@@ -1,6 +1,8 @@
 // The text that the commands print.
 import unicode
+import ./cluster { Change, Run }
 import ./definition { Definition }
+import ./feed { Feed }
 import ./ledger { Attempts, Ledger, Message }
 import ./outcome
 
@@ -48,4 +50,55 @@ fn sorted_messages(merged: Ledger) -> List<Message> {
 
 pub fn outcomes(statuses: Definition, merged: Ledger) -> Text {
   sorted_messages(merged).map(message => describe_message(statuses, merged, message)).join("")
+}
+
+fn describe_faults(regions: [Text], ran: Run) -> Text {
+  traffic = ran.traffic
+  var text =
+    "packets: {traffic.sent} sent, {traffic.lost} lost at random, {traffic.repeated} repeated\n"
+  for outage in ran.outages {
+    state = match outage.kind {
+      :crash => "down"
+      :partition => "cut off"
+    }
+
+    text.add("{regions[outage.region]} is {state} from {outage.start} to {outage.end} ms\n")
+  }
+
+  text
+}
+
+// One message's changes, a region at a time. An arrow points to the whole message's outcome.
+fn describe_history(statuses: Definition, regions: [Text], changes: [Change]) -> Text {
+  rows = changes.sorted_by(change => change.region).map(change => {
+    slot = change.slot
+    row: List<Text> = [
+      "    {regions[change.region]}",
+      "{change.time} ms",
+      "part {slot.part} attempt {slot.attempt}",
+      statuses.name(change.status),
+      "-> {change.outcome}",
+    ]
+    row
+  })
+
+  "  history:\n" + unicode.format_table(rows, [:left, :right])
+}
+
+// What went wrong in a run, and then each message's final statuses and its history in each region.
+pub fn histories(statuses: Definition, input: Feed, ran: Run) -> Text {
+  merged = Ledger.of(statuses.order, input.receipts())
+  if ran.ledgers.any(held => held != merged) {
+    panic("a region differs from the merge of all receipts")
+  }
+
+  regions = input.regions.all
+  by_message = ran.changes.group_by(change => change.slot.message)
+  var text = describe_faults(regions, ran)
+  for message in sorted_messages(merged) {
+    text.add("\n{describe_message(statuses, merged, message)}")
+    text.add(describe_history(statuses, regions, by_message[message]))
+  }
+
+  text + "\nAll regions agree after {ran.duration} ms.\n"
 }

@@ -30,6 +30,10 @@ expect_exit 0 "$PROGRAM" merge "$examples/statuses.txt" "$examples/receipts.txt"
 expect_text out 'invoice: delivered'
 expect_text out 'part 2/3: attempt 1 undeliverable'
 
+expect_exit 0 "$PROGRAM" simulate "$examples/statuses.txt" "$examples/receipts.txt" --seed 7
+expect_text out 'offer: failed'
+expect_text out 'All regions agree'
+
 expect_exit 2 "$PROGRAM" check missing
 expect_text err 'no such file or folder'
 
