@@ -1,0 +1,31 @@
+#!/bin/sh
+# Runs large inputs through the built program, $PROGRAM. It runs in an empty folder.
+set -eu
+statuses=$(dirname "$0")/../examples/statuses.txt
+
+# 200,000 contradictory receipts for 20,000 messages, and then the same backward and twice over.
+awk 'BEGIN {
+  srand(1)
+  split("sent failed expired undeliverable delivered read", status)
+  for (i = 0; i < 200000; i++)
+    printf "r%d m%d %d/3 %d %s\n", rand() * 2.99, i / 10, 1 + rand() * 2.99, 1 + rand() * 1.99,
+      status[1 + int(rand() * 5.99)]
+}' > receipts
+{ echo 'regions: r0 r1 r2'; cat receipts; } > forward
+{ echo 'regions: r0 r1 r2'; sort -r receipts; cat receipts; } > backward
+
+"$PROGRAM" merge "$statuses" forward > merged
+[ "$(grep -c '^m' merged)" = 20000 ]
+"$PROGRAM" merge "$statuses" backward > merged_backward
+cmp merged merged_backward
+
+"$PROGRAM" simulate "$statuses" forward --loss 50 --crashes 40 --partitions 200 > histories
+grep -E '^m|^  (part|no receipt)' histories | cmp - merged
+
+# 500 statuses, none of which supersedes another, with one more above them all.
+awk 'BEGIN {
+  print "statuses: failed delivered\ndelivered supersedes failed"
+  for (i = 0; i < 500; i++) print "statuses: s" i "\nfailed supersedes s" i
+}' > wide
+"$PROGRAM" check wide > table
+[ "$(grep -c '^s[0-9]' table)" = 500 ]
