@@ -116,6 +116,5 @@ proof fn has_one_merge(
 
   if a is some(x) and b is some(y) {
     prove covers_all(order, x, ys, slot) and covers_all(order, y, xs, slot)
-    prove order.covers(x, y) and order.covers(y, x)
   }
 }

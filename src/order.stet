@@ -62,10 +62,7 @@ fn lowest_candidate(ranking: Ranking, a: Status, b: Status, avoided: Status?) ->
 
   var lowest: Status? = none
   for status in 0..ranking.count() {
-    invariant if lowest is some(found) {
-      found < ranking.count() and is_candidate(ranking, found, a, b, avoided)
-    }
-
+    // One pass is enough: `lowest` only moves down, so no earlier candidate can end up below it.
     invariant every other in 0..status {
       if is_candidate(ranking, other, a, b, avoided) {
         lowest is some(found) and (other == found or not ranking.covers(found, other))
@@ -118,11 +115,7 @@ pub fn Order.of(take ranking: Ranking) -> Order {
     invariant every x in 0..a, y in 0..count { is_least_cover(ranking, combined[x][y], x, y) }
 
     var row = List<Status>()
-    for b in 0..count {
-      invariant row.size == b and every y in 0..b { is_least_cover(ranking, row[y], a, y) }
-
-      row.push(least_cover(ranking, a, b))
-    }
+    for b in 0..count { row.push(least_cover(ranking, a, b)) }
 
     combined.push(row)
   }

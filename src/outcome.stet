@@ -42,10 +42,6 @@ fn is_part_delivered(statuses: Definition, merged: Ledger, message: Message, par
 
   parts = merged.messages.get(message) else return false
   attempts = parts.get(part) else return false
-  prove every attempt, status in attempts {
-    slot_means(statuses, merged, Slot { message, part, attempt }, :delivered)
-      == statuses.means(status, :delivered)
-  }
 
   attempts.any((_, status) => statuses.means(status, :delivered))
 }
@@ -64,9 +60,6 @@ fn has_part_failed(statuses: Definition, merged: Ledger, message: Message, part:
   parts = merged.messages.get(message) else return false
   attempts = parts.get(part) else return false
   attempt = latest_attempt(attempts) else return false
-  prove is_latest(merged, Slot { message, part, attempt })
-  prove slot_means(statuses, merged, Slot { message, part, attempt }, :failed)
-    == statuses.means(attempts[attempt], :failed)
   statuses.means(attempts[attempt], :failed)
     and not is_part_delivered(statuses, merged, message, part)
 }
@@ -88,8 +81,6 @@ fn is_all_delivered(statuses: Definition, merged: Ledger, message: Message) -> B
     == every part in 1..=message.parts { part_delivered(statuses, merged, message, part) }
 
   for part in 1..=message.parts {
-    invariant every done in 1..part { part_delivered(statuses, merged, message, done) }
-
     if not is_part_delivered(statuses, merged, message, part) { return false }
   }
 

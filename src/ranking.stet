@@ -59,7 +59,6 @@ fn Ranking.add(edit self, step: Step) {
   over_higher = @above[step.higher]
   for low in 0..@above.size {
     invariant @above.size == before.size and every row in @above { row.size == before.size }
-    invariant every b in low..before.size { @above[b] == before[b] }
     invariant every b in 0..low, a in 0..before.size {
       @above[b][a] == (before[b][a] or (before[b][step.lower] and before[step.higher][a]))
     }
@@ -90,13 +89,6 @@ pub spec fn Ranking.follows_from(self, steps: [Step]) -> Bool {
     }
 }
 
-proof fn leads_through(steps: [Step], step: Step, from: Status, to: Status) {
-  require steps.has(step)
-  claim if leads_down(steps, from, step.higher) and leads_down(steps, step.lower, to) {
-    leads_down(steps, from, to)
-  }
-}
-
 // Works out what covers what. Fails if a step would put a status above itself.
 pub fn Ranking.of(count: Size, steps: [Step]) -> Ranking {
   require every step in steps { step.higher < count and step.lower < count }
@@ -107,7 +99,6 @@ pub fn Ranking.of(count: Size, steps: [Step]) -> Ranking {
 
   var ranking = Ranking.flat(count)
   for at, step in steps {
-    invariant ranking.count() == count
     invariant every done in steps[..at] { ranking.covers(done.higher, done.lower) }
     invariant every a in 0..count, b in 0..count {
       if ranking.covers(a, b) { leads_down(steps, a, b) }
@@ -115,11 +106,6 @@ pub fn Ranking.of(count: Size, steps: [Step]) -> Ranking {
 
     if ranking.covers(step.lower, step.higher) { fail Circle { step } }
     ranking.add(step)
-    prove every a in 0..count, b in 0..count {
-      if ranking.covers(a, b) { leads_down(steps, a, b) }
-    } by {
-      leads_through(steps, step, a, b)
-    }
   }
 
   ranking

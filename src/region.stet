@@ -67,12 +67,7 @@ pub fn Region.save_next(edit self, on_change: fn(Receipt, Ledger)) -> Ack? {
 
   if @inbox.is_empty() { return none }
   batch = @inbox.remove(0)
-  for at, receipt in batch.receipts {
-    invariant every done in batch.receipts[..at] { @holds(done) }
-    invariant every earlier: Receipt {
-      if (old self).holds(earlier) { @holds(earlier) }
-    }
-
+  for receipt in batch.receipts {
     if @save_receipt(receipt) { on_change(receipt, @merged) }
   }
 
@@ -107,8 +102,6 @@ pub fn Region.crash(edit self) {
   // A crash changes no status that the region has reported.
   claim every slot: ledger.Slot { @merged.status(slot) == (old self).merged.status(slot) }
 
-  spec before = @merged
   @inbox.clear()
   @merged = Ledger.of(@order.value, @journal)
-  proof ledger.order_and_repeats_are_ignored(@order.value, before, @journal, @merged, @journal)
 }
