@@ -20,3 +20,19 @@
    has reported.
 6. Whatever the network drops, repeats or delays, all regions end with the same statuses: those of
    merging every receipt in one place.
+
+## Other rules
+- Statuses that supersede each other, or one that supersedes itself, are refused too.
+- A refusal names one pair: the step that closes the first circle, or else the first bad pair in the
+  order of declaration. Refusals and warnings go to standard error, and a warning doesn't stop a run.
+- A definition in which no status means delivered is accepted, with a warning.
+- A name is any word with no control characters, and its case matters. It has to be declared, once,
+  before it's used. A word that begins with # starts a comment.
+- Parts and attempts count from 1, and attempts may skip numbers. Lines that disagree about a
+  message's number of parts are a mistake, and any mistake means that nothing is merged.
+- Messages are printed in the byte order of their ids.
+- Carriers send the receipts 10 ms apart, in the file's order. A history has a line for each change
+  to an attempt's status, so a stale or repeated receipt has none.
+- A partition cuts one region off from the other regions, but not from its carriers. Every outage
+  ends, and `--loss` is at most 99, so that a run can finish. `--crashes` and `--partitions` go up
+  to 65,535.
