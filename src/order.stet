@@ -22,6 +22,31 @@ pub spec fn has_least_cover(ranking: Ranking, a: Status, b: Status) -> Bool {
   any status in 0..ranking.count() { is_least_cover(ranking, status, a, b) }
 }
 
+// True if the status covers both, and no status below it does.
+pub spec fn is_lowest_cover(ranking: Ranking, status: Status, a: Status, b: Status) -> Bool {
+  covers_both(ranking, status, a, b) and every other in 0..ranking.count() {
+    if covers_both(ranking, other, a, b) and ranking.covers(status, other) { other == status }
+  }
+}
+
+// True if the pair has no least cover, and the reason that it gives is so.
+pub spec fn BadPair.is_true_of(self, ranking: Ranking) -> Bool {
+  not has_least_cover(ranking, @first, @second) and match @reason {
+    :uncovered => every status in 0..ranking.count() {
+      not covers_both(ranking, status, @first, @second)
+    }
+    :rivals(one, other) => one != other
+      and is_lowest_cover(ranking, one, @first, @second)
+      and is_lowest_cover(ranking, other, @first, @second)
+  }
+}
+
+// True if every pair that comes before this one, in the order of declaration, has a least cover.
+pub spec fn are_earlier_pairs_good(ranking: Ranking, first: Status, second: Status) -> Bool {
+  (every a in 0..first, b in 0..ranking.count() { has_least_cover(ranking, a, b) })
+    and every b in 0..second { has_least_cover(ranking, first, b) }
+}
+
 // A ranking that has passed the check. Receipts can only be merged by one of these.
 pub type Order { pub readonly ranking: Ranking, combined: List<List<Status>> }
   claim @combined.size == @ranking.count()
@@ -82,8 +107,8 @@ fn least_cover(ranking: Ranking, a: Status, b: Status) -> Status {
     result < ranking.count() and is_least_cover(ranking, result, a, b)
   }
 
-  claim if fails BadPair { first, second, .. } {
-    first == a and second == b and not has_least_cover(ranking, a, b)
+  claim if fails BadPair(pair) {
+    pair.first == a and pair.second == b and pair.is_true_of(ranking)
   }
 
   // Most pairs in a real definition are of this kind, and need no search.
@@ -102,10 +127,10 @@ fn least_cover(ranking: Ranking, a: Status, b: Status) -> Status {
 // Checks every pair, and fails with the first that has no single least status covering both.
 pub fn Order.of(take ranking: Ranking) -> Order {
   claim if succeeds { result.ranking == old ranking }
-  claim if fails BadPair { first, second, .. } {
-    first < (old ranking).count()
-      and second < (old ranking).count()
-      and not has_least_cover(old ranking, first, second)
+  claim if fails BadPair(pair) {
+    pair.first < pair.second < (old ranking).count()
+      and pair.is_true_of(old ranking)
+      and are_earlier_pairs_good(old ranking, pair.first, pair.second)
   }
 
   count = ranking.count()

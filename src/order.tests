@@ -27,35 +27,78 @@ fn reaches(steps: [(Status, Status)], from: Status, to: Status, fuel: Int) -> Bo
     or (fuel > 0 and steps.any(((high, low)) => high == from and reaches(steps, low, to, fuel - 1)))
 }
 
-fn model_least(count: Size, steps: [(Status, Status)], a: Status, b: Status) -> List<Status> {
-  over = List
+fn model_covers(count: Size, steps: [(Status, Status)], a: Status, b: Status) -> List<Status> {
+  List
     .filled_by(count, status => Status(status))
     .filter(status => reaches(steps, status, a, count) and reaches(steps, status, b, count))
+}
+
+fn model_least(count: Size, steps: [(Status, Status)], a: Status, b: Status) -> List<Status> {
+  over = model_covers(count, steps, a, b)
   over.filter(status => over.all(other => reaches(steps, other, status, count)))
 }
 
-// Tries every choice among these steps.
-fn expect_model_agrees(count: Size, possible: [(Status, Status)]) {
+fn model_lowest(count: Size, steps: [(Status, Status)], a: Status, b: Status) -> List<Status> {
+  over = model_covers(count, steps, a, b)
+  over.filter(
+    status => over.all(other => other == status or not reaches(steps, status, other, count))
+  )
+}
+
+fn model_first_circle(count: Size, steps: [(Status, Status)]) -> Step? {
+  for at, (higher, lower) in steps {
+    if reaches(steps[..at], lower, higher, count) { return Step { higher, lower } }
+  }
+
+  none
+}
+
+fn model_first_bad_pair(count: Size, steps: [(Status, Status)]) -> (Status, Status)? {
+  for a in 0..count {
+    for b in a + 1..count {
+      if model_least(count, steps, a, b).is_empty() { return (a, b) }
+    }
+  }
+
+  none
+}
+
+fn expect_model_refuses(count: Size, steps: [(Status, Status)], pair: BadPair) {
+  expect model_first_circle(count, steps) is none
+  expect model_first_bad_pair(count, steps) == (pair.first, pair.second)
+  lowest = model_lowest(count, steps, pair.first, pair.second)
+  match pair.reason {
+    :uncovered => expect model_covers(count, steps, pair.first, pair.second).is_empty()
+    :rivals(one, other) => expect one != other and lowest.has(one) and lowest.has(other)
+  }
+}
+
+fn expect_model_agrees(count: Size, steps: [(Status, Status)]) {
+  order = order_of(count, steps) catch e {
+    match e {
+      Circle(circle) => expect model_first_circle(count, steps) == circle.step
+      BadPair(pair) => expect_model_refuses(count, steps, pair)
+    }
+
+    return
+  }
+
+  expect model_first_circle(count, steps) is none
+  for a in 0..count {
+    for b in 0..count {
+      expect model_least(count, steps, a, b) == [order.combine(a, b)]
+    }
+  }
+}
+
+fn try_every_choice(count: Size, possible: [(Status, Status)]) {
   for choice in 0..1 << possible.size {
     var steps = List<(Status, Status)>()
     for at, step in possible {
       if ((choice >> at) & 1) == 1 { steps.push(step) }
     }
 
-    order = order_of(count, steps) catch e {
-      match e {
-        Circle(circle) => expect reaches(steps, circle.step.lower, circle.step.higher, count)
-        BadPair(pair) => expect model_least(count, steps, pair.first, pair.second).is_empty()
-      }
-
-      continue
-    }
-
-    for a in 0..count {
-      for b in 0..count {
-        expect model_least(count, steps, a, b) == [order.combine(a, b)]
-      }
-    }
+    expect_model_agrees(count, steps)
   }
 }
 
@@ -68,6 +111,18 @@ test "every definition of four statuses, and every shape of five, agrees with a 
     }
   }
 
-  expect_model_agrees(4, any_way)
-  expect_model_agrees(5, one_way)
+  try_every_choice(4, any_way)
+  try_every_choice(5, one_way)
+}
+
+test "the rivals are lowest covers, however the four statuses over a pair are ranked" {
+  var steps = List<(Status, Status)>()
+  for a in 2..6 {
+    steps.extend([(a, 0), (a, 1)])
+    for b in 2..a {
+      if each(false, true) { steps.push(each((a, b), (b, a))) }
+    }
+  }
+
+  expect_model_agrees(6, steps)
 }

@@ -70,13 +70,13 @@ fn Ranking.add(edit self, step: Step) {
 }
 
 // True if, along with any status, the set holds all those that a step puts directly below it.
-pub spec fn is_closed_downward(set: Set<Status>, steps: [Step]) -> Bool {
+pub spec fn is_closed_downward(set: SpecSet<Status>, steps: [Step]) -> Bool {
   every step in steps { not set.has(step.higher) or set.has(step.lower) }
 }
 
 // True if following the steps down from one status can't avoid the other.
 pub spec fn leads_down(steps: [Step], from: Status, to: Status) -> Bool {
-  every set: Set<Status> {
+  every set: SpecSet<Status> {
     if is_closed_downward(set, steps) and set.has(from) { set.has(to) }
   }
 }
@@ -89,24 +89,64 @@ pub spec fn Ranking.follows_from(self, steps: [Step]) -> Bool {
     }
 }
 
-// Works out what covers what. Fails if a step would put a status above itself.
+// True if the steps before this one already lead from its lower status down to its higher one.
+pub spec fn closes_circle(steps: [Step], at: Int) -> Bool {
+  0 <= at < steps.size and leads_down(steps[..at], steps[at].lower, steps[at].higher)
+}
+
+pub spec fn closes_first_circle(steps: [Step], step: Step) -> Bool {
+  any at in 0..steps.size {
+    steps[at] == step
+      and closes_circle(steps, at)
+      and every earlier in 0..at { not closes_circle(steps, earlier) }
+  }
+}
+
+// Works out what covers what. Fails with the first step that would put a status above itself.
 pub fn Ranking.of(count: Size, steps: [Step]) -> Ranking {
   require every step in steps { step.higher < count and step.lower < count }
   claim if succeeds { result.count() == count and result.follows_from(steps) }
+  claim if succeeds {
+    every at in 0..steps.size { not closes_circle(steps, at) }
+  }
+
   claim if fails Circle { step: blamed } {
-    steps.has(blamed) and leads_down(steps, blamed.lower, blamed.higher)
+    steps.has(blamed)
+      and leads_down(steps, blamed.lower, blamed.higher)
+      and closes_first_circle(steps, blamed)
   }
 
   var ranking = Ranking.flat(count)
   for at, step in steps {
     invariant every done in steps[..at] { ranking.covers(done.higher, done.lower) }
     invariant every a in 0..count, b in 0..count {
-      if ranking.covers(a, b) { leads_down(steps, a, b) }
+      if ranking.covers(a, b) { leads_down(steps, a, b) and leads_down(steps[..at], a, b) }
     }
 
+    invariant every earlier in 0..at { not closes_circle(steps, earlier) }
+
     if ranking.covers(step.lower, step.higher) { fail Circle { step } }
+    proof covers_all_that_follows(ranking, steps[..at], step.lower, step.higher)
     ranking.add(step)
   }
 
   ranking
+}
+
+proof fn covers_all_that_follows(ranking: Ranking, steps: [Step], from: Status, to: Status) {
+  require from < ranking.count()
+  require every step in steps { ranking.covers(step.higher, step.lower) }
+  claim if leads_down(steps, from, to) { ranking.covers(from, to) }
+
+  below = covered_by(ranking, from, ranking.count())
+  prove is_closed_downward(below, steps) and below.has(from)
+}
+
+// The statuses before `end` that `high` covers.
+spec fn covered_by(ranking: Ranking, high: Status, end: Size) -> SpecSet<Status> {
+  claim every low: Status { result.has(low) == (low < end and ranking.covers(high, low)) }
+
+  if end == 0 { return SpecSet<Status>() }
+  earlier = covered_by(ranking, high, end - 1)
+  if ranking.covers(high, end - 1) { earlier.with_key(end - 1) } else { earlier }
 }
