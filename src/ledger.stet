@@ -84,6 +84,14 @@ pub fn Ledger.of(order: Order, receipts: [Receipt]) -> Ledger {
   ledger
 }
 
+// A ledger that covers all of some receipts, and was merged from none but those, is their merge.
+pub proof fn is_merge_of_covered(order: Order, merged: Ledger, kept: [Receipt], given: [Receipt]) {
+  require merged.is_merge_of(order, kept)
+  require every receipt in kept { given.has(receipt) }
+  require every receipt in given { merged.covers(order, receipt) }
+  claim merged.is_merge_of(order, given)
+}
+
 pub spec fn are_same_receipts(xs: [Receipt], ys: [Receipt]) -> Bool {
   (every receipt in xs { ys.has(receipt) }) and every receipt in ys { xs.has(receipt) }
 }

@@ -32,16 +32,25 @@ pub type Region {
   claim @merged.is_merge_of(@order.value, @journal)
 
 pub fn Region.new(order: Frozen<Order>, id: RegionId, region_count: Size) -> Region {
+  claim result.journal.is_empty() and result.inbox.is_empty()
+
   Region { id, order, confirmed: List.filled(region_count, 0) }
 }
 
-pub fn Region.receive(edit self, take batch: Batch) { @inbox.push(batch) }
+pub fn Region.receive(edit self, take batch: Batch) {
+  claim @inbox == old @inbox + [old batch]
+  claim identical(self, Region { ..old self, inbox: @inbox })
+
+  @inbox.push(batch)
+}
 
 pub spec fn Region.holds(self, receipt: Receipt) -> Bool { @merged.covers(@order.value, receipt) }
 
 // Returns true if the receipt added something.
 fn Region.save_receipt(edit self, receipt: Receipt) -> Bool {
   claim @holds(receipt) and @inbox == old @inbox
+  claim result == not (old self).holds(receipt)
+  claim @journal == if result { old @journal + [receipt] } else { old @journal }
   claim every earlier: Receipt {
     if (old self).holds(earlier) { @holds(earlier) }
   }
@@ -65,12 +74,27 @@ pub fn Region.save_next(edit self, on_change: fn(Receipt, Ledger)) -> Ack? {
     if (old self).holds(earlier) { @holds(earlier) }
   }
 
+  // Nothing is made up. The journal only grows, and only by receipts from that batch, so each
+  // status is the least that covers what the region had and what it was sent.
+  claim (old @journal).is_prefix_of(@journal)
+  claim if result is none { identical(self, old self) }
+  claim if (old @inbox).first() is some(saved) {
+    @inbox == (old @inbox)[1..]
+      and (every receipt in @journal { (old @journal).has(receipt) or saved.receipts.has(receipt) })
+      and @merged.is_merge_of(@order.value, old @journal + saved.receipts)
+  }
+
   if @inbox.is_empty() { return none }
   batch = @inbox.remove(0)
+  spec before = @journal
   for receipt in batch.receipts {
+    invariant before.is_prefix_of(@journal)
+    invariant every kept in @journal { before.has(kept) or batch.receipts.has(kept) }
+
     if @save_receipt(receipt) { on_change(receipt, @merged) }
   }
 
+  proof ledger.is_merge_of_covered(@order.value, @merged, @journal, before + batch.receipts)
   batch.ack
 }
 
@@ -101,6 +125,7 @@ pub fn Region.confirm(edit self, peer: RegionId, journal_end: Size) {
 pub fn Region.crash(edit self) {
   // A crash changes no status that the region has reported.
   claim every slot: ledger.Slot { @merged.status(slot) == (old self).merged.status(slot) }
+  claim @journal == old @journal and @inbox.is_empty()
 
   @inbox.clear()
   @merged = Ledger.of(@order.value, @journal)

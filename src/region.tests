@@ -35,6 +35,17 @@ test "a stale or repeated receipt is acknowledged, but isn't passed on" {
   expect eu.journal == [delivered]
 }
 
+test "a save journals the receipts that were sent, and not what they combine into" {
+  var eu = region(0), reported = List<(Receipt, Size?)>()
+  failed = receipt(1, 1, 1, :failed)
+  delivered = receipt(1, 1, 1, :delivered)
+  eu.receive(from_carrier([failed, failed, delivered]))
+  eu.receive(from_carrier([receipt(1, 1, 2, :read)]))
+  _ = eu.save_next((saved, merged) => reported.push((saved, merged.status(saved.slot))))
+  expect eu.journal == [failed, delivered] and eu.inbox.size == 1
+  expect reported == [(failed, failed.status), (delivered, receipt(1, 1, 1, :disputed).status)]
+}
+
 test "a long journal is offered in pieces, and a late acknowledgment undoes nothing" {
   var eu = region(0)
   _ = eu.save(from_carrier(List.filled_by(batch_size + 1, at => receipt(1, 1, at + 1, :sent))))
