@@ -100,6 +100,16 @@ pub fn Region.save_next(edit self, on_change: fn(Receipt, Ledger)) -> Ack? {
 
 // Returns the next piece of the journal that the peer hasn't acknowledged, if there is one.
 pub fn Region.offer(self, peer: RegionId) -> Batch? {
+  claim (result is none) == (peer == @id or @confirmed[peer] == @journal.size)
+
+  // The piece isn't empty, and has all that lies between the last acknowledgment and the next.
+  claim if result is some(batch) {
+    batch.ack is :to_peer(sender, journal_end)
+      and sender == @id
+      and @confirmed[peer] < journal_end <= @journal.size
+      and batch.receipts == @journal[@confirmed[peer]..journal_end]
+  }
+
   start = @confirmed[peer]
   if peer == @id or start == @journal.size { return none }
   end = min(start + batch_size, @journal.size)
@@ -108,6 +118,8 @@ pub fn Region.offer(self, peer: RegionId) -> Batch? {
 
 // True if every peer has acknowledged the whole journal.
 pub fn Region.is_passed_on(self) -> Bool {
+  claim result == every peer, end in @confirmed { peer == @id or end >= @journal.size }
+
   for peer, end in @confirmed {
     if peer != @id and end < @journal.size { return false }
   }
@@ -118,6 +130,9 @@ pub fn Region.is_passed_on(self) -> Bool {
 // An offer starts where the peer's acknowledgments had reached, so each one vouches for the whole
 // journal up to its end. That makes a late or repeated one harmless.
 pub fn Region.confirm(edit self, peer: RegionId, journal_end: Size) {
+  claim @confirmed == (old @confirmed).with_item_at(peer, max((old @confirmed)[peer], journal_end))
+  claim identical(self, Region { ..old self, confirmed: @confirmed })
+
   @confirmed[peer] = max(@confirmed[peer], journal_end)
 }
 

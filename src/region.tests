@@ -56,3 +56,17 @@ test "a long journal is offered in pieces, and a late acknowledgment undoes noth
   eu.confirm(1, batch_size)
   expect eu.offer(1) is none
 }
+
+test "a journal is passed on only when every peer has acknowledged its end" {
+  var eu = Region.new(Frozen.of(samples.statuses().order), 1, 3)
+  expect eu.is_passed_on()
+  _ = eu.save(from_carrier([receipt(1, 1, 1, :sent), receipt(1, 1, 2, :sent)]))
+  (quick, slow) = each((0, 2), (2, 0))
+  eu.confirm(quick, 2)
+  eu.confirm(slow, 1)
+  expect not eu.is_passed_on() and eu.offer(quick) is none
+  expect eu.offer(slow) == Batch { receipts: [receipt(1, 1, 2, :sent)], ack: :to_peer(1, 2) }
+  eu.confirm(slow, 2)
+  eu.crash()
+  expect eu.is_passed_on()
+}
