@@ -1,10 +1,12 @@
 // Runs the regions and the carriers on the simulated network, until nobody has more to send.
 import cli
 import random
+import ./agreement
 import ./definition { Definition, Outcome }
-import ./feed { Feed, RegionId }
+import ./feed { Arrival, Feed, RegionId }
 import ./ledger { Ledger, Slot }
 import ./network { LossPercent, Network, Percent, Traffic }
+import ./order { Order }
 import ./outages { Kind, Outage, Schedule }
 import ./outcome
 import ./ranking { Status }
@@ -55,9 +57,34 @@ type Cluster {
   next_arrival: Size = 0,
   unacknowledged: Set<Size> = Set(),
   retries: Deque<Retry> = Deque(),
+
+  // What the run was given, for the claims to refer to.
+  order: ProofOnly<Order>,
+  arrivals: ProofOnly<List<Arrival>>,
+}
+  claim every arrival in @arrivals { arrival.region < @regions.size }
+  claim agreement.are_sound(@order, @arrivals, @regions)
+  claim every packet: Packet {
+    if @network.carries(packet) { packet.is_sound(@arrivals, @regions) }
+  }
+
+  // Once a carrier has stopped sending a receipt, its region holds it, whatever happens afterward.
+  claim every index in 0..@next_arrival {
+    index < @arrivals.size
+      and (@unacknowledged.has(index)
+        or agreement.is_true_ack(@arrivals, @regions, @arrivals[index].region, :to_carrier(index)))
+  }
+
+spec fn Packet.is_sound(self, arrivals: [Arrival], regions: [Region]) -> Bool {
+  match self {
+    :batch(to, batch) => agreement.is_sound_batch(arrivals, regions, to, batch)
+    :ack(from, ack) => agreement.is_true_ack(arrivals, regions, from, ack)
+  }
 }
 
 fn Cluster.send_receipt(edit self, input: Feed, index: Size) {
+  proved require input.arrivals == @arrivals
+
   arrival = input.arrivals[index]
   batch = Batch { receipts: [arrival.receipt], ack: :to_carrier(index) }
   @network.send(@now, :batch(arrival.region, batch))
@@ -65,6 +92,8 @@ fn Cluster.send_receipt(edit self, input: Feed, index: Size) {
 }
 
 fn Cluster.run_carriers(edit self, input: Feed) {
+  proved require input.arrivals == @arrivals
+
   if @now % receipt_interval == 0 and @next_arrival < input.arrivals.size {
     @unacknowledged.add(@next_arrival)
     @send_receipt(input, @next_arrival)
@@ -88,17 +117,42 @@ fn Cluster.can_arrive(self, packet: Packet) -> Bool {
   }
 }
 
+fn Cluster.receive(edit self, to: RegionId, take batch: Batch) {
+  proved require agreement.is_sound_batch(@arrivals, @regions, to, batch)
+
+  spec before = @regions
+  @regions[to].receive(batch)
+  proof agreement.vouching_lasts(@arrivals, before, @regions)
+}
+
+fn Cluster.confirm(edit self, to: RegionId, from: RegionId, journal_end: Size) {
+  proved require agreement.is_true_ack(@arrivals, @regions, from, :to_peer(to, journal_end))
+
+  spec before = @regions
+  @regions[to].confirm(from, journal_end)
+  proof agreement.vouching_lasts(@arrivals, before, @regions)
+}
+
+fn Cluster.crash(edit self, id: RegionId) {
+  spec before = @regions
+  @regions[id].crash()
+  proof agreement.vouching_lasts(@arrivals, before, @regions)
+}
+
 fn Cluster.deliver(edit self, take packet: Packet) {
+  proved require packet.is_sound(@arrivals, @regions)
+
   if not @can_arrive(packet) { return }
   match take packet {
-    :batch(to, batch) => @regions[to].receive(batch)
+    :batch(to, batch) => @receive(to, batch)
     :ack(_, :to_carrier(index)) => _ = @unacknowledged.swap_remove(index)
-    :ack(from, :to_peer(to, journal_end)) => @regions[to].confirm(from, journal_end)
+    :ack(from, :to_peer(to, journal_end)) => @confirm(to, from, journal_end)
   }
 }
 
 fn Cluster.save(edit self, statuses: Definition, id: RegionId) {
   loop {
+    spec before = @regions
     ack = @regions[id].save_next((receipt, merged) => {
       slot = receipt.slot
       status = merged.status(slot) else panic("a saved receipt has a status")
@@ -106,13 +160,16 @@ fn Cluster.save(edit self, statuses: Definition, id: RegionId) {
       @changes.push(Change { time: @now, region: id, slot, status, outcome: derived })
     }) else return
 
+    proof agreement.vouching_lasts(@arrivals, before, @regions)
     @network.send(@now, :ack(id, ack))
   }
 }
 
 fn Cluster.offer(edit self, id: RegionId) {
   for peer in 0..@regions.size {
-    if @regions[id].offer(peer) is some(batch) { @network.send(@now, :batch(peer, batch)) }
+    batch = @regions[id].offer(peer) else continue
+    proof agreement.offers_are_sound(@order, @arrivals, @regions, id, peer)
+    @network.send(@now, :batch(peer, batch))
   }
 }
 
@@ -125,8 +182,10 @@ fn Cluster.is_quiet(self, input: Feed) -> Bool {
 }
 
 fn Cluster.tick(edit self, statuses: Definition, input: Feed) {
+  proved require input.arrivals == @arrivals
+
   while @schedule.start_next(@now) is some(outage) {
-    if outage.kind is :crash { @regions[outage.region].crash() }
+    if outage.kind is :crash { @crash(outage.region) }
   }
 
   @run_carriers(input)
@@ -148,16 +207,27 @@ fn plan_outages(input: Feed, faults: Faults) -> List<Outage> {
 }
 
 pub fn run(statuses: Definition, input: Feed, faults: Faults) -> Run {
+  require every arrival in input.arrivals { arrival.region < input.regions.all.size }
+
+  // Whatever goes wrong, every region ends with the merge of all the receipts.
+  claim result.ledgers.size == input.regions.all.size
+  claim every held in result.ledgers {
+    held.is_merge_of(statuses.order, input.arrivals.map(arrival => arrival.receipt))
+  }
+
   order = Frozen.of(statuses.order)
   count = input.regions.all.size
   var cluster = Cluster {
     regions: List.filled_by(count, id => Region.new(order, id, count)),
     network: Network.new<Packet>(random.stream(faults.seed, 0), faults.loss, faults.repeats),
     schedule: Schedule.new(plan_outages(input, faults), count),
+    order: proof_only(statuses.order),
+    arrivals: proof_only(input.arrivals),
   }
 
   while not cluster.is_quiet(input) { cluster.tick(statuses, input) }
 
+  proof agreement.quiet_regions_agree(statuses.order, input.arrivals, cluster.regions)
   Run {
     ledgers: cluster.regions.map(each => each.merged),
     changes: cluster.changes,

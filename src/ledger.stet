@@ -92,6 +92,19 @@ pub proof fn is_merge_of_covered(order: Order, merged: Ledger, kept: [Receipt], 
   claim merged.is_merge_of(order, given)
 }
 
+// A ledger that covers some receipts also covers any other that their merge does.
+pub proof fn covers_what_follows(
+  order: Order,
+  holder: Ledger,
+  merged: Ledger,
+  receipts: [Receipt],
+  other: Receipt,
+) {
+  require merged.is_merge_of(order, receipts) and merged.covers(order, other)
+  require every receipt in receipts { holder.covers(order, receipt) }
+  claim holder.covers(order, other)
+}
+
 pub spec fn are_same_receipts(xs: [Receipt], ys: [Receipt]) -> Bool {
   (every receipt in xs { ys.has(receipt) }) and every receipt in ys { xs.has(receipt) }
 }

@@ -25,7 +25,13 @@ pub type Network<P> {
   pub readonly traffic: Traffic = Traffic {},
 }
 
+pub spec fn Network.carries(self, packet: P) -> Bool {
+  any each in @in_flight.items() { identical(each.packet, packet) }
+}
+
 pub fn Network.new<P>(rng: random.Rng, loss: LossPercent, repeats: Percent) -> Network<P> {
+  claim every packet: P { not result.carries(packet) }
+
   Network { rng, loss, repeats, in_flight: Heap() }
 }
 
@@ -38,6 +44,11 @@ fn Network.launch(edit self, now: Int, take packet: P) {
 }
 
 pub fn Network.send<P: Copy>(edit self, now: Int, take packet: P) {
+  // The network never alters a packet, or makes one up.
+  claim every other: P {
+    if @carries(other) { (old self).carries(other) or identical(other, old packet) }
+  }
+
   @traffic.sent += 1
   if @happens(@loss) {
     @traffic.lost += 1
@@ -54,6 +65,11 @@ pub fn Network.send<P: Copy>(edit self, now: Int, take packet: P) {
 
 // Returns a packet that's due by now, earliest first.
 pub fn Network.next_due(edit self, now: Int) -> P? {
+  claim if result is some(packet) { (old self).carries(packet) }
+  claim every packet: P {
+    if @carries(packet) { (old self).carries(packet) }
+  }
+
   if (try @in_flight.peek()).due > now { return none }
   first = try @in_flight.pop(comes_first)
   first.packet

@@ -17,12 +17,12 @@ pub type Ack = to_carrier(arrival: Size) | to_peer(peer: RegionId, journal_end: 
 pub data Batch { receipts: List<Receipt>, ack: Ack }
 
 pub type Region {
-  id: RegionId,
-  order: Frozen<Order>,
+  pub readonly id: RegionId,
+  pub readonly order: Frozen<Order>,
 
   // These two are on disk. `confirmed` says how much of the journal each region has saved.
   pub readonly journal: List<Receipt> = [],
-  confirmed: List<Size>,
+  pub readonly confirmed: List<Size>,
 
   // These two are in memory.
   pub readonly merged: Ledger = Ledger.new(),
@@ -128,7 +128,7 @@ pub fn Region.is_passed_on(self) -> Bool {
 }
 
 // An offer starts where the peer's acknowledgments had reached, so each one vouches for the whole
-// journal up to its end. That makes a late or repeated one harmless.
+// journal up to its end. That makes a late or repeated one harmless. See agreement.stet.
 pub fn Region.confirm(edit self, peer: RegionId, journal_end: Size) {
   claim @confirmed == (old @confirmed).with_item_at(peer, max((old @confirmed)[peer], journal_end))
   claim identical(self, Region { ..old self, confirmed: @confirmed })
