@@ -1,3 +1,5 @@
+import ./sketches { ModelStatus, Sketch }
+
 fn refusal(text: Str) -> Text? {
   _ = parse(text) catch Refused(refused) { return refused.message }
   none
@@ -57,4 +59,57 @@ test "damaged text is read or rejected, and never causes a panic" (position: u16
   at = Int(position) % bytes.size
   if byte is some(new) { bytes[at] = new } else { bytes.truncate(at) }
   _ = parse(bytes.utf8_lossy()) catch _ { return }
+}
+
+test "a definition has just the names, steps and meanings that were written" (sketch: Sketch) {
+  model = sketch.usable()
+  parsed = parse(model.text)
+  expect parsed.names.all == model.statuses.map(status => status.name)
+  for a, first in model.statuses {
+    expect parsed.meaning(a) == first.meaning()
+    for meaning in Outcome.all {
+      expect parsed.means(a, meaning) == (meaning == first.meaning())
+    }
+
+    for b, second in model.statuses {
+      expect parsed.order.covers(a, b) == first.covers(second)
+      expect parsed.order.combine(a, b) == model.combine(a, b)
+    }
+  }
+}
+
+// The ways to word a refusal of the first bad pair. Any two of its lowest covers are true rivals.
+fn model_refusals(statuses: [ModelStatus]) -> List<Text> {
+  for at, a in statuses {
+    for b in statuses[at + 1..] {
+      over = statuses.filter(status => status.covers(a) and status.covers(b))
+      lowest = over.filter(status => not over.any(other => status.supersedes(other)))
+      if lowest.size == 1 { continue }
+      start = "{a.name} and {b.name} have no single combination"
+      if lowest.is_empty() { return ["{start}: no status covers both"] }
+      return lowest.flat_map(one => lowest.filter(other => other != one).map(other => {
+        "{start}: {one.name} and {other.name} cover both, and neither is below the other"
+      }))
+    }
+  }
+
+  []
+}
+
+fn expect_true_refusal(sketch: Sketch) -> ignorable Text? {
+  model = sketch.unchecked()
+  allowed = model_refusals(model.statuses)
+  given = refusal(model.text)
+  expect if given is some(message) { allowed.has(message) } else { allowed.is_empty() }
+  given
+}
+
+test "a refusal names the first bad pair, and a true reason" (sketch: Sketch) {
+  expect_true_refusal(sketch)
+}
+
+test "rivals are named, however the definition is written" (seed: Int) {
+  given =
+    expect_true_refusal(Sketch { first: 0b0001, more: [0b0010, 0b0111, 0b1011, 0b1111], seed })
+  expect given is some(message) and message.ends_with("neither is below the other")
 }
