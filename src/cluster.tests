@@ -1,6 +1,7 @@
 import ./feed { Arrival }
-import ./ledger { Receipt }
+import ./ledger { Message, Receipt }
 import ./samples { Few, Sample }
+import ./sketches { Model, Sketch }
 
 type RegionCount = Int where 1 <= it <= 4
 type OutageCount = u16 where it <= 12
@@ -18,9 +19,20 @@ fn feed_of(region_count: RegionCount, receipts: [(u8, Receipt)]) -> Feed {
   input
 }
 
-// Replays the histories. In each region a slot's status only rises, a message is delivered just
-// when all of its parts are, and the history ends where the ledger does.
-fn expect_sound_histories(statuses: Definition, ran: Run) {
+// A message's outcome, from the statuses that a history has shown so far.
+fn model_outcome(meanings: [Outcome], shown: Map<Slot, Status>, message: Message) -> Outcome {
+  var parts = List.filled(message.parts, Outcome.pending)
+  for slot in shown.keys().filter(slot => slot.message == message).sorted_by(slot => slot.attempt) {
+    if parts[slot.part - 1] != :delivered { parts[slot.part - 1] = meanings[shown[slot]] }
+  }
+
+  if parts.all(part => part == :delivered) { return :delivered }
+  if parts.has(:failed) { :failed } else { :pending }
+}
+
+// Replays the histories. In each region a slot's status only rises, each arrow has the outcome of
+// the statuses so far, and the history ends where the ledger does.
+fn expect_sound_histories(statuses: Definition, meanings: [Outcome], ran: Run) {
   for id, final in ran.ledgers {
     var shown = Map<Slot, Status>()
     for change in ran.changes.filter(change => change.region == id) {
@@ -29,16 +41,7 @@ fn expect_sound_histories(statuses: Definition, ran: Run) {
       }
 
       shown[change.slot] = change.status
-      message = change.slot.message
-      arrived = shown.filter_map((slot, status) => {
-        if slot.message == message and statuses.name(status) is "delivered" | "read" {
-          slot.part
-        } else {
-          none
-        }
-      })
-
-      expect (change.outcome == :delivered) == (Set.of(arrived).size == message.parts)
+      expect change.outcome == model_outcome(meanings, shown, change.slot.message)
     }
 
     expect shown.size == final.messages.values().sum(parts => parts.values().sum(each => each.size))
@@ -47,11 +50,19 @@ fn expect_sound_histories(statuses: Definition, ran: Run) {
 }
 
 fn expect_agreement(input: Feed, faults: Faults) -> ignorable Run {
-  statuses = samples.statuses()
+  expect_agreement_by(samples.statuses(), samples.meanings, input, faults)
+}
+
+fn expect_agreement_by(
+  statuses: Definition,
+  meanings: [Outcome],
+  input: Feed,
+  faults: Faults,
+) -> Run {
   ran = run(statuses, input, faults)
   expect ran.ledgers
     == List.filled(input.regions.all.size, Ledger.of(statuses.order, input.receipts()))
-  expect_sound_histories(statuses, ran)
+  expect_sound_histories(statuses, meanings, ran)
   for crash in ran.outages.filter(outage => outage.kind == :crash) {
     expect not ran.changes.any(
       change => change.region == crash.region and crash.start <= change.time < crash.end
@@ -80,6 +91,92 @@ test "whatever goes wrong, every region ends with the merge of all the receipts"
 ) {
   input = feed_of(region_count, drawn.map(((to, sample)) => (to, sample.receipt())))
   expect_agreement(input, Faults { seed, loss, repeats, crashes, partitions })
+}
+
+// Each status in a history is a combination of receipts for its slot, and the last is of them all.
+fn expect_only_what_was_sent(model: Model, receipts: [Receipt], ran: Run) {
+  for change in ran.changes {
+    shown = model.statuses[change.status]
+    var facts: Int? = none
+    for receipt in receipts.filter(receipt => receipt.slot == change.slot) {
+      sent = model.statuses[receipt.status]
+      if shown.covers(sent) { facts = (facts else 0) | sent.facts }
+    }
+
+    expect facts == shown.facts
+  }
+
+  for receipt in receipts {
+    expect ran.ledgers.all(final => {
+      final.status(receipt.slot) is some(held)
+        and model.statuses[held].covers(model.statuses[receipt.status])
+    })
+  }
+}
+
+data Drawn { region: u8, parts: Few, part: Few, attempt: Few, status: u8 }
+
+fn Drawn.receipt(self, model: Model) -> Receipt {
+  slot = Slot { message: samples.message(@parts), part: min(@part, @parts), attempt: @attempt }
+  Receipt { slot, status: Int(@status) % model.statuses.size }
+}
+
+fn expect_model_agrees(model: Model, region_count: RegionCount, drawn: [Drawn], faults: Faults) {
+  meanings = model.statuses.map(status => status.meaning())
+  input = feed_of(region_count, drawn.map(each => (each.region, each.receipt(model))))
+  ran = expect_agreement_by(definition.parse(model.text), meanings, input, faults)
+  expect_only_what_was_sent(model, input.receipts(), ran)
+}
+
+test "by any definition, the regions agree and their histories are true" (
+  sketch: Sketch,
+  region_count: RegionCount,
+  drawn: List<Drawn>,
+  seed: Int,
+  loss: Loss,
+  repeats: Percent,
+  crashes: OutageCount,
+  partitions: OutageCount,
+) {
+  faults = Faults { seed, loss, repeats, crashes, partitions }
+  expect_model_agrees(sketch.usable(), region_count, drawn, faults)
+}
+
+// Generated lists are mostly short, so few of their receipts meet in a slot.
+test "by a wide definition, the regions agree on many contradictory receipts" (seed: Int) {
+  var rng = random.new(seed)
+  drawn = List.filled_by(40, at => Drawn {
+    region: u8(at),
+    parts: rng.between(1, 3),
+    part: rng.between(1, 3),
+    attempt: rng.between(1, 3),
+    status: u8(rng.below(256)),
+  })
+
+  faults = Faults { seed, loss: 30, repeats: 30, crashes: 4, partitions: 2 }
+  expect_model_agrees(Sketch { first: 1, more: [2, 4, 8], seed }.usable(), 3, drawn, faults)
+}
+
+test "a history's arrows tell failed from pending, as retries begin and end" {
+  steps: List<(Few, samples.Word)> = [
+    (1, :sent),
+    (1, :failed),
+    (2, :sent),
+    (2, :failed),
+    (3, :delivered),
+    (3, :failed),
+  ]
+
+  // Each is repeated for a while, so that it arrives before the next is sent.
+  input = feed_of(
+    1,
+    steps.flat_map(
+      ((attempt, word)) => List.filled(20, (u8(0), samples.receipt(1, 1, attempt, word)))
+    ),
+  )
+  ran = expect_agreement(input, Faults { seed: 1, loss: 0, repeats: 0, crashes: 0, partitions: 0 })
+  expect ran.changes.map(change => change.outcome)
+    == [:pending, :failed, :pending, :failed, :delivered, :pending]
 }
 
 test "crashes in the middle of a long stream lose no receipt" {

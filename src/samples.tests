@@ -1,5 +1,5 @@
 // A definition and receipts for tests. There are few of each thing, so generated ones often clash.
-import ./definition { Definition }
+import ./definition { Definition, Outcome }
 import ./ledger { Message, Number, Receipt, Slot }
 
 pub type Word = sent | failed | delivered | read | disputed
@@ -12,6 +12,8 @@ pub const disputes = """
   disputed supersedes failed read
   read means delivered
   """
+
+pub const meanings: List<Outcome> = [:pending, :failed, :delivered, :delivered, :pending]
 
 pub fn statuses() -> Definition {
   definition.parse(disputes) catch _ { panic("it's valid") }
