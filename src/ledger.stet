@@ -123,7 +123,7 @@ pub proof fn order_and_repeats_are_ignored(
   }
 }
 
-proof fn has_one_merge(
+pub proof fn has_one_merge(
   order: Order,
   slot: Slot,
   a: Status?,
