@@ -30,6 +30,7 @@ type Draft { names: Names, steps: List<Step> = [], meanings: Map<Status, Outcome
 
 fn Draft.read(edit self, line: Line) {
   match line.words {
+    [] => {}
     ["statuses:", _, ..] => for name in line.words[1..] { @names.declare(line, name) }
     [name, "supersedes", _, ..] => {
       higher = @names.find(line, name)
@@ -72,7 +73,7 @@ fn explain_pair(names: [Text], pair: BadPair) -> Text {
 
 pub fn parse(text: Str) -> Definition {
   var draft = Draft { names: Names.new("status") }
-  lines.each_line(text, line => draft.read(line))
+  for index, source in lines.split(text) { draft.read(Line.of(index + 1, source)) }
   names = draft.names.all
   if names.is_empty() {
     fail Mistake { line_number: none, message: "no statuses are declared" }

@@ -35,6 +35,7 @@ fn parse_slot(line: Line, id: Str, fraction: Str, attempt: Str) -> Slot {
 
 fn Feed.read(edit self, statuses: Definition, line: Line) {
   match line.words {
+    [] => {}
     ["regions:", _, ..] => for name in line.words[1..] { @regions.declare(line, name) }
     [region_name, id, fraction, attempt, status_name] => {
       region = @regions.find(line, region_name)
@@ -56,7 +57,7 @@ fn Feed.read(edit self, statuses: Definition, line: Line) {
 
 pub fn parse(statuses: Definition, text: Str) -> Feed {
   var feed = Feed { regions: Names.new("region") }
-  lines.each_line(text, line => feed.read(statuses, line))
+  for index, source in lines.split(text) { feed.read(statuses, Line.of(index + 1, source)) }
   if feed.regions.all.is_empty() {
     fail Mistake { line_number: none, message: "no regions are declared" }
   }

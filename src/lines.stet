@@ -9,36 +9,61 @@ pub fn Line.mistake(self, take message: Text) -> Mistake {
   Mistake { line_number: @number, message }
 }
 
-// Passes on each line that has words. A word that begins with # starts a comment.
-pub fn each_line(text: Str, handle: fn(Line) fails Mistake) {
-  for index, source in text.trim_prefix("\u{feff}").lines() {
-    var line = Line { number: index + 1, words: [] }
-    for word in source.words() {
-      if word.starts_with("#") { break }
+// The words of a line, up to the first that begins with #, which starts a comment.
+pub spec fn words_of(source: [u8]) -> List<List<u8>> {
+  words = source.word_list()
+  words[..words.find_where(word => word.starts_with("#")) else words.size]
+}
 
-      // Names are printed as they are, so none may be able to control a terminal.
-      if word.char_list().any(c => c.is_unsafe_to_print()) {
-        fail line.mistake("a word has a control character in it")
-      }
+pub spec fn Line.spells(self, words: [List<u8>]) -> Bool {
+  @words.size == words.size and every at in 0..words.size { @words[at].bytes == words[at] }
+}
 
-      line.words.push(word)
+pub fn split(text: Str) -> List<Str> { text.trim_prefix("\u{feff}").lines() }
+
+pub fn Line.of(number: Int, source: Str) -> Line {
+  claim if succeeds { result.spells(words_of(source)) }
+
+  var line = Line { number, words: [] }
+  spec all = source.bytes.word_list()
+  for word in source.words() {
+    invariant line.words.size <= all.size and _rest.remaining() == all[line.words.size..]
+    invariant every at in 0..line.words.size {
+      line.words[at].bytes == all[at] and not all[at].starts_with("#")
     }
 
-    if not line.words.is_empty() { handle(line) }
+    if word.starts_with("#") { break }
+
+    // Names are printed as they are, so none may be able to control a terminal.
+    if word.char_list().any(c => c.is_unsafe_to_print()) {
+      fail line.mistake("a word has a control character in it")
+    }
+
+    line.words.push(word)
   }
+
+  line
 }
 
 // Names that a file declares. The rest of the program refers to each by its position.
 pub type Names { kind: Text, pub readonly all: List<Text> = [], positions: Map<Text, Size> = Map() }
+  claim every at, name in @all { @positions.get(name) == at }
+  claim every name, at in @positions { at < @all.size and @all[at] == name }
 
 pub fn Names.new(take kind: Text) -> Names { Names { kind } }
 
 pub fn Names.declare(edit self, line: Line, name: Str) {
+  claim fails == (old @all).has(name)
+  claim if succeeds { @all == old @all + [name] }
+
   if @positions.has(name) { fail line.mistake("the {@kind} {name} is declared twice") }
   @positions[name] = @all.size
   @all.push(name)
 }
 
 pub fn Names.find(self, line: Line, name: Str) -> Size {
+  claim succeeds == @all.has(name)
+  claim if succeeds { result < @all.size and @all[result] == name }
+
   @positions.get(name) else fail line.mistake("the {@kind} {name} hasn't been declared")
 }
