@@ -2,6 +2,7 @@
 import ./lines { Line, Mistake, Names }
 import ./order { BadPair, Order }
 import ./ranking { Circle, Ranking, Status, Step }
+import ./wording
 
 // What a status means for an attempt, and what becomes of a part or a message.
 pub type Outcome = pending | failed | delivered
@@ -27,27 +28,114 @@ pub fn Definition.can_deliver(self) -> Bool { @meanings.has(:delivered) }
 
 // The file's statements, before they're checked against each other.
 type Draft { names: Names, steps: List<Step> = [], meanings: Map<Status, Outcome> = Map() }
+  claim every step in @steps {
+    step.higher < @names.all.size and step.lower < @names.all.size
+  }
+  claim every status, _ in @meanings { status < @names.all.size }
 
-fn Draft.read(edit self, line: Line) {
+spec fn Draft.has_step(self, high: Str, low: Str) -> Bool {
+  wording.has_step(@names.all, @steps, high, low)
+}
+
+spec fn Draft.has_meaning(self, name: Str, meaning: Outcome) -> Bool {
+  any status, each in @names.all { each == name and @meanings.get(status) == meaning }
+}
+
+fn Draft.declare(edit self, line: Line, names: [Text]) {
+  claim if succeeds { @names.all == old @names.all + names }
+
+  for at, name in names {
+    invariant @names.all == old @names.all + names[..at]
+
+    @names.declare(line, name)
+  }
+}
+
+fn Draft.add_steps(edit self, line: Line, name: Str, below: [Text]) {
+  claim if succeeds {
+    every high: Text, low: Text {
+      @has_step(high, low) == ((old self).has_step(high, low) or (high == name and below.has(low)))
+    }
+  }
+
+  higher = @names.find(line, name)
+  for at, lower in below {
+    invariant every high: Text, low: Text {
+      @has_step(high, low)
+        == ((old self).has_step(high, low) or (high == name and below[..at].has(low)))
+    }
+
+    @steps.push(Step { higher, lower: @names.find(line, lower) })
+  }
+}
+
+fn Draft.add_meaning(edit self, line: Line, name: Str, word: Str) {
+  claim if succeeds {
+    every other: Text, stated: Outcome {
+      @has_meaning(other, stated)
+        == ((old self).has_meaning(other, stated) or (other == name and stated.name == word))
+    }
+  }
+
+  status = @names.find(line, name)
+  meaning =
+    Outcome.from_name(word) else fail line.mistake("a status means delivered, failed or pending")
+  if @meanings.has(status) { fail line.mistake("{name} already has a meaning") }
+  @meanings[status] = meaning
+}
+
+// Adds all that the line says, and nothing else.
+fn Draft.read(edit self, number: Int, source: Str) {
+  claim if succeeds {
+    (old @names.all).is_prefix_of(@names.all)
+      and lines.spell(@names.all[old @names.all.size..], wording.declared_by(source))
+  }
+
+  claim if succeeds {
+    every high: Text, low: Text {
+      @has_step(high, low)
+        == ((old self).has_step(high, low) or wording.line_says(source, high, "supersedes", low))
+    }
+  }
+
+  claim if succeeds {
+    every subject: Text, meaning: Outcome {
+      @has_meaning(subject, meaning)
+        == ((old self).has_meaning(subject, meaning)
+          or wording.line_says(source, subject, "means", meaning.name))
+    }
+  }
+
+  line = Line.of(number, source)
   match line.words {
     [] => {}
-    ["statuses:", _, ..] => for name in line.words[1..] { @names.declare(line, name) }
-    [name, "supersedes", _, ..] => {
-      higher = @names.find(line, name)
-      for lower in line.words[2..] {
-        @steps.push(Step { higher, lower: @names.find(line, lower) })
-      }
-    }
-    [name, "means", word] => {
-      status = @names.find(line, name)
-      meaning = Outcome.from_name(word)
-        else fail line.mistake("a status means delivered, failed or pending")
-      if @meanings.has(status) { fail line.mistake("{name} already has a meaning") }
-      @meanings[status] = meaning
-    }
+    ["statuses:", _, ..] => @declare(line, line.words[1..])
+    [name, "supersedes", _, ..] => @add_steps(line, name, line.words[2..])
+    [name, "means", word] => @add_meaning(line, name, word)
     else =>
       fail line.mistake("expected `statuses: A B ...`, `A supersedes B ...` or `A means OUTCOME`")
   }
+}
+
+spec fn Draft.is_read_from(self, file: [Str]) -> Bool {
+  wording.are_its_names(file, @names.all)
+    and wording.are_its_steps(file, @names.all, @steps)
+    and every name: Text, meaning: Outcome {
+      @has_meaning(name, meaning) == wording.says(file, name, "means", meaning.name)
+    }
+}
+
+fn Draft.of(file: [Str]) -> Draft {
+  claim if succeeds { result.is_read_from(file) }
+
+  var draft = Draft { names: Names.new("status") }
+  for index, source in file {
+    invariant draft.is_read_from(file[..index])
+
+    draft.read(index + 1, source)
+  }
+
+  draft
 }
 
 // Unless the file says otherwise, the statuses called delivered and failed mean just that.
@@ -71,9 +159,39 @@ fn explain_pair(names: [Text], pair: BadPair) -> Text {
   "{names[pair.first]} and {names[pair.second]} have no single combination: {why}"
 }
 
-pub fn parse(text: Str) -> Definition {
-  var draft = Draft { names: Names.new("status") }
-  for index, source in lines.split(text) { draft.read(Line.of(index + 1, source)) }
+// True if the file gives the name that meaning, or gives it none and that's its default.
+spec fn is_meant(file: [Str], name: Str, meaning: Outcome) -> Bool {
+  if any stated: Outcome { wording.says(file, name, "means", stated.name) } {
+    return wording.says(file, name, "means", meaning.name)
+  }
+
+  (meaning == :delivered) == (name == "delivered") and (meaning == :failed) == (name == "failed")
+}
+
+pub fn parse(text: Str) -> Definition { parse_lines(lines.split(text)) }
+
+fn parse_lines(file: [Str]) -> Definition {
+  // An accepted definition has the names, the order and the meanings that the user wrote.
+  claim if succeeds {
+    wording.are_its_names(file, result.names.all) and result.order.count() == result.names.all.size
+  }
+
+  claim if succeeds {
+    any steps: List<Step> {
+      wording.are_its_steps(file, result.names.all, steps)
+        and result.order.ranking.follows_from(steps)
+    }
+  }
+
+  claim if succeeds {
+    every status, name in result.names.all {
+      every meaning: Outcome {
+        result.means(status, meaning) == is_meant(file, name, meaning)
+      }
+    }
+  }
+
+  draft = Draft.of(file)
   names = draft.names.all
   if names.is_empty() {
     fail Mistake { line_number: none, message: "no statuses are declared" }

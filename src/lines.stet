@@ -15,14 +15,14 @@ pub spec fn words_of(source: [u8]) -> List<List<u8>> {
   words[..words.find_where(word => word.starts_with("#")) else words.size]
 }
 
-pub spec fn Line.spells(self, words: [List<u8>]) -> Bool {
-  @words.size == words.size and every at in 0..words.size { @words[at].bytes == words[at] }
+pub spec fn spell(texts: [Text], words: [List<u8>]) -> Bool {
+  texts.size == words.size and every at in 0..words.size { texts[at].bytes == words[at] }
 }
 
 pub fn split(text: Str) -> List<Str> { text.trim_prefix("\u{feff}").lines() }
 
 pub fn Line.of(number: Int, source: Str) -> Line {
-  claim if succeeds { result.spells(words_of(source)) }
+  claim if succeeds { spell(result.words, words_of(source)) }
 
   var line = Line { number, words: [] }
   spec all = source.bytes.word_list()
