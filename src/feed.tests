@@ -1,4 +1,4 @@
-import ./samples { receipt }
+import ./samples { Few, Word, receipt }
 
 fn mistake(text: Str) -> Text? {
   _ = parse(samples.statuses(), text) catch found {
@@ -17,6 +17,30 @@ test "receipts keep their order, and each has its region" {
   ]
 }
 
+data Written { region: Few, message: Few, part: Number, attempt: Number, word: Word }
+
+test "any receipts are read just as they were written" (written: List<Written>) {
+  regions: List<Text> = ["eu", "EU", "1"]
+  messages = [
+    Message { id: "m", parts: 1 },
+    Message { id: "M", parts: 12 },
+    Message { id: "é#1/2", parts: Int.max_value() },
+  ]
+  var text = "regions: eu EU\nregions: 1\n", expected = List<Arrival>()
+  for line in written {
+    message = messages[line.message - 1]
+    slot = Slot { message, part: min(line.part, message.parts), attempt: line.attempt }
+    region = line.region - 1
+    text.add("{regions[region]} {message.id} {slot.part}/{message.parts} ")
+    text.add("{slot.attempt} {line.word}\n")
+    expected.push(Arrival { region, receipt: Receipt { slot, status: Int(line.word) } })
+  }
+
+  feed = parse(samples.statuses(), text)
+  expect feed.regions.all == regions and feed.arrivals == expected
+  expect feed.receipts() == expected.map(arrival => arrival.receipt)
+}
+
 test "a mistake names its line" {
   expect mistake("") == "0: no regions are declared"
   expect mistake("regions: eu eu") == "1: the region eu is declared twice"
@@ -32,6 +56,7 @@ test "a mistake names its line" {
     ("eu m 1/2 -1 sent", "the attempt has to be a whole number, from 1 up"),
     ("eu m 3/2 1 sent", "there's no part 3 in a message of 2"),
     ("eu m 1/1 1 delivered", "an earlier line gives m 2 parts"),
+    ("eu m 1/3 1 delivered", "an earlier line gives m 2 parts"),
     ("eu m 1/2 sent", "expected `regions: A B ...` or `REGION MESSAGE PART/PARTS ATTEMPT STATUS`"),
   ] {
     expect mistake("regions: eu\neu m 1/2 1 sent\n{line}") == "3: {message}"
