@@ -222,3 +222,39 @@ test "a seed repeats its run, and another gives other histories" {
   expect expect_agreement(distinct_receipts(9), Faults { ..faults, seed: 2 }).changes
     != first.changes
 }
+
+// Two regions, of which the first has a receipt waiting when its outage starts. It's now 2 ms.
+fn cluster_in(kind: Kind) -> Cluster {
+  statuses = samples.statuses()
+  input = feed_of(2, [(0, samples.receipt(1, 1, 1, :sent))])
+  var cluster = Cluster {
+    regions: List.filled_by(2, id => Region.new(Frozen.of(statuses.order), id, 2)),
+    network: Network.new<Packet>(random.new(1), 0, 0),
+    schedule: Schedule.new([Outage { kind, region: 0, start: 1, end: 50 }], 2),
+    now: 1,
+    order: proof_only(statuses.order),
+    arrivals: proof_only(input.arrivals),
+  }
+
+  cluster.deliver(:batch(0, Batch { receipts: input.receipts(), ack: :to_carrier(0) }))
+  cluster.tick(statuses, input)
+  cluster
+}
+
+// The regions would agree just as well if the outages did nothing, so this looks at them directly.
+test "a crash loses what wasn't saved, and a partition stops packets between regions both ways" {
+  down = cluster_in(:crash)
+  cut_off = cluster_in(:partition)
+  expect down.regions[0].inbox.is_empty() and cut_off.regions[0].inbox.size == 1
+
+  from_carrier = Packet.batch(0, Batch { receipts: [], ack: :to_carrier(0) })
+  expect not down.can_arrive(from_carrier) and cut_off.can_arrive(from_carrier)
+  expect cut_off.can_arrive(:ack(0, :to_carrier(0)))
+
+  (from, to) = each((0, 1), (1, 0))
+  packet = each(
+    Packet.batch(to, Batch { receipts: [], ack: :to_peer(from, 0) }),
+    Packet.ack(from, :to_peer(to, 0)),
+  )
+  expect not cut_off.can_arrive(packet) and down.can_arrive(packet) == (to == 1)
+}
