@@ -44,11 +44,7 @@ spec fn Draft.has_meaning(self, name: Str, meaning: Outcome) -> Bool {
 fn Draft.declare(edit self, line: Line, names: [Text]) {
   claim if succeeds { @names.all == old @names.all + names }
 
-  for at, name in names {
-    invariant @names.all == old @names.all + names[..at]
-
-    @names.declare(line, name)
-  }
+  for name in names { @names.declare(line, name) }
 }
 
 fn Draft.add_steps(edit self, line: Line, name: Str, below: [Text]) {

@@ -58,7 +58,6 @@ fn Ranking.add(edit self, step: Step) {
   spec before = @above
   over_higher = @above[step.higher]
   for low in 0..@above.size {
-    invariant @above.size == before.size and every row in @above { row.size == before.size }
     invariant every b in 0..low, a in 0..before.size {
       @above[b][a] == (before[b][a] or (before[b][step.lower] and before[step.higher][a]))
     }

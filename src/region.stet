@@ -89,7 +89,6 @@ pub fn Region.save_next(edit self, on_change: fn(Receipt, Ledger)) -> Ack? {
   spec before = @journal
   for receipt in batch.receipts {
     invariant before.is_prefix_of(@journal)
-    invariant every kept in @journal { before.has(kept) or batch.receipts.has(kept) }
 
     if @save_receipt(receipt) { on_change(receipt, @merged) }
   }

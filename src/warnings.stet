@@ -60,6 +60,8 @@ fn find_retraction(statuses: Definition) -> (Status, Status)? {
     if retracts(statuses, held, later) { result is not none }
   } by {
     both = statuses.order.combine(held, later)
+
+    // Even if `later` doesn't supersede `held`, their combination does, so the search finds that.
     prove both < statuses.order.count() and statuses.order.covers(both, held)
   }
 
