@@ -45,6 +45,8 @@ test "a refusal names the pair" {
 
 test "a mistake names its line" {
   expect mistake("# nothing") == "0: no statuses are declared"
+  expect mistake("statuses: statuses:\nstatuses: means failed")
+    == "1: a status can't be called statuses:"
   expect mistake("statuses: a a") == "1: the status a is declared twice"
   expect mistake("statuses: a\n\na supersedes b") == "3: the status b hasn't been declared"
   expect mistake("statuses: a\na means lost") == "2: a status means delivered, failed or pending"

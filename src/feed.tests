@@ -44,6 +44,8 @@ test "any receipts are read just as they were written" (written: List<Written>) 
 test "a mistake names its line" {
   expect mistake("") == "0: no regions are declared"
   expect mistake("regions: eu eu") == "1: the region eu is declared twice"
+  expect mistake("regions: regions:\nregions: m 1/1 1 sent")
+    == "1: a region can't be called regions:"
   for (line, message) in [
     ("us m 1/2 1 sent", "the region us hasn't been declared"),
     ("eu m 1/2 1 lost", "the status lost hasn't been declared"),
