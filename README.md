@@ -47,22 +47,44 @@ crash loses what wasn't saved, and the region starts again from its journal. The
 and each save is all or nothing.
 
 ## What's proved
-- The order has each "supersedes" that you gave, and only what follows from them. A circle that's
-  reported is really there.
-- In an accepted order, every pair combines into its single least cover. A pair that's refused for
-  lacking one really has none.
+**Definitions**
+- An accepted definition has the names and the meanings that its lines give. Its order has each
+  "supersedes" that you wrote, and only what follows from them. That a well-formed, usable file is
+  accepted at all is only tested, as is splitting it into lines.
+- In an accepted order, every pair combines into its single least cover.
+- A pair that's refused has no least cover, and is the first such pair. Its reason is true: nothing
+  covers both, or else the two rivals each do, with nothing below either that does. A step that's
+  refused is the first to close a circle. These proofs start from the list of steps and stop at the
+  statuses' positions, so the names in a refusal are only tested.
+- A definition gets one warning for each risk that it has: that nothing means delivered, that two
+  non-deliveries combine into a delivery, and that a delivery can be taken back. The pair that's
+  found for a warning really does that. The warning's words are only tested.
+
+**Merging**
 - The same receipts give each attempt the same status, and each message the same outcome, in any
   order and with any repeats.
 - A message is delivered exactly when each of its parts has an attempt whose merged status means
   delivered, and so never while a part has had no receipt. Failed and pending follow the rule above.
-- A region's statuses are always the merge of its journal. A save gives an acknowledgment only for a
-  batch that's now wholly held, and loses nothing that was. A crash changes no status.
+- Unless two non-deliveries can combine into a delivery, each part of a delivered message has a
+  receipt that itself means delivered.
+
+**Regions**, whatever is lost, repeated or delayed, and whichever of them crash
+- A region's statuses are always the merge of its journal, which has only receipts from the input.
+  A save loses nothing, and adds nothing but what's in its batch. A crash changes no status.
+- A region offers a peer the next piece of its journal exactly when some of it is unacknowledged.
+- Every acknowledgment is true, and stays true: its sender's statuses cover the carrier's receipt,
+  or the peer's whole journal up to the end that it names.
+- If a run ends, every region has the merge of all the receipts (src/agreement.stet says why).
+  That it does end, and without a panic, is only tested.
 
 ## What's only tested, or checked at run time
-- That all regions end with the merge of all the receipts, and so that none is lost between them, is
-  tested with generated receipts and faults. `simulate` checks it on every run, and panics if not.
-- Reading the two files (including what each status means), the two rivals that a refusal names, the
-  warnings, the histories and all printing are tested.
+- Generated definitions of up to 16 statuses (src/sketches.tests) are compared with a model, for
+  what's accepted, the words of a pair's refusal and of each warning, and the table that `check` prints.
+- Histories are tested with generated definitions, receipts and faults. Each status rises and is a
+  combination of receipts that were sent, and each arrow is right for the statuses so far.
+- Reading the receipts file is tested on generated ones. Mistakes in either file, the words for a
+  circle, the other printing, and that the simulated faults really happen are tested on examples.
+- `simulate` also checks on every run that the regions agree, and panics if not.
 
 A million receipts in three regions take about 4 s and 1 GB to simulate. The time grows with the
 square of the number of regions, and of one message's parts: 10,000 parts take about 4 s too.
