@@ -98,6 +98,26 @@ test "a mistake among the receipts exits with 2, and nothing is merged" with sce
   })
 }
 
+test "receipts after a stray line break aren't lost in a comment" with scenarios {
+  with_tool(() => {
+    write_file("in", "regions: eu\neu a 1/1 1 failed  # at first\reu a 1/1 1 delivered\n")
+    expect run_command("merge chain in") == CommandResult {
+      exit_code: 2,
+      stderr: "receipts: in:2: a line has to end with LF or CR LF\n",
+    }
+  })
+}
+
+test "a definition isn't accepted because a stray line break hides its circle" with scenarios {
+  with_tool(() => {
+    write_file("circle", "{chain}  # late\rsent supersedes delivered\n")
+    expect run_command("check circle") == CommandResult {
+      exit_code: 2,
+      stderr: "receipts: circle:3: a line has to end with LF or CR LF\n",
+    }
+  })
+}
+
 const two_parts = """
   regions: eu us
   eu a 1/2 1 delivered
