@@ -29,6 +29,8 @@
 - A name is any word with no control characters, and its case matters. It has to be declared, once,
   before it's used. A word that begins with # starts a comment. A status can't be called
   `statuses:`, nor a region `regions:`, since its lines would be read as declarations.
+- A line ends with LF or CR LF. Any other line break inside one, such as a bare CR, is a mistake,
+  even in a comment.
 - Parts and attempts count from 1, and attempts may skip numbers. Lines that disagree about a
   message's number of parts are a mistake, and any mistake means that nothing is merged.
 - Messages are printed in the byte order of their ids.

@@ -21,10 +21,23 @@ pub spec fn spell(texts: [Text], words: [List<u8>]) -> Bool {
 
 pub fn split(text: Str) -> List<Str> { text.trim_prefix("\u{feff}").lines() }
 
+// True if an editor could show the text as several lines, though `split` took it for one.
+fn has_stray_break(source: Str) -> Bool {
+  for c in source.trim().chars {
+    if c is '\r' | '\u{b}' | '\u{c}' | '\u{85}' | '\u{2028}' | '\u{2029}' { return true }
+  }
+
+  false
+}
+
 pub fn Line.of(number: Int, source: Str) -> Line {
   claim if succeeds { spell(result.words, words_of(source)) }
 
   var line = Line { number, words: [] }
+
+  // What follows such a break would be lost in a comment, or taken for more of a declaration.
+  if has_stray_break(source) { fail line.mistake("a line has to end with LF or CR LF") }
+
   spec all = source.bytes.word_list()
   for word in source.words() {
     invariant line.words.size <= all.size and _rest.remaining() == all[line.words.size..]
