@@ -152,6 +152,15 @@ test "simulate prints the faults, and each region's history" with scenarios {
   })
 }
 
+test "regions that agree early are said to, however long their senders go on retrying"
+    with scenarios {
+  with_tool(() => {
+    write_file("in", two_parts)
+    printed = run_command("simulate chain in --loss 90").stdout
+    expect printed.contains("8640 ms  part") and printed.contains("All regions agree after 8640 ms")
+  })
+}
+
 test "simulate ends with what merge prints, whatever the seed" (seed: Int) with scenarios {
   with_tool(() => {
     write_file("in", two_parts)
