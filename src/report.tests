@@ -1,5 +1,7 @@
+import ./cluster { Faults }
+import ./feed { Arrival }
 import ./ledger { Receipt, Slot }
-import ./samples
+import ./samples { Few, Sample }
 import ./sketches { Sketch }
 
 test "the table shows any definition's meanings and combinations" (sketch: Sketch) {
@@ -26,4 +28,58 @@ test "messages are printed in the byte order of their ids" {
   printed = outcomes(statuses, Ledger.of(statuses.order, receipts))
   expect printed.lines().filter(line => not line.starts_with(" "))
     == ["Z: pending", "a: pending", "m10: pending", "m9: pending", "é: pending"]
+}
+
+fn expect_history_is_printed(statuses: Definition, changes: [Change], printed: Str) {
+  var expected = List<Text>()
+  for region in 0..3 {
+    for change in changes.filter(change => change.region == region) {
+      slot = "part {change.slot.part} attempt {change.slot.attempt}"
+      status = statuses.name(change.status)
+      expected.push("r{region} {change.time} ms {slot} {status} -> {change.outcome}")
+    }
+  }
+
+  history = printed.cut_text("  history:\n").1 else panic("each message has a history")
+  expect history.lines().map(line => line.words().list().join(" ")) == expected
+}
+
+// True if, by that time, each region's history has reached the merge of all the receipts.
+fn have_agreed(statuses: Definition, input: Feed, ran: Run, time: Int) -> Bool {
+  var shown = List.filled(input.regions.all.size, Ledger.new())
+  for change in ran.changes.filter(change => change.time <= time) {
+    shown[change.region].add(statuses.order, Receipt { slot: change.slot, status: change.status })
+  }
+
+  shown.all(held => held == Ledger.of(statuses.order, input.receipts()))
+}
+
+test "a run's report has its histories, and the first time at which the regions agreed" (
+  drawn: List<(Few, Sample)>,
+  seed: Int,
+) {
+  statuses = samples.statuses()
+  var input = feed.parse(statuses, "regions: r0 r1 r2")
+  for (to, sample) in drawn {
+    input.arrivals.push(Arrival { region: to - 1, receipt: sample.receipt() })
+  }
+
+  faults = Faults { seed, loss: 40, repeats: 30, crashes: 3, partitions: 2 }
+  ran = cluster.run(statuses, input, faults)
+  printed = histories(statuses, input, ran)
+
+  // The faults come first, then a paragraph for each message, and then the time.
+  paragraphs = printed.split_text("\n\n").list()
+  ids = Set.of(input.receipts().map(receipt => receipt.slot.message.id)).keys().sorted()
+  expect paragraphs.size == ids.size + 2
+  for at, id in ids {
+    own = ran.changes.filter(change => change.slot.message.id == id)
+    expect paragraphs[at + 1].starts_with("{id}: ")
+    expect_history_is_printed(statuses, own, paragraphs[at + 1])
+  }
+
+  rest = paragraphs[ids.size + 1].trim_prefix("All regions agree after ")
+  time = rest.cut(' ').0.to_int() else panic("the last line has a time")
+  expect have_agreed(statuses, input, ran, time)
+  expect time == 0 or not have_agreed(statuses, input, ran, time - 1)
 }
