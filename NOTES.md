@@ -36,6 +36,8 @@
 - Messages are printed in the byte order of their ids.
 - Carriers send the receipts 10 ms apart, in the file's order. A history has a line for each change
   to an attempt's status, so a stale or repeated receipt has none.
+- The regions agree from the moment when each has its final statuses. The run ends later, when every
+  sender has had its acknowledgment and every outage is over. `simulate` prints both times.
 - A partition cuts one region off from the other regions, but not from its carriers. Every outage
   ends, and `--loss` is at most 99, so that a run can finish. `--crashes` and `--partitions` go up
   to 65,535.

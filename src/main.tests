@@ -145,7 +145,7 @@ test "simulate prints the faults, and each region's history" with scenarios {
             us   80 ms  part 2 attempt 2  delivered  -> pending
             us  660 ms  part 1 attempt 1  delivered  -> delivered
 
-        All regions agree after 771 ms.
+        All regions agree after 660 ms. The run ends after 771 ms.
 
         """,
     }

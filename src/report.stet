@@ -100,5 +100,7 @@ pub fn histories(statuses: Definition, input: Feed, ran: Run) -> Text {
     text.add(describe_history(statuses, regions, by_message[message]))
   }
 
-  text + "\nAll regions agree after {ran.duration} ms.\n"
+  // The run goes on after the last change, until every acknowledgment is in and every outage over.
+  agreed = ran.changes.last()?.time else 0
+  text + "\nAll regions agree after {agreed} ms. The run ends after {ran.duration} ms.\n"
 }
