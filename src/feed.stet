@@ -33,7 +33,20 @@ fn parse_slot(line: Line, id: Str, fraction: Str, attempt: Str) -> Slot {
   Slot { message: Message { id, parts }, part, attempt: parse_number(line, attempt, "the attempt") }
 }
 
+// True if each receipt names a declared region and status, and a part of the message with its id.
+spec fn Feed.is_consistent(self, statuses: Definition) -> Bool {
+  every arrival in @arrivals {
+    slot = arrival.receipt.slot
+    arrival.region < @regions.all.size
+      and arrival.receipt.status < statuses.names.all.size
+      and slot.part <= slot.message.parts
+      and @messages.get(slot.message.id)?.parts == slot.message.parts
+  }
+}
+
 fn Feed.read(edit self, statuses: Definition, line: Line) {
+  claim if succeeds and (old self).is_consistent(statuses) { @is_consistent(statuses) }
+
   match line.words {
     [] => {}
     ["regions:", _, ..] => for name in line.words[1..] { @regions.declare(line, name) }
@@ -56,8 +69,25 @@ fn Feed.read(edit self, statuses: Definition, line: Line) {
 }
 
 pub fn parse(statuses: Definition, text: Str) -> Feed {
+  claim if succeeds { result.is_consistent(statuses) }
+
+  // A ledger would take one id with two counts for two messages, and could deliver the shorter.
+  claim if succeeds {
+    every a in result.arrivals, b in result.arrivals {
+      if a.receipt.slot.message.id == b.receipt.slot.message.id {
+        b.receipt.slot.part <= a.receipt.slot.message.parts
+          and a.receipt.slot.message == b.receipt.slot.message
+      }
+    }
+  }
+
   var feed = Feed { regions: Names.new("region") }
-  for index, source in lines.split(text) { feed.read(statuses, Line.of(index + 1, source)) }
+  for index, source in lines.split(text) {
+    invariant feed.is_consistent(statuses)
+
+    feed.read(statuses, Line.of(index + 1, source))
+  }
+
   if feed.regions.all.is_empty() {
     fail Mistake { line_number: none, message: "no regions are declared" }
   }
