@@ -82,11 +82,7 @@ pub fn parse(statuses: Definition, text: Str) -> Feed {
   }
 
   var feed = Feed { regions: Names.new("region") }
-  for index, source in lines.split(text) {
-    invariant feed.is_consistent(statuses)
-
-    feed.read(statuses, Line.of(index + 1, source))
-  }
+  for index, source in lines.split(text) { feed.read(statuses, Line.of(index + 1, source)) }
 
   if feed.regions.all.is_empty() {
     fail Mistake { line_number: none, message: "no regions are declared" }
