@@ -215,6 +215,14 @@ test "receipts get through a network that loses nearly everything" {
   })
 }
 
+test "a run loses and repeats packets at the rates that were asked for" {
+  (loss, repeats) = each((0, 100), (99, 0))
+  faults = Faults { seed: 1, loss, repeats, crashes: 0, partitions: 0 }
+  traffic = expect_agreement(distinct_receipts(1), faults).traffic
+  expect traffic.lost.mul_div(100, traffic.sent, :half_even) == loss
+  expect traffic.repeated * 100 == (traffic.sent - traffic.lost) * repeats
+}
+
 test "a seed repeats its run, and another gives other histories" {
   faults = Faults { seed: 1, loss: 20, repeats: 10, crashes: 2, partitions: 1 }
   first = expect_agreement(distinct_receipts(9), faults)

@@ -115,3 +115,15 @@ test "rivals are named, however the definition is written" (seed: Int) {
     expect_true_refusal(Sketch { first: 0b0001, more: [0b0010, 0b0111, 0b1011, 0b1111], seed })
   expect given is some(message) and message.ends_with("neither is below the other")
 }
+
+test "a step that closes a circle is refused by its own names" (sketch: Sketch, pick: u8) {
+  model = sketch.usable()
+  high = model.statuses[Int(pick) % model.statuses.size]
+  for low in model.statuses.filter(low => high.supersedes(low)) {
+    expect refusal("{model.text}\n{low.name} supersedes {high.name}")
+      == "{low.name} and {high.name} supersede each other"
+  }
+
+  expect refusal("{model.text}\n{high.name} supersedes {high.name}")
+    == "{high.name} supersedes itself"
+}

@@ -37,5 +37,8 @@ expect_text out 'All regions agree'
 expect_exit 2 "$PROGRAM" check missing
 expect_text err 'no such file or folder'
 
+expect_exit 3 sh -c '"$0" check "$1" > /dev/full' "$PROGRAM" "$examples/statuses.txt"
+expect_text err 'the output is incomplete'
+
 expect_exit 0 "$PROGRAM" --help
 expect_text out usage
