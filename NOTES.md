@@ -8,7 +8,23 @@
 - **May a delivery be taken back?** If `disputed` supersedes `delivered`, a delivered message can
   stop being delivered. That's the definition's choice, so it's accepted, with a warning.
 - **How do attempts add up?** The spec doesn't say. A part is delivered if any attempt at it is,
-  since the handset then has it. Otherwise the highest-numbered attempt with a receipt decides.
+  since the handset then has it. Otherwise the highest-numbered attempt with a receipt decides. So
+  a failed retry fails the message while an earlier attempt is still `sent`. It could wait instead.
+- **Should a warning name every pair?** It names only the first. So a `disputed` that's meant to take
+  a delivery back can hide a forgotten `read means delivered`, and read messages stay pending.
+- **Should failures have warnings too?** Only deliveries do. Without `undeliverable means failed`,
+  the example's `failed` and `expired` combine into a pending status, and nothing says so.
+- **Should a file have to end with a line ending?** It needn't, so one that's cut short isn't noticed,
+  even if that turns `delivered_to_carrier` into `delivered`. And if another file is joined on to it,
+  a receipt can vanish into a comment or a `regions:` line. Requiring one would catch the first case,
+  but reject some hand-written files.
+- **May a region be declared twice?** That's a mistake now, so two receipts files can only be joined
+  if the second's `regions:` line is dropped. The repeat could be ignored instead.
+- **Are ids that look alike the same message?** They're compared byte for byte, so a pasted no-break
+  or zero-width space makes a second message. Such ids could be rejected instead.
+- **Do very large simulations have to be quick?** Each crash really replays the journal, and each
+  line of a history looks at all of its message's parts. README.md has the times. Checkpoints and
+  running counts would be faster, but give a region more state to keep right.
 
 ## Rules that must always hold
 1. A definition is refused if any pair of statuses lacks a single least status covering both, and

@@ -56,11 +56,14 @@ and each save is all or nothing.
   covers both, or else the two rivals each do, with nothing below either that does. A step that's
   refused is the first to close a circle. These proofs start from the list of steps and stop at the
   statuses' positions, so the names in a refusal are only tested.
-- A definition gets one warning for each risk that it has: that nothing means delivered, that two
-  non-deliveries combine into a delivery, and that a delivery can be taken back. The pair that's
-  found for a warning really does that. The warning's words are only tested.
+- A definition gets one warning for each of these three risks that it has: that nothing means
+  delivered, that two non-deliveries combine into a delivery, and that a delivery can be taken back.
+  The pair that's found for a warning really does that, though others may too. The warning's words
+  are only tested.
 
 **Merging**
+- Once a file is accepted, all of a message's receipts give it the same number of parts, and none is
+  for a part beyond that.
 - The same receipts give each attempt the same status, and each message the same outcome, in any
   order and with any repeats.
 - A message is delivered exactly when each of its parts has an attempt whose merged status means
@@ -79,12 +82,19 @@ and each save is all or nothing.
 
 ## What's only tested, or checked at run time
 - Generated definitions of up to 16 statuses (src/sketches.tests) are compared with a model, for
-  what's accepted, the words of a pair's refusal and of each warning, and the table that `check` prints.
+  what's accepted, the words of each refusal and warning, and the table that `check` prints.
 - Histories are tested with generated definitions, receipts and faults. Each status rises and is a
-  combination of receipts that were sent, and each arrow is right for the statuses so far.
-- Reading the receipts file is tested on generated ones. Mistakes in either file, the words for a
-  circle, the other printing, and that the simulated faults really happen are tested on examples.
+  combination of receipts that were sent, and each arrow is right for the statuses so far. The
+  printed time of agreement is the first at which every region has its final statuses.
+- That each line of the receipts file becomes the receipt that it describes is tested on generated
+  files. Mistakes in either file, line endings, the other printing, and that the simulated faults
+  really happen are tested on examples.
 - `simulate` also checks on every run that the regions agree, and panics if not.
 
-A million receipts in three regions take about 4 s and 1 GB to simulate. The time grows with the
-square of the number of regions, and of one message's parts: 10,000 parts take about 4 s too.
+A million receipts in three regions take about 4 s and 1 GB to simulate. These take longer:
+- The time grows with the square of one message's parts, and of one part's attempts. 10,000 parts
+  take about 4 s.
+- It grows faster than that with the regions. 1,000 receipts take 1 s in 100 regions, and 24 s in 300.
+- Each crash replays a journal. A million receipts with `--crashes 1000` take a minute, and 100,000
+  with `--crashes 65535` take over five.
+- At `--loss 99`, each receipt is sent about 10,000 times, and 10,000 receipts take 6 s.
