@@ -1,15 +1,6 @@
 # Notes
 
 ## Open questions about the spec
-- **May two statuses that aren't deliveries combine into one?** If `delivered` is the least status
-  over `sent` and `failed`, those two receipts make a part delivered though no carrier said so. The
-  spec's check passes such a definition, and it can be meant (two halves of a confirmation), so it's
-  accepted, with a warning that names the pair.
-- **May a delivery be taken back?** If `disputed` supersedes `delivered`, a delivered message can
-  stop being delivered. That's the definition's choice, so it's accepted, with a warning.
-- **How do attempts add up?** The spec doesn't say. A part is delivered if any attempt at it is,
-  since the handset then has it. Otherwise the highest-numbered attempt with a receipt decides. So
-  a failed retry fails the message while an earlier attempt is still `sent`. It could wait instead.
 - **Should a warning name every pair?** It names only the first. So a `disputed` that's meant to take
   a delivery back can hide a forgotten `read means delivered`, and read messages stay pending.
 - **Should failures have warnings too?** Only deliveries do. Without `undeliverable means failed`,
@@ -20,11 +11,6 @@
   but reject some hand-written files.
 - **May a region be declared twice?** That's a mistake now, so two receipts files can only be joined
   if the second's `regions:` line is dropped. The repeat could be ignored instead.
-- **Are ids that look alike the same message?** They're compared byte for byte, so a pasted no-break
-  or zero-width space makes a second message. Such ids could be rejected instead.
-- **Do very large simulations have to be quick?** Each crash really replays the journal, and each
-  line of a history looks at all of its message's parts. README.md has the times. Checkpoints and
-  running counts would be faster, but give a region more state to keep right.
 
 ## Rules that must always hold
 1. A definition is refused if any pair of statuses lacks a single least status covering both, and
@@ -42,6 +28,10 @@
 - A refusal names one pair: the step that closes the first circle, or else the first bad pair in the
   order of declaration. Refusals and warnings go to standard error, and a warning doesn't stop a run.
 - A definition in which no status means delivered is accepted, with a warning.
+- Two non-deliveries may combine into a delivery, and a delivery may be taken back, each with its
+  warning.
+- Any delivered attempt delivers its part. Otherwise the highest-numbered attempt with a receipt
+  decides, even while an earlier one is pending.
 - A name is any word with no control characters, and its case matters. It has to be declared, once,
   before it's used. A word that begins with # starts a comment. A status can't be called
   `statuses:`, nor a region `regions:`, since its lines would be read as declarations.
@@ -49,6 +39,7 @@
   even in a comment.
 - Parts and attempts count from 1, and attempts may skip numbers. Lines that disagree about a
   message's number of parts are a mistake, and any mistake means that nothing is merged.
+- Ids are compared byte for byte, so two that only look alike are two messages.
 - Messages are printed in the byte order of their ids.
 - Carriers send the receipts 10 ms apart, in the file's order. A history has a line for each change
   to an attempt's status, so a stale or repeated receipt has none.
@@ -57,3 +48,4 @@
 - A partition cuts one region off from the other regions, but not from its carriers. Every outage
   ends, and `--loss` is at most 99, so that a run can finish. `--crashes` and `--partitions` go up
   to 65,535.
+- Very large simulations needn't be quicker than the times that README.md gives.
