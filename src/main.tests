@@ -118,6 +118,37 @@ test "a definition isn't accepted because a stray line break hides its circle" w
   })
 }
 
+const via_carrier = """
+  statuses: sent delivered_to_carrier delivered
+  delivered_to_carrier supersedes sent
+  delivered supersedes delivered_to_carrier
+  """
+
+fn cut_short(line_number: Int) -> CommandResult {
+  why = "the last line has no line ending, so the file may be cut short"
+  CommandResult { exit_code: 2, stderr: "receipts: in:{line_number}: {why}\n" }
+}
+
+test "a receipts file that's cut short delivers nothing" with scenarios {
+  with_tool(() => {
+    write_file("statuses", "{via_carrier}\n")
+    write_file("in", "regions: eu\neu a 1/1 1 delivered")
+    expect run_command("merge statuses in") == cut_short(2)
+
+    write_file("in", "regions: eu us\neu a 1/1 1 sent\n# second bat")
+    expect run_command("simulate statuses in") == cut_short(3)
+  })
+}
+
+test "a definition needs no last line ending, and receipts may end with CR LF" with scenarios {
+  with_tool(() => {
+    write_file("statuses", via_carrier)
+    write_file("in", "regions: eu\r\neu a 1/1 1 delivered_to_carrier\r\n")
+    expect run_command("merge statuses in")
+      == CommandResult { stdout: "a: pending\n  part 1/1: attempt 1 delivered_to_carrier\n" }
+  })
+}
+
 const two_parts = """
   regions: eu us
   eu a 1/2 1 delivered
