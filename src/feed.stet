@@ -71,6 +71,9 @@ fn Feed.read(edit self, statuses: Definition, line: Line) {
 pub fn parse(statuses: Definition, text: Str) -> Feed {
   claim if succeeds { result.is_consistent(statuses) }
 
+  // A file that's cut partway through a line is never merged.
+  claim if succeeds { text.bytes.last() == '\n' }
+
   // A ledger would take one id with two counts for two messages, and could deliver the shorter.
   claim if succeeds {
     every a in result.arrivals, b in result.arrivals {

@@ -140,6 +140,27 @@ test "a receipts file that's cut short delivers nothing" with scenarios {
   })
 }
 
+test "a receipts file is only merged if it's cut between lines, whichever byte it's cut at"
+    with scenarios {
+  whole =
+    "\u{feff}regions: eu é\r\n\n# 📨\n  é 請 1/12 10 delivered_to_carrier  # a\neu b 1/1 1 sent\n"
+  with_tool(() => {
+    write_file("statuses", via_carrier)
+    for size in "\u{feff}r".size..=whole.size {
+      kept = whole.bytes[..size]
+      write_file("in", kept)
+      for command in ["merge", "simulate"] {
+        ran = run_command("{command} statuses in")
+        if kept.last() == '\n' {
+          expect ran.exit_code == 0
+        } else {
+          expect ran == cut_short(kept.count(byte => byte == '\n') + 1)
+        }
+      }
+    }
+  })
+}
+
 test "a definition needs no last line ending, and receipts may end with CR LF" with scenarios {
   with_tool(() => {
     write_file("statuses", via_carrier)
