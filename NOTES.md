@@ -5,10 +5,6 @@
   a delivery back can hide a forgotten `read means delivered`, and read messages stay pending.
 - **Should failures have warnings too?** Only deliveries do. Without `undeliverable means failed`,
   the example's `failed` and `expired` combine into a pending status, and nothing says so.
-- **Should a file have to end with a line ending?** It needn't, so one that's cut short isn't noticed,
-  even if that turns `delivered_to_carrier` into `delivered`. And if another file is joined on to it,
-  a receipt can vanish into a comment or a `regions:` line. Requiring one would catch the first case,
-  but reject some hand-written files.
 - **May a region be declared twice?** That's a mistake now, so two receipts files can only be joined
   if the second's `regions:` line is dropped. The repeat could be ignored instead.
 
@@ -22,6 +18,7 @@
    has reported.
 6. Whatever the network drops, repeats or delays, all regions end with the same statuses: those of
    merging every receipt in one place.
+7. A receipts file that's cut partway through a line is never merged.
 
 ## Other rules
 - Statuses that supersede each other, or one that supersedes itself, are refused too.
@@ -37,6 +34,9 @@
   `statuses:`, nor a region `regions:`, since its lines would be read as declarations.
 - A line ends with LF or CR LF. Any other line break inside one, such as a bare CR, is a mistake,
   even in a comment.
+- A receipts file's missing last line ending is reported in place of any other mistake on that line,
+  even half a character, but a mistake on an earlier line comes first. A file that's empty, or has
+  just a byte-order mark, has no last line, and its mistake is that it declares no regions.
 - Parts and attempts count from 1, and attempts may skip numbers. Lines that disagree about a
   message's number of parts are a mistake, and any mistake means that nothing is merged.
 - Ids are compared byte for byte, so two that only look alike are two messages.

@@ -37,6 +37,10 @@ says otherwise. A receipts file declares its regions, and then has a line for ea
     eu        invoice  1/2         1        delivered
     us        invoice  2/2         1        failed
 
+Every line of a receipts file needs a line ending, even a comment. If the last has none, the file may
+be cut short, and nothing is merged. A cut exactly between lines, or in a file that then had another
+joined on to it, can go unnoticed. A definition needs no last line ending.
+
 A part is delivered if any attempt at it is. Otherwise it has failed if its latest attempt has. A
 message is **delivered** if all its parts are, **failed** if any part has failed, and else **pending**.
 
@@ -62,6 +66,7 @@ and each save is all or nothing.
   are only tested.
 
 **Merging**
+- A receipts file is only accepted if it ends with a line ending.
 - Once a file is accepted, all of a message's receipts give it the same number of parts, and none is
   for a part beyond that.
 - The same receipts give each attempt the same status, and each message the same outcome, in any

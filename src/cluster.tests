@@ -11,7 +11,7 @@ type Loss = Int where 0 <= it <= 80
 
 fn feed_of(region_count: RegionCount, receipts: [(u8, Receipt)]) -> Feed {
   names = List.filled_by(region_count, id => "r{id}").join(" ")
-  var input = feed.parse(samples.statuses(), "regions: {names}")
+  var input = feed.parse(samples.statuses(), "regions: {names}\n")
   for (to, receipt) in receipts {
     input.arrivals.push(Arrival { region: Int(to) % region_count, receipt })
   }

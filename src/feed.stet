@@ -68,11 +68,11 @@ fn Feed.read(edit self, statuses: Definition, line: Line) {
   }
 }
 
-pub fn parse(statuses: Definition, text: Str) -> Feed {
+pub fn parse(statuses: Definition, file: [u8]) -> Feed {
   claim if succeeds { result.is_consistent(statuses) }
 
   // A file that's cut partway through a line is never merged.
-  claim if succeeds { text.bytes.last() == '\n' }
+  claim if succeeds { file.last() == '\n' }
 
   // A ledger would take one id with two counts for two messages, and could deliver the shorter.
   claim if succeeds {
@@ -84,8 +84,20 @@ pub fn parse(statuses: Definition, text: Str) -> Feed {
     }
   }
 
+  // A cut can fall inside a character, so only the lines that have ended are decoded.
+  end = if file.find_last('\n') is some(at) { at + 1 } else { 0 }
+  text = file[..end].utf8() else fail Mistake { line_number: none, message: "it isn't UTF-8 text" }
+  ended = lines.split(text)
+
   var feed = Feed { regions: Names.new("region") }
-  for index, source in lines.split(text) { feed.read(statuses, Line.of(index + 1, source)) }
+  for index, source in ended { feed.read(statuses, Line.of(index + 1, source)) }
+
+  if end < file.size and file != lines.byte_order_mark.bytes {
+    fail Mistake {
+      line_number: ended.size + 1,
+      message: "the last line has no line ending, so the file may be cut short",
+    }
+  }
 
   if feed.regions.all.is_empty() {
     fail Mistake { line_number: none, message: "no regions are declared" }

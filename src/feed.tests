@@ -1,7 +1,7 @@
 import ./samples { Few, Word, receipt }
 
-fn mistake(text: Str) -> Text? {
-  _ = parse(samples.statuses(), text) catch found {
+fn mistake(file: [u8]) -> Text? {
+  _ = parse(samples.statuses(), file) catch found {
     return "{found.line_number else 0}: {found.message}"
   }
 
@@ -9,7 +9,7 @@ fn mistake(text: Str) -> Text? {
 }
 
 test "receipts keep their order, and each has its region" {
-  feed = parse(samples.statuses(), "regions: eu us\nus m2 2/2 3 read  # late\neu m1 1/1 1 sent")
+  feed = parse(samples.statuses(), "regions: eu us\nus m2 2/2 3 read  # late\neu m1 1/1 1 sent\n")
   expect feed.messages.keys() == ["m2", "m1"]
   expect feed.arrivals == [
     Arrival { region: 1, receipt: receipt(2, 2, 3, :read) },
@@ -43,8 +43,8 @@ test "any receipts are read just as they were written" (written: List<Written>) 
 
 test "a mistake names its line" {
   expect mistake("") == "0: no regions are declared"
-  expect mistake("regions: eu eu") == "1: the region eu is declared twice"
-  expect mistake("regions: regions:\nregions: m 1/1 1 sent")
+  expect mistake("regions: eu eu\n") == "1: the region eu is declared twice"
+  expect mistake("regions: regions:\nregions: m 1/1 1 sent\n")
     == "1: a region can't be called regions:"
   for (line, message) in [
     ("us m 1/2 1 sent", "the region us hasn't been declared"),
@@ -61,13 +61,35 @@ test "a mistake names its line" {
     ("eu m 1/3 1 delivered", "an earlier line gives m 2 parts"),
     ("eu m 1/2 sent", "expected `regions: A B ...` or `REGION MESSAGE PART/PARTS ATTEMPT STATUS`"),
   ] {
-    expect mistake("regions: eu\neu m 1/2 1 sent\n{line}") == "3: {message}"
+    expect mistake("regions: eu\neu m 1/2 1 sent\n{line}\n") == "3: {message}"
   }
+}
+
+const cut_short = "the last line has no line ending, so the file may be cut short"
+
+test "a cut takes the place of any mistake on its own line, but not of an earlier one" {
+  for last in ["us m 1/1 1 sent", "regions: us us", "# a\rb", "\u{1b}", " ", "\r", "\u{feff}"] {
+    expect mistake("regions: eu\n{last}") == "2: {cut_short}"
+    expect mistake("regions: eu eu\n{last}") == "1: the region eu is declared twice"
+  }
+
+  expect mistake("# no regions") == "1: {cut_short}"
+}
+
+test "bytes that aren't UTF-8 are a cut on the last line, and their own mistake before it" {
+  expect mistake(concat(["regions: eu\n# ", [0xff]])) == "2: {cut_short}"
+  expect mistake(concat(["regions: eu # ", [0xff], each("\n", "\neu")])) == "0: it isn't UTF-8 text"
+}
+
+test "a file that's just a byte-order mark is empty, and one that's part of it is cut" {
+  expect mistake("\u{feff}") == "0: no regions are declared"
+  expect mistake("\u{feff}".bytes[..each(1, 2)]) == "1: {cut_short}"
 }
 
 test "damaged text is read or rejected, and never causes a panic" (position: u16, byte: u8?) {
   var bytes = copy "regions: a b\na m 1/2 1 sent # x\nb m 2/2 10 read\n".bytes
   at = Int(position) % bytes.size
   if byte is some(new) { bytes[at] = new } else { bytes.truncate(at) }
-  _ = parse(samples.statuses(), bytes.utf8_lossy()) catch _ { return }
+  _ = mistake(bytes)
+  _ = mistake(bytes.utf8_lossy())
 }

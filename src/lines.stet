@@ -19,7 +19,9 @@ pub spec fn spell(texts: [Text], words: [List<u8>]) -> Bool {
   texts.size == words.size and every at in 0..words.size { texts[at].bytes == words[at] }
 }
 
-pub fn split(text: Str) -> List<Str> { text.trim_prefix("\u{feff}").lines() }
+pub const byte_order_mark = "\u{feff}"
+
+pub fn split(text: Str) -> List<Str> { text.trim_prefix(byte_order_mark).lines() }
 
 // True if an editor could show the text as several lines, though `split` took it for one.
 fn has_stray_break(source: Str) -> Bool {

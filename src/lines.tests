@@ -38,5 +38,5 @@ test "however a line of receipts ends, the next isn't lost" {
     eu a 1/2 1 failed
     us a 2/2 1 read
     """
-  expect_no_line_is_lost(plain, text => feed.parse(samples.statuses(), text).arrivals)
+  expect_no_line_is_lost(plain, text => feed.parse(samples.statuses(), "{text}\n").arrivals)
 }

@@ -28,8 +28,8 @@ table Trouble | exit_code: u8 {
 
 data Failure { trouble: Trouble, message: Text }
 
-fn read_text(path: Path) -> Text {
-  io.read_text(path) catch e { fail Failure { trouble: :bad_input, message: e.unquoted() } }
+fn unreadable(error: io.Error) -> Failure {
+  Failure { trouble: :bad_input, message: error.unquoted() }
 }
 
 fn mistake_in(path: Path, mistake: Mistake) -> Failure {
@@ -38,7 +38,7 @@ fn mistake_in(path: Path, mistake: Mistake) -> Failure {
 }
 
 fn read_definition(path: Path) -> Definition {
-  text = read_text(path)
+  text = io.read_text(path) catch e { fail unreadable(e) }
   statuses = definition.parse(text) catch e {
     fail match e {
       Mistake(mistake) => mistake_in(path, mistake)
@@ -52,8 +52,8 @@ fn read_definition(path: Path) -> Definition {
 }
 
 fn read_feed(statuses: Definition, path: Path) -> Feed {
-  text = read_text(path)
-  feed.parse(statuses, text) catch mistake { fail mistake_in(path, mistake) }
+  file = io.read(path) catch e { fail unreadable(e) }
+  feed.parse(statuses, file) catch mistake { fail mistake_in(path, mistake) }
 }
 
 fn run(command: Command) {

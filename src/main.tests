@@ -82,7 +82,7 @@ test "merge prints the same text for the receipts backward and repeated" with sc
 
       """
     for listed in [receipts, receipts.reversed() + receipts] {
-      write_file("in", "regions: eu\n" + listed.join("\n"))
+      write_file("in", "regions: eu\n" + listed.join("\n") + "\n")
       expect run_command("merge chain in") == CommandResult { stdout: expected }
     }
   })
@@ -90,7 +90,7 @@ test "merge prints the same text for the receipts backward and repeated" with sc
 
 test "a mistake among the receipts exits with 2, and nothing is merged" with scenarios {
   with_tool(() => {
-    write_file("in", "regions: eu\neu a 1/1 1 sent\neu a 1/1 1 lost")
+    write_file("in", "regions: eu\neu a 1/1 1 sent\neu a 1/1 1 lost\n")
     expect run_command("merge chain in") == CommandResult {
       exit_code: 2,
       stderr: "receipts: in:3: the status lost hasn't been declared\n",
@@ -175,6 +175,7 @@ const two_parts = """
   eu a 1/2 1 delivered
   us a 2/2 1 failed
   us a 2/2 2 delivered
+
   """
 
 test "simulate prints the faults, and each region's history" with scenarios {

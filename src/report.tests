@@ -59,7 +59,7 @@ test "a run's report has its histories, and the first time at which the regions 
   seed: Int,
 ) {
   statuses = samples.statuses()
-  var input = feed.parse(statuses, "regions: r0 r1 r2")
+  var input = feed.parse(statuses, "regions: r0 r1 r2\n")
   for (to, sample) in drawn {
     input.arrivals.push(Arrival { region: to - 1, receipt: sample.receipt() })
   }
