@@ -50,6 +50,53 @@ test "a warning goes to standard error, and doesn't stop the command" with scena
   })
 }
 
+fn warned(texts: [Text]) -> Text { texts.map(text => "receipts: warning: {text}\n").join("") }
+
+test "a delivery that's meant to be taken back doesn't hide one that isn't" with scenarios {
+  with_tool(() => {
+    write_file(
+      "statuses",
+      """
+        statuses: sent delivered disputed read
+        delivered supersedes sent
+        read supersedes delivered
+        disputed supersedes read
+        """,
+    )
+    write_file("in", "regions: eu\neu a 1/1 1 delivered\neu a 1/1 1 read\n")
+    expect run_command("merge statuses in") == CommandResult {
+      stdout: "a: pending\n  part 1/1: attempt 1 read\n",
+      stderr: warned([
+        "disputed supersedes delivered, so a delivered message can stop being delivered",
+        "read supersedes delivered, so a delivered message can stop being delivered",
+      ]),
+    }
+  })
+}
+
+test "one pair that combines into a delivery doesn't hide another" with scenarios {
+  with_tool(() => {
+    write_file(
+      "statuses",
+      """
+        statuses: net_ack phone_ack bounced delivered
+        delivered supersedes net_ack phone_ack bounced
+        bounced means failed
+        """,
+    )
+    write_file("in", "regions: eu\neu a 1/1 1 net_ack\neu a 1/1 1 bounced\n")
+    risk = "combine into delivered, so a part can be delivered with no receipt that says so"
+    expect run_command("merge statuses in") == CommandResult {
+      stdout: "a: delivered\n  part 1/1: attempt 1 delivered\n",
+      stderr: warned([
+        "net_ack and phone_ack {risk}",
+        "net_ack and bounced {risk}",
+        "phone_ack and bounced {risk}",
+      ]),
+    }
+  })
+}
+
 test "a file that's missing or has a mistake exits with 2" with scenarios {
   with_tool(() => {
     write_file("typo", "statuses: sent\nsent supersedes queued")
