@@ -13,37 +13,30 @@ expect warnings_for("statuses: sent failed delivered\ndelivered supersedes sent 
   "sent and failed combine into delivered, so a part can be delivered with no receipt that says so",
 ]
 
-// Lists every pair that deserves each warning, and keeps the first.
 fn model_warnings(model: Model) -> List<Text> {
-  var invented = List<Text>(), retracted = List<Text>()
+  deliveries = model.statuses.filter(status => status.meaning() == :delivered)
+  var general = List<Text>(), invented = List<Text>(), retracted = List<Text>()
+  if deliveries.is_empty() {
+    general.push("no status means delivered, so no message ever will be")
+  }
+
   for a, first in model.statuses {
-    if first.meaning() == :delivered { continue }
+    if deliveries.has(first) { continue }
     for b, second in model.statuses {
       both = model.statuses[model.combine(a, b)]
-      if second.meaning() != :delivered and both.meaning() == :delivered {
-        invented.push("{first.name} and {second.name} combine into {both.name}")
+      if a < b and not deliveries.has(second) and deliveries.has(both) {
+        cause = "{first.name} and {second.name} combine into {both.name}"
+        invented.push("{cause}, so a part can be delivered with no receipt that says so")
       }
+    }
 
-      if second.meaning() == :delivered and both == first {
-        retracted.push("{first.name} supersedes {second.name}")
-      }
+    if deliveries.first_where(delivery => first.covers(delivery)) is some(low) {
+      cause = "{first.name} supersedes {low.name}"
+      retracted.push("{cause}, so a delivered message can stop being delivered")
     }
   }
 
-  var expected = List<Text>()
-  if model.statuses.all(status => status.meaning() != :delivered) {
-    expected.push("no status means delivered, so no message ever will be")
-  }
-
-  if invented.first() is some(pair) {
-    expected.push("{pair}, so a part can be delivered with no receipt that says so")
-  }
-
-  if retracted.first() is some(pair) {
-    expected.push("{pair}, so a delivered message can stop being delivered")
-  }
-
-  expected
+  general + invented + retracted
 }
 
 test "the warnings for any definition agree with a model" (sketch: Sketch) {
