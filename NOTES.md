@@ -1,8 +1,6 @@
 # Notes
 
 ## Open questions about the spec
-- **Should a warning name every pair?** It names only the first. So a `disputed` that's meant to take
-  a delivery back can hide a forgotten `read means delivered`, and read messages stay pending.
 - **Should failures have warnings too?** Only deliveries do. Without `undeliverable means failed`,
   the example's `failed` and `expired` combine into a pending status, and nothing says so.
 - **May a region be declared twice?** That's a mistake now, so two receipts files can only be joined
@@ -19,6 +17,8 @@
 6. Whatever the network drops, repeats or delays, all regions end with the same statuses: those of
    merging every receipt in one place.
 7. A receipts file that's cut partway through a line is never merged.
+8. Every pair or status with one of the risks below gets its warning, once, and every warning is
+   true of the definition.
 
 ## Other rules
 - Statuses that supersede each other, or one that supersedes itself, are refused too.
@@ -26,7 +26,11 @@
   order of declaration. Refusals and warnings go to standard error, and a warning doesn't stop a run.
 - A definition in which no status means delivered is accepted, with a warning.
 - Two non-deliveries may combine into a delivery, and a delivery may be taken back, each with its
-  warning.
+  warning. Every such pair is named once, with the earlier-declared status first. Every non-delivery
+  that covers a delivery is named with the first-declared one that it covers.
+- Warnings come in this order: nothing means delivered, pairs that combine into a delivery,
+  deliveries taken back. Within a kind, they follow the declaration order of the first status named,
+  and then of the second.
 - Any delivered attempt delivers its part. Otherwise the highest-numbered attempt with a receipt
   decides, even while an earlier one is pending.
 - A name is any word with no control characters, and its case matters. It has to be declared, once,

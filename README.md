@@ -60,10 +60,9 @@ and each save is all or nothing.
   covers both, or else the two rivals each do, with nothing below either that does. A step that's
   refused is the first to close a circle. These proofs start from the list of steps and stop at the
   statuses' positions, so the names in a refusal are only tested.
-- A definition gets one warning for each of these three risks that it has: that nothing means
-  delivered, that two non-deliveries combine into a delivery, and that a delivery can be taken back.
-  The pair that's found for a warning really does that, though others may too. The warning's words
-  are only tested.
+- A definition gets a warning if nothing means delivered, one for each pair of non-deliveries that
+  combine into a delivery, and one for each status that takes a delivery back. It gets each once, in
+  order, and no others. The warnings' words, and printing them, are only tested.
 
 **Merging**
 - A receipts file is only accepted if it ends with a line ending.

@@ -46,7 +46,9 @@ fn read_definition(path: Path) -> Definition {
     }
   }
 
-  for warning in warnings.of(statuses) { io.print_error("receipts: warning: {warning}") }
+  for warning in warnings.of(statuses) {
+    io.print_error("receipts: warning: {warning.message(statuses)}")
+  }
 
   statuses
 }

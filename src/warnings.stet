@@ -1,24 +1,27 @@
 // Finds what's allowed in a definition, but could mislead someone about a delivery.
-import ./definition { Definition }
+import ./definition { Definition, Outcome }
 import ./ledger { Ledger, Message, Number, Receipt, Slot }
 import ./outcome
 import ./ranking { Status }
 
-fn is_delivery(statuses: Definition, status: Status) -> Bool { statuses.means(status, :delivered) }
+pub type Warning =
+  | no_delivery                 // No status means delivered.
+  | invention(Status, Status)   // These two aren't deliveries, but they combine into one.
+  | retraction(Status, Status)  // The first isn't a delivery, but it covers the second, which is.
 
-// Returns the first pair of statuses for which the test holds.
-fn find_pair(count: Size, is_wanted: fn(Status, Status) -> Bool) -> (Status, Status)? {
-  claim every a in 0..count, b in 0..count {
-    if is_wanted(a, b) returns true { result is not none }
-  }
-
-  for a in 0..count {
-    for b in 0..count {
-      if is_wanted(a, b) { return (a, b) }
+pub fn Warning.message(self, statuses: Definition) -> Text {
+  match self {
+    :no_delivery => "no status means delivered, so no message ever will be"
+    :invention(a, b) => {
+      pair = "{statuses.name(a)} and {statuses.name(b)}"
+      combined = statuses.name(statuses.order.combine(a, b))
+      "{pair} combine into {combined}, so a part can be delivered with no receipt that says so"
+    }
+    :retraction(high, low) => {
+      pair = "{statuses.name(high)} supersedes {statuses.name(low)}"
+      "{pair}, so a delivered message can stop being delivered"
     }
   }
-
-  none
 }
 
 // True if neither status is a delivery, and yet their combination is.
@@ -29,74 +32,121 @@ spec fn invents(statuses: Definition, a: Status, b: Status) -> Bool {
     and not (statuses.means(a, :delivered) or statuses.means(b, :delivered))
 }
 
-// True if an attempt that has been delivered stops being so, when it gets the later status.
-spec fn retracts(statuses: Definition, held: Status, later: Status) -> Bool {
-  held < statuses.order.count()
-    and later < statuses.order.count()
-    and statuses.means(held, :delivered)
-    and not statuses.means(statuses.order.combine(held, later), :delivered)
+spec fn covers_as(statuses: Definition, high: Status, low: Status, meaning: Outcome) -> Bool {
+  statuses.order.covers(high, low) and statuses.means(low, meaning)
 }
 
-fn find_invention(statuses: Definition) -> (Status, Status)? {
-  claim if result is some((a, b)) { invents(statuses, a, b) }
-  claim every a: Status, b: Status {
-    if invents(statuses, a, b) { result is not none }
-  }
-
-  order = statuses.order
-  find_pair(order.count(), (a, b) => {
-    not is_delivery(statuses, a)
-      and not is_delivery(statuses, b)
-      and is_delivery(statuses, order.combine(a, b))
-  })
+// True if `low` is the first-declared status with that meaning that `high` covers.
+spec fn covers_first(statuses: Definition, high: Status, low: Status, meaning: Outcome) -> Bool {
+  covers_as(statuses, high, low, meaning)
+    and every earlier in 0..low { not covers_as(statuses, high, earlier, meaning) }
 }
 
-fn find_retraction(statuses: Definition) -> (Status, Status)? {
-  claim if result is some((high, low)) {
-    statuses.order.covers(high, low) and retracts(statuses, low, high)
+spec fn Warning.is_deserved(self, statuses: Definition) -> Bool {
+  match self {
+    :no_delivery => every status: Status { not statuses.means(status, :delivered) }
+    :invention(a, b) => a < b and invents(statuses, a, b)
+    :retraction(high, low) =>
+      not statuses.means(high, :delivered) and covers_first(statuses, high, low, :delivered)
+  }
+}
+
+spec fn Warning.sort_key(self) -> (Int, Int, Int) {
+  match self {
+    :no_delivery => (0, 0, 0)
+    :invention(a, b) => (1, a, b)
+    :retraction(high, low) => (2, high, low)
+  }
+}
+
+// True if the warnings are in order, and none is repeated.
+spec fn are_ascending(warnings: [Warning]) -> Bool {
+  every later in 0..warnings.size, earlier in 0..later {
+    warnings[earlier].sort_key() < warnings[later].sort_key()
+  }
+}
+
+fn is_delivery(statuses: Definition, status: Status) -> Bool { statuses.means(status, :delivered) }
+
+fn first_covered(statuses: Definition, high: Status, meaning: Outcome) -> Status? {
+  claim if result is some(low) { covers_first(statuses, high, low, meaning) }
+  claim if result is none {
+    every low: Status { not covers_as(statuses, high, low, meaning) }
   }
 
-  claim every held: Status, later: Status {
-    if retracts(statuses, held, later) { result is not none }
-  } by {
+  for low in 0..statuses.order.count() {
+    if statuses.means(low, meaning) and statuses.order.covers(high, low) { return low }
+  }
+
+  none
+}
+
+fn inventions(statuses: Definition) -> List<Warning> {
+  claim are_ascending(result)
+  claim every warning: Warning {
+    result.has(warning) == (warning is :invention(_, _) and warning.is_deserved(statuses))
+  }
+
+  count = statuses.order.count()
+  var found = List<Warning>()
+  for a in 0..count {
+    invariant every warning: Warning {
+      found.has(warning)
+        == (warning is :invention(x, _) and x < a and warning.is_deserved(statuses))
+    }
+
+    for b in a + 1..count {
+      invariant every warning: Warning {
+        found.has(warning)
+          == (warning is :invention(x, y) and (x, y) < (a, b) and warning.is_deserved(statuses))
+      }
+
+      if is_delivery(statuses, a) or is_delivery(statuses, b) { continue }
+      if is_delivery(statuses, statuses.order.combine(a, b)) { found.push(:invention(a, b)) }
+    }
+  }
+
+  found
+}
+
+fn retractions(statuses: Definition) -> List<Warning> {
+  claim are_ascending(result)
+  claim every warning: Warning {
+    result.has(warning) == (warning is :retraction(_, _) and warning.is_deserved(statuses))
+  }
+
+  var found = List<Warning>()
+  for high in 0..statuses.order.count() {
+    invariant every warning: Warning {
+      found.has(warning)
+        == (warning is :retraction(x, _) and x < high and warning.is_deserved(statuses))
+    }
+
+    if is_delivery(statuses, high) { continue }
+    if first_covered(statuses, high, :delivered) is some(low) { found.push(:retraction(high, low)) }
+  }
+
+  found
+}
+
+pub fn of(statuses: Definition) -> List<Warning> {
+  // Every risk gets its warning, once, and every warning is true of the definition.
+  claim every warning: Warning { result.has(warning) == warning.is_deserved(statuses) }
+  claim are_ascending(result)
+
+  // Whichever receipt takes a delivery back, a warning names the status that it leaves.
+  claim every held in 0..statuses.order.count(), later in 0..statuses.order.count() {
     both = statuses.order.combine(held, later)
-
-    // Even if `later` doesn't supersede `held`, their combination does, so the search finds that.
-    prove both < statuses.order.count() and statuses.order.covers(both, held)
+    if statuses.means(held, :delivered) and not statuses.means(both, :delivered) {
+      any low: Status { result.has(:retraction(both, low)) }
+    }
+  } by {
+    prove first_covered(statuses, statuses.order.combine(held, later), :delivered) is not none
+      or not statuses.means(held, :delivered)
   }
 
-  order = statuses.order
-  find_pair(order.count(), (high, low) => {
-    order.covers(high, low) and is_delivery(statuses, low) and not is_delivery(statuses, high)
-  })
-}
-
-pub fn of(statuses: Definition) -> List<Text> {
-  // There's one warning for each kind of risk that the definition has.
-  claim result.size
-    == Int(every status: Status { not statuses.means(status, :delivered) })
-      + Int(any a: Status, b: Status { invents(statuses, a, b) })
-      + Int(any held: Status, later: Status { retracts(statuses, held, later) })
-
-  var warnings = List<Text>()
-  if not statuses.can_deliver() {
-    warnings.push("no status means delivered, so no message ever will be")
-  }
-
-  if find_invention(statuses) is some((a, b)) {
-    pair = "{statuses.name(a)} and {statuses.name(b)}"
-    combined = statuses.name(statuses.order.combine(a, b))
-    warnings.push(
-      "{pair} combine into {combined}, so a part can be delivered with no receipt that says so"
-    )
-  }
-
-  if find_retraction(statuses) is some((high, low)) {
-    pair = "{statuses.name(high)} supersedes {statuses.name(low)}"
-    warnings.push("{pair}, so a delivered message can stop being delivered")
-  }
-
-  warnings
+  general: List<Warning> = if statuses.can_deliver() { [] } else { [:no_delivery] }
+  general + inventions(statuses) + retractions(statuses)
 }
 
 spec fn invents_nothing(statuses: Definition) -> Bool {

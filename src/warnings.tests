@@ -1,12 +1,15 @@
 import ./samples
 import ./sketches { Model, Sketch }
 
-fn warnings_for(text: Str) -> List<Text> { of(definition.parse(text)) }
+fn warnings_for(text: Str) -> List<Text> {
+  statuses = definition.parse(text)
+  of(statuses).map(warning => warning.message(statuses))
+}
 
 expect warnings_for("statuses: sent delivered\ndelivered supersedes sent").is_empty()
 expect warnings_for("statuses: sent") == ["no status means delivered, so no message ever will be"]
 
-expect of(samples.statuses())
+expect warnings_for(samples.disputes)
   == ["disputed supersedes delivered, so a delivered message can stop being delivered"]
 
 expect warnings_for("statuses: sent failed delivered\ndelivered supersedes sent failed") == [
