@@ -97,6 +97,29 @@ test "one pair that combines into a delivery doesn't hide another" with scenario
   })
 }
 
+test "every command warns that failures can combine into a pending status" with scenarios {
+  forgetful = """
+    statuses: sent failed expired undeliverable delivered
+    failed supersedes sent
+    expired supersedes sent
+    undeliverable supersedes failed expired
+    delivered supersedes undeliverable
+    expired means failed
+    """
+  with_tool(() => {
+    write_file("statuses", forgetful)
+    write_file("in", "regions: eu\neu a 1/1 1 failed\neu a 1/1 1 expired\n")
+    stderr = warned(["undeliverable supersedes failed, so a failed message can go back to pending"])
+    expect run_command("merge statuses in")
+      == CommandResult { stdout: "a: pending\n  part 1/1: attempt 1 undeliverable\n", stderr }
+
+    for command in ["check statuses", "simulate statuses in"] {
+      ran = run_command(command)
+      expect ran.exit_code == 0 and ran.stderr == stderr
+    }
+  })
+}
+
 test "a file that's missing or has a mistake exits with 2" with scenarios {
   with_tool(() => {
     write_file("typo", "statuses: sent\nsent supersedes queued")
