@@ -1,8 +1,6 @@
 # Notes
 
 ## Open questions about the spec
-- **Should failures have warnings too?** Only deliveries do. Without `undeliverable means failed`,
-  the example's `failed` and `expired` combine into a pending status, and nothing says so.
 - **May a region be declared twice?** That's a mistake now, so two receipts files can only be joined
   if the second's `regions:` line is dropped. The repeat could be ignored instead.
 
@@ -28,9 +26,12 @@
 - Two non-deliveries may combine into a delivery, and a delivery may be taken back, each with its
   warning. Every such pair is named once, with the earlier-declared status first. Every non-delivery
   that covers a delivery is named with the first-declared one that it covers.
+- A failure may go back to pending, with a warning. Every pending status that covers a failure is
+  named with the first-declared one that it covers. If it also covers a delivery, it gets only the
+  warning about the delivery.
 - Warnings come in this order: nothing means delivered, pairs that combine into a delivery,
-  deliveries taken back. Within a kind, they follow the declaration order of the first status named,
-  and then of the second.
+  deliveries taken back, failures taken back. Within a kind, they follow the declaration order of
+  the first status named, and then of the second. All three commands give them.
 - Any delivered attempt delivers its part. Otherwise the highest-numbered attempt with a receipt
   decides, even while an earlier one is pending.
 - A name is any word with no control characters, and its case matters. It has to be declared, once,

@@ -61,8 +61,10 @@ and each save is all or nothing.
   refused is the first to close a circle. These proofs start from the list of steps and stop at the
   statuses' positions, so the names in a refusal are only tested.
 - A definition gets a warning if nothing means delivered, one for each pair of non-deliveries that
-  combine into a delivery, and one for each status that takes a delivery back. It gets each once, in
-  order, and no others. The warnings' words, and printing them, are only tested.
+  combine into a delivery, and one for each status that takes a delivery back, or else turns a
+  failure pending. It gets each once, in order, and no others. So whenever a receipt takes back an
+  attempt's delivery, or turns its failure pending, a warning names the new status. The warnings'
+  words, and printing them, are only tested.
 
 **Merging**
 - A receipts file is only accepted if it ends with a line ending.

@@ -1,4 +1,4 @@
-// Finds what's allowed in a definition, but could mislead someone about a delivery.
+// Finds what's allowed in a definition, but could mislead someone about a delivery or a failure.
 import ./definition { Definition, Outcome }
 import ./ledger { Ledger, Message, Number, Receipt, Slot }
 import ./outcome
@@ -8,6 +8,7 @@ pub type Warning =
   | no_delivery                 // No status means delivered.
   | invention(Status, Status)   // These two aren't deliveries, but they combine into one.
   | retraction(Status, Status)  // The first isn't a delivery, but it covers the second, which is.
+  | revival(Status, Status)     // The first is pending, but it covers the second, a failure.
 
 pub fn Warning.message(self, statuses: Definition) -> Text {
   match self {
@@ -20,6 +21,10 @@ pub fn Warning.message(self, statuses: Definition) -> Text {
     :retraction(high, low) => {
       pair = "{statuses.name(high)} supersedes {statuses.name(low)}"
       "{pair}, so a delivered message can stop being delivered"
+    }
+    :revival(high, low) => {
+      pair = "{statuses.name(high)} supersedes {statuses.name(low)}"
+      "{pair}, so a failed message can go back to pending"
     }
   }
 }
@@ -48,6 +53,9 @@ spec fn Warning.is_deserved(self, statuses: Definition) -> Bool {
     :invention(a, b) => a < b and invents(statuses, a, b)
     :retraction(high, low) =>
       not statuses.means(high, :delivered) and covers_first(statuses, high, low, :delivered)
+    :revival(high, low) => statuses.means(high, :pending)
+      and covers_first(statuses, high, low, :failed)
+      and every other: Status { not covers_as(statuses, high, other, :delivered) }
   }
 }
 
@@ -56,6 +64,7 @@ spec fn Warning.sort_key(self) -> (Int, Int, Int) {
     :no_delivery => (0, 0, 0)
     :invention(a, b) => (1, a, b)
     :retraction(high, low) => (2, high, low)
+    :revival(high, low) => (3, high, low)
   }
 }
 
@@ -129,6 +138,29 @@ fn retractions(statuses: Definition) -> List<Warning> {
   found
 }
 
+fn revivals(statuses: Definition) -> List<Warning> {
+  claim are_ascending(result)
+  claim every warning: Warning {
+    result.has(warning) == (warning is :revival(_, _) and warning.is_deserved(statuses))
+  }
+
+  var found = List<Warning>()
+  for high in 0..statuses.order.count() {
+    invariant every warning: Warning {
+      found.has(warning)
+        == (warning is :revival(x, _) and x < high and warning.is_deserved(statuses))
+    }
+
+    if not statuses.means(high, :pending) { continue }
+
+    // A status that also covers a delivery gets only the warning about that.
+    if first_covered(statuses, high, :delivered) is not none { continue }
+    if first_covered(statuses, high, :failed) is some(low) { found.push(:revival(high, low)) }
+  }
+
+  found
+}
+
 pub fn of(statuses: Definition) -> List<Warning> {
   // Every risk gets its warning, once, and every warning is true of the definition.
   claim every warning: Warning { result.has(warning) == warning.is_deserved(statuses) }
@@ -145,8 +177,24 @@ pub fn of(statuses: Definition) -> List<Warning> {
       or not statuses.means(held, :delivered)
   }
 
+  // The same goes for a receipt that turns a failure pending.
+  claim every held in 0..statuses.order.count(), later in 0..statuses.order.count() {
+    both = statuses.order.combine(held, later)
+    if statuses.means(held, :failed) and statuses.means(both, :pending) {
+      any low: Status {
+        result.has(:revival(both, low)) or result.has(:retraction(both, low))
+      }
+    }
+  } by {
+    both = statuses.order.combine(held, later)
+    prove first_covered(statuses, both, :failed) is not none or not statuses.means(held, :failed)
+    prove if first_covered(statuses, both, :delivered) is some(low) {
+      covers_first(statuses, both, low, :delivered)
+    }
+  }
+
   general: List<Warning> = if statuses.can_deliver() { [] } else { [:no_delivery] }
-  general + inventions(statuses) + retractions(statuses)
+  general + inventions(statuses) + retractions(statuses) + revivals(statuses)
 }
 
 spec fn invents_nothing(statuses: Definition) -> Bool {
