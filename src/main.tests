@@ -240,6 +240,29 @@ test "a definition needs no last line ending, and receipts may end with CR LF" w
   })
 }
 
+test "joined logs may repeat a region, but one line may not" with scenarios {
+  with_tool(() => {
+    write_file("statuses", "{via_carrier}\n")
+    monday = "regions: eu us\neu a 1/2 1 delivered\nus a 2/2 1 sent\n"
+    tuesday = "regions: us ap eu\nap a 2/2 1 delivered\neu b 1/1 1 sent\n"
+    write_file("in", monday + tuesday)
+    expect run_command("merge statuses in") == CommandResult {
+      stdout: """
+        a: delivered
+          part 1/2: attempt 1 delivered
+          part 2/2: attempt 1 delivered
+        b: pending
+          part 1/1: attempt 1 sent
+
+        """,
+    }
+
+    write_file("in", "regions: eu us\neu a 1/1 1 sent\nregions: us us\n")
+    expect run_command("merge statuses in")
+      == CommandResult { exit_code: 2, stderr: "receipts: in:3: the region us is declared twice\n" }
+  })
+}
+
 const two_parts = """
   regions: eu us
   eu a 1/2 1 delivered
