@@ -48,6 +48,7 @@ test "a mistake names its line" {
   expect mistake("statuses: statuses:\nstatuses: means failed")
     == "1: a status can't be called statuses:"
   expect mistake("statuses: a a") == "1: the status a is declared twice"
+  expect mistake("statuses: a\nstatuses: a") == "2: the status a is declared twice"
   expect mistake("statuses: a\n\na supersedes b") == "3: the status b hasn't been declared"
   expect mistake("statuses: a\na means lost") == "2: a status means delivered, failed or pending"
   expect mistake("statuses: a\na means failed\na means failed") == "3: a already has a meaning"

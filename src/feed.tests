@@ -1,4 +1,6 @@
-import ./samples { Few, Word, receipt }
+import ./ledger { Ledger }
+import ./report
+import ./samples { Few, Sample, Word, receipt }
 
 fn mistake(file: [u8]) -> Text? {
   _ = parse(samples.statuses(), file) catch found {
@@ -41,12 +43,56 @@ test "any receipts are read just as they were written" (written: List<Written>) 
   expect feed.receipts() == expected.map(arrival => arrival.receipt)
 }
 
+// A `regions:` line, and then receipts for those regions.
+data Batch { first: Few, more: List<Few>, receipts: List<(u8, Sample)>, ending: Few }
+type Batches = List<Batch> where 1 <= it.size <= 3
+
+fn Batch.regions(self) -> List<Text> { Set.of([@first] + @more).map(number => "r{number}") }
+
+fn Batch.arrivals(self) -> List<(Text, Receipt)> {
+  regions = @regions()
+  @receipts.map(((pick, sample)) => (regions[Int(pick) % regions.size], sample.receipt()))
+}
+
+fn Batch.text(self) -> Text {
+  ending = ["\n", "\r\n", " # note\n\n"][@ending - 1]
+  var text = "regions: {@regions().join(" ")}{ending}"
+  for (region, sent) in @arrivals() {
+    slot = sent.slot
+    text.add("{region} {slot.message.id} {slot.part}/{slot.message.parts} ")
+    text.add("{slot.attempt} {Word.all[sent.status]}{ending}")
+  }
+
+  text
+}
+
+fn merge_joined(first: Batches, second: Batches, start: Str) -> Text {
+  statuses = samples.statuses()
+  batches = first + second
+  feed = parse(statuses, start + batches.map(batch => batch.text()).join(""))
+
+  // Each region keeps its first place, and each receipt its region.
+  expect feed.regions.all == Set.of(batches.flat_map(batch => batch.regions())).keys()
+  expect feed.arrivals.map(arrival => (feed.regions.all[arrival.region], arrival.receipt))
+    == batches.flat_map(batch => batch.arrivals())
+  report.outcomes(statuses, Ledger.of(statuses.order, feed.receipts()))
+}
+
+test "any two files merge to the same result, joined in either order" (a: Batches, b: Batches) {
+  for start in ["", "\u{feff}"] {
+    expect merge_joined(a, b, start) == merge_joined(b, a, start)
+  }
+}
+
 test "a mistake names its line" {
   expect mistake("") == "0: no regions are declared"
   expect mistake("regions: eu eu\n") == "1: the region eu is declared twice"
   expect mistake("regions: regions:\nregions: m 1/1 1 sent\n")
     == "1: a region can't be called regions:"
   for (line, message) in [
+    ("regions: eu us eu", "the region eu is declared twice"),
+    ("regions: eu us ap us", "the region us is declared twice"),
+    ("regions: eu regions:", "a region can't be called regions:"),
     ("us m 1/2 1 sent", "the region us hasn't been declared"),
     ("eu m 1/2 1 lost", "the status lost hasn't been declared"),
     ("eu m 1 1 sent", "expected PART/PARTS, such as 1/3"),
