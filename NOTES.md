@@ -1,8 +1,7 @@
 # Notes
 
 ## Open questions about the spec
-- **May a region be declared twice?** That's a mistake now, so two receipts files can only be joined
-  if the second's `regions:` line is dropped. The repeat could be ignored instead.
+None.
 
 ## Rules that must always hold
 1. A definition is refused if any pair of statuses lacks a single least status covering both, and
@@ -17,6 +16,8 @@
 7. A receipts file that's cut partway through a line is never merged.
 8. Every pair or status with one of the risks below gets its warning, once, and every warning is
    true of the definition.
+9. Two accepted receipts files that agree on each message's number of parts can be joined, in either
+   order, and merge to the same result, provided that the second has no byte-order mark.
 
 ## Other rules
 - Statuses that supersede each other, or one that supersedes itself, are refused too.
@@ -34,9 +35,10 @@
   the first status named, and then of the second. All three commands give them.
 - Any delivered attempt delivers its part. Otherwise the highest-numbered attempt with a receipt
   decides, even while an earlier one is pending.
-- A name is any word with no control characters, and its case matters. It has to be declared, once,
-  before it's used. A word that begins with # starts a comment. A status can't be called
-  `statuses:`, nor a region `regions:`, since its lines would be read as declarations.
+- A name is any word with no control characters, and its case matters. It has to be declared before
+  it's used. A word that begins with # starts a comment. A status can't be called `statuses:`, nor a
+  region `regions:`, since its lines would be read as declarations.
+- A status that's declared twice is a mistake, and so is a region twice on one line.
 - A line ends with LF or CR LF. Any other line break inside one, such as a bare CR, is a mistake,
   even in a comment.
 - A receipts file's missing last line ending is reported in place of any other mistake on that line,

@@ -41,6 +41,10 @@ Every line of a receipts file needs a line ending, even a comment. If the last h
 be cut short, and nothing is merged. A cut exactly between lines, or in a file that then had another
 joined on to it, can go unnoticed. A definition needs no last line ending.
 
+Receipts files can be joined, as by `cat`, if they agree on each message's number of parts and none
+but the first has a byte-order mark. A `regions:` line may repeat a region from an earlier line, and
+the region keeps its first place.
+
 A part is delivered if any attempt at it is. Otherwise it has failed if its latest attempt has. A
 message is **delivered** if all its parts are, **failed** if any part has failed, and else **pending**.
 
@@ -93,8 +97,9 @@ and each save is all or nothing.
   combination of receipts that were sent, and each arrow is right for the statuses so far. The
   printed time of agreement is the first at which every region has its final statuses.
 - That each line of the receipts file becomes the receipt that it describes is tested on generated
-  files. Mistakes in either file, line endings, the other printing, and that the simulated faults
-  really happen are tested on examples.
+  files, as is that two files join in either order. Mistakes in either file, line endings, the
+  message for a cut at each byte, the other printing, and that the simulated faults really happen are
+  tested on examples.
 - `simulate` also checks on every run that the regions agree, and panics if not.
 
 A million receipts in three regions take about 4 s and 1 GB to simulate. These take longer:

@@ -44,12 +44,24 @@ spec fn Feed.is_consistent(self, statuses: Definition) -> Bool {
   }
 }
 
+// A line may repeat an earlier line's regions, so that files can be joined, but not one of its own.
+fn Feed.declare(edit self, line: Line, names: [Text]) {
+  // A region keeps its first place, so earlier receipts stay with it.
+  claim (old @regions.all).is_prefix_of(@regions.all)
+
+  var on_this_line = Names.new("region")
+  for name in names {
+    on_this_line.declare(line, name)
+    if not @regions.has(name) { @regions.declare(line, name) }
+  }
+}
+
 fn Feed.read(edit self, statuses: Definition, line: Line) {
   claim if succeeds and (old self).is_consistent(statuses) { @is_consistent(statuses) }
 
   match line.words {
     [] => {}
-    ["regions:", _, ..] => for name in line.words[1..] { @regions.declare(line, name) }
+    ["regions:", _, ..] => @declare(line, line.words[1..])
     [region_name, id, fraction, attempt, status_name] => {
       region = @regions.find(line, region_name)
       slot = parse_slot(line, id, fraction, attempt)

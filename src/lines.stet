@@ -67,13 +67,15 @@ pub type Names { kind: Text, pub readonly all: List<Text> = [], positions: Map<T
 
 pub fn Names.new(take kind: Text) -> Names { Names { kind } }
 
+pub fn Names.has(self, name: Str) -> Bool { @positions.has(name) }
+
 pub fn Names.declare(edit self, line: Line, name: Str) {
   claim fails == ((old @all).has(name) or line.words.first() == name)
   claim if succeeds { @all == old @all + [name] }
 
   // A later line that began with this name would be taken for another declaration.
   if line.words.first() == name { fail line.mistake("a {@kind} can't be called {name}") }
-  if @positions.has(name) { fail line.mistake("the {@kind} {name} is declared twice") }
+  if @has(name) { fail line.mistake("the {@kind} {name} is declared twice") }
   @positions[name] = @all.size
   @all.push(name)
 }
