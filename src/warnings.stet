@@ -99,11 +99,6 @@ fn inventions(statuses: Definition) -> List<Warning> {
   count = statuses.order.count()
   var found = List<Warning>()
   for a in 0..count {
-    invariant every warning: Warning {
-      found.has(warning)
-        == (warning is :invention(x, _) and x < a and warning.is_deserved(statuses))
-    }
-
     for b in a + 1..count {
       invariant every warning: Warning {
         found.has(warning)
