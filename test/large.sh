@@ -19,6 +19,10 @@ awk 'BEGIN {
 "$PROGRAM" merge "$statuses" backward > merged_backward
 cmp merged merged_backward
 
+cat backward forward > joined
+"$PROGRAM" merge "$statuses" joined > merged_joined
+cmp merged merged_joined
+
 "$PROGRAM" simulate "$statuses" forward --loss 50 --crashes 40 --partitions 200 > histories
 grep -E '^m|^  (part|no receipt)' histories | cmp - merged
 
@@ -29,3 +33,8 @@ awk 'BEGIN {
 }' > wide
 "$PROGRAM" check wide > table
 [ "$(grep -c '^s[0-9]' table)" = 500 ]
+
+# If the status above them is a delivery, each of their pairs has a warning.
+echo 'failed means delivered' >> wide
+"$PROGRAM" check wide > table 2> warnings
+[ "$(grep -c 'combine into failed' warnings)" = $((500 * 499 / 2)) ]
