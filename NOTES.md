@@ -18,6 +18,11 @@ None.
    true of the definition.
 9. Two accepted receipts files that agree on each message's number of parts can be joined, in either
    order, and merge to the same result, provided that the second has no byte-order mark.
+10. Once a region calls an outcome final, it stays final and unchanged there, even after a crash,
+    and it's the outcome that `merge` gives.
+11. Whatever the faults, and the order or repeats of receipts and closings, every region ends by
+    calling final exactly the messages that `merge --final` does.
+12. No further receipts can change an outcome that's final without being closed.
 
 ## Other rules
 - Statuses that supersede each other, or one that supersedes itself, are refused too.
@@ -37,7 +42,7 @@ None.
   decides, even while an earlier one is pending.
 - A name is any word with no control characters, and its case matters. It has to be declared before
   it's used. A word that begins with # starts a comment. A status can't be called `statuses:`, nor a
-  region `regions:`, since its lines would be read as declarations.
+  region `regions:` or `closed:`, since its lines would be read as declarations or closings.
 - A status that's declared twice is a mistake, and so is a region twice on one line.
 - A line ends with LF or CR LF. Any other line break inside one, such as a bare CR, is a mistake,
   even in a comment.
@@ -50,8 +55,18 @@ None.
 - Messages are printed in the byte order of their ids.
 - Carriers send the receipts 10 ms apart, in the file's order. A history has a line for each change
   to an attempt's status, so a stale or repeated receipt has none.
-- The regions agree from the moment when each has its final statuses. The run ends later, when every
-  sender has had its acknowledgment and every outage is over. `simulate` prints both times.
+- A `closed:` line with no id is a mistake, with or without `--final`.
+- An open, delivered message names its lowest part with no lasting delivery, and the first-declared
+  non-delivery that covers the merged status of any delivered attempt at that part.
+- A region's carriers send it a closing once the message's last receipt has been sent, and they have
+  had that region's acknowledgment of each of its own receipts for it. For an id with no receipt,
+  that's at the start of the run. Each closing is a packet, with the same faults as a receipt.
+- A region hears of a peer's closing from that peer alone. Closings take none of the room for
+  receipts in a packet between regions, so no number of them holds up a lasting delivery.
+- In `simulate --final`, a closed id with no receipt has no `history:`, but does have a `final:`.
+- The regions agree from the moment when each has its last statuses, whatever closings are still to
+  come. The run ends later, when every sender of a receipt or a closing has had its acknowledgment
+  and every outage is over. `simulate` prints both times.
 - A partition cuts one region off from the other regions, but not from its carriers. Every outage
   ends, and `--loss` is at most 99, so that a run can finish. `--crashes` and `--partitions` go up
   to 65,535.
