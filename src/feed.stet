@@ -1,4 +1,5 @@
-// Reads the receipts file: the regions, and the receipts that carriers send to each, in order.
+// Reads the receipts file: the regions, the receipts that carriers send to each, in order, and the
+// messages that are closed.
 import ./definition { Definition }
 import ./ledger { Message, Number, Receipt, Slot }
 import ./lines { Line, Mistake, Names }
@@ -12,9 +13,15 @@ pub data Feed {
   regions: Names,
   messages: Map<Text, Message> = Map(),  // by id, in the order of first mention
   arrivals: List<Arrival> = [],
+  closed: Set<Text> = Set(),  // the ids that have no receipts beyond these
 }
 
 pub fn Feed.receipts(self) -> List<Receipt> { @arrivals.map(arrival => arrival.receipt) }
+
+// An id with no receipt is given one part. It's pending however many it really has.
+pub fn Feed.closed_messages(self) -> Set<Message> {
+  Set.of(@closed.map(id => Message { id, parts: @messages.get(id)?.parts else 1 }))
+}
 
 fn parse_number(line: Line, word: Str, what: Str) -> Number {
   if word.parse_digits(10) is some(digits) and Number.of(digits) is some(number) { return number }
@@ -51,6 +58,7 @@ fn Feed.declare(edit self, line: Line, names: [Text]) {
 
   var on_this_line = Names.new("region")
   for name in names {
+    if name == "closed:" { fail line.mistake("a region can't be called {name}") }
     on_this_line.declare(line, name)
     if not @regions.has(name) { @regions.declare(line, name) }
   }
@@ -62,6 +70,8 @@ fn Feed.read(edit self, statuses: Definition, line: Line) {
   match line.words {
     [] => {}
     ["regions:", _, ..] => @declare(line, line.words[1..])
+    ["closed:"] => fail line.mistake("expected a message after `closed:`")
+    ["closed:", ..] => @closed.extend(line.words[1..])
     [region_name, id, fraction, attempt, status_name] => {
       region = @regions.find(line, region_name)
       slot = parse_slot(line, id, fraction, attempt)

@@ -19,6 +19,16 @@ test "receipts keep their order, and each has its region" {
   ]
 }
 
+test "a closing may stand anywhere, be repeated, look like a receipt or have none" {
+  feed = parse(
+    samples.statuses(),
+    "closed: m2 m2 # m3\nregions: eu\neu m2 1/2 1 sent\nclosed: m2 1/2 1 closed:\n",
+  )
+  expect feed.receipts() == [receipt(2, 1, 1, :sent)]
+  expect feed.closed_messages().map(message => message.id) == ["m2", "1/2", "1", "closed:"]
+  expect feed.closed_messages().has(samples.message(2))
+}
+
 data Written { region: Few, message: Few, part: Number, attempt: Number, word: Word }
 
 test "any receipts are read just as they were written" (written: List<Written>) {
@@ -93,6 +103,8 @@ test "a mistake names its line" {
     ("regions: eu us eu", "the region eu is declared twice"),
     ("regions: eu us ap us", "the region us is declared twice"),
     ("regions: eu regions:", "a region can't be called regions:"),
+    ("regions: eu closed:", "a region can't be called closed:"),
+    ("closed: # m", "expected a message after `closed:`"),
     ("us m 1/2 1 sent", "the region us hasn't been declared"),
     ("eu m 1/2 1 lost", "the status lost hasn't been declared"),
     ("eu m 1 1 sent", "expected PART/PARTS, such as 1/3"),
@@ -133,7 +145,7 @@ test "a file that's just a byte-order mark is empty, and one that's part of it i
 }
 
 test "damaged text is read or rejected, and never causes a panic" (position: u16, byte: u8?) {
-  var bytes = copy "regions: a b\na m 1/2 1 sent # x\nb m 2/2 10 read\n".bytes
+  var bytes = copy "regions: a b\na m 1/2 1 sent # x\nb m 2/2 10 read\nclosed: m\n".bytes
   at = Int(position) % bytes.size
   if byte is some(new) { bytes[at] = new } else { bytes.truncate(at) }
   _ = mistake(bytes)

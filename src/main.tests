@@ -326,6 +326,63 @@ test "simulate runs nothing by a refused definition, or on a network that loses 
   })
 }
 
+const with_read = """
+  statuses: sent failed delivered read
+  failed supersedes sent
+  delivered supersedes failed
+  read supersedes delivered
+  read means delivered
+  """
+
+// Runs a command on the files s.txt and r.txt.
+fn run_on(command: Str, statuses: Str, receipts: Str, options: Str = "") -> CommandResult {
+  write_file("s.txt", statuses)
+  write_file("r.txt", receipts)
+  run_command("{command} s.txt r.txt {options}")
+}
+
+const scattered_closings = """
+  closed: late Ghost late zed
+  regions: eu us
+  eu late 1/1 1 failed
+  eu half 1/2 1 delivered
+  regions: us eu
+  us late 1/1 1 delivered
+  closed: half late # not other
+  us other 1/1 1 failed
+
+  """
+
+test "without --final, closings change no output" with scenarios {
+  with_tool(() => {
+    expect run_on("merge", with_read, scattered_closings) == CommandResult {
+      stdout: """
+        half: pending
+          part 1/2: attempt 1 delivered
+          no receipt for 1 part
+        late: delivered
+          part 1/1: attempt 1 delivered
+        other: failed
+          part 1/1: attempt 1 failed
+
+        """,
+    }
+
+    unclosed = scattered_closings.lines().filter(line => not line.starts_with("closed:"))
+    expect run_on("simulate", with_read, scattered_closings)
+      == run_on("simulate", with_read, unclosed.join("\n") + "\n")
+  })
+}
+
+test "a region can't be called closed:" with scenarios {
+  with_tool(() => {
+    expect run_on("merge", with_read, "regions: eu closed:\neu a 1/1 1 failed\n") == CommandResult {
+      exit_code: 2,
+      stderr: "receipts: r.txt:1: a region can't be called closed:\n",
+    }
+  })
+}
+
 test "a reader that goes away ends the tool with 141" with scenarios {
   with_tool(() => {
     process = start_command("check chain")
