@@ -1,7 +1,7 @@
 import ./feed { Arrival }
 import ./ledger { Message, Receipt }
 import ./samples { Few, Sample }
-import ./sketches { Model, Sketch }
+import ./sketches { Drawn, Model, Sketch }
 
 type RegionCount = Int where 1 <= it <= 4
 type OutageCount = u16 where it <= 12
@@ -112,13 +112,6 @@ fn expect_only_what_was_sent(model: Model, receipts: [Receipt], ran: Run) {
         and model.statuses[held].covers(model.statuses[receipt.status])
     })
   }
-}
-
-data Drawn { region: u8, parts: Few, part: Few, attempt: Few, status: u8 }
-
-fn Drawn.receipt(self, model: Model) -> Receipt {
-  slot = Slot { message: samples.message(@parts), part: min(@part, @parts), attempt: @attempt }
-  Receipt { slot, status: Int(@status) % model.statuses.size }
 }
 
 fn expect_model_agrees(model: Model, region_count: RegionCount, drawn: [Drawn], faults: Faults) {

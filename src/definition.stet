@@ -11,7 +11,12 @@ pub type Definition {
   pub readonly names: Names,
   meanings: List<Outcome>,
   pub readonly order: Order,
+  non_deliveries_over: List<Status?>,  // by status, the first non-delivery that covers it
 } where meanings.size == order.count()
+  claim @non_deliveries_over.size == @order.count()
+  claim every low, first in @non_deliveries_over {
+    is_first_non_delivery(@order, @meanings, low, first)
+  }
 
 // A definition that's well formed, but by which receipts couldn't always be merged.
 pub data Refused { message: Text }
@@ -25,6 +30,34 @@ pub fn Definition.means(self, status: Status, meaning: Outcome) -> Bool {
 }
 
 pub fn Definition.can_deliver(self) -> Bool { @meanings.has(:delivered) }
+
+// True if `first` is the first-declared non-delivery that covers `low`, or none if none does.
+spec fn is_first_non_delivery(
+  order: Order,
+  meanings: [Outcome],
+  low: Status,
+  first: Status?,
+) -> Bool {
+  (if first is some(high) { order.covers(high, low) and meanings.get(high) != :delivered })
+    and every high in 0..(first else order.count()) {
+      if order.covers(high, low) { meanings.get(high) == :delivered }
+    }
+}
+
+fn find_non_delivery(order: Order, meanings: [Outcome], low: Status) -> Status? {
+  claim is_first_non_delivery(order, meanings, low, result)
+
+  for high in 0..order.count() {
+    if order.covers(high, low) and meanings[high] != :delivered { return high }
+  }
+
+  none
+}
+
+// Returns the first-declared non-delivery that covers the status. A lasting delivery has none.
+pub fn Definition.first_non_delivery_over(self, status: Status) -> Status? {
+  @non_deliveries_over[status]
+}
 
 // The file's statements, before they're checked against each other.
 type Draft { names: Names, steps: List<Step> = [], meanings: Map<Status, Outcome> = Map() }
@@ -203,5 +236,6 @@ fn parse_lines(file: [Str]) -> Definition {
   }
 
   meanings = List.filled_by(names.size, status => draft.meaning(status))
-  Definition { names: draft.names, meanings, order: checked }
+  non_deliveries_over = List.filled_by(names.size, low => find_non_delivery(checked, meanings, low))
+  Definition { names: draft.names, meanings, order: checked, non_deliveries_over }
 }

@@ -5,6 +5,8 @@
 // enough facts, every usable definition has this form.
 import random
 import ./definition { Outcome }
+import ./ledger { Receipt, Slot }
+import ./samples { Few }
 
 pub type Facts = Int where 0 <= it <= 15
 
@@ -34,6 +36,14 @@ pub data Model { statuses: List<ModelStatus>, text: Text }
 pub fn Model.combine(self, a: Size, b: Size) -> Size {
   union = @statuses[a].facts | @statuses[b].facts
   @statuses.find_where(status => status.facts == union) else panic("the model is usable")
+}
+
+// A generated receipt that suits any model.
+pub data Drawn { region: u8, parts: Few, part: Few, attempt: Few, status: u8 }
+
+pub fn Drawn.receipt(self, model: Model) -> Receipt {
+  slot = Slot { message: samples.message(@parts), part: min(@part, @parts), attempt: @attempt }
+  Receipt { slot, status: Int(@status) % model.statuses.size }
 }
 
 // The seed chooses the names, the meanings and how it's all written.

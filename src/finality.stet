@@ -1,0 +1,129 @@
+// Decides whether a message's outcome is final, and so safe to tell a customer.
+import ./definition { Definition, Outcome }
+import ./ledger { Ledger, Message, Number, Slot }
+import ./outcome
+import ./ranking { Status }
+
+// True if the status means delivered, and so does every status that covers it.
+pub spec fn is_lasting(statuses: Definition, status: Status) -> Bool {
+  statuses.means(status, :delivered) and every high: Status {
+    if statuses.order.covers(high, status) { statuses.means(high, :delivered) }
+  }
+}
+
+pub spec fn part_lasts(
+  statuses: Definition,
+  merged: Ledger,
+  message: Message,
+  part: Number,
+) -> Bool {
+  any attempt: Number {
+    merged.status(Slot { message, part, attempt }) is some(status) and is_lasting(statuses, status)
+  }
+}
+
+pub spec fn lasts(statuses: Definition, merged: Ledger, message: Message) -> Bool {
+  every part in 1..=message.parts { part_lasts(statuses, merged, message, part) }
+}
+
+fn does_part_last(statuses: Definition, merged: Ledger, message: Message, part: Number) -> Bool {
+  claim result == part_lasts(statuses, merged, message, part)
+
+  parts = merged.messages.get(message) else return false
+  attempts = parts.get(part) else return false
+
+  attempts.any((_, status) => statuses.first_non_delivery_over(status) is none)
+}
+
+// Returns the lowest part that has no lasting delivery.
+fn first_open_part(statuses: Definition, merged: Ledger, message: Message) -> Number? {
+  claim (result is none) == lasts(statuses, merged, message)
+  claim if result is some(first) {
+    first <= message.parts
+      and not part_lasts(statuses, merged, message, first)
+      and every part in 1..first { part_lasts(statuses, merged, message, part) }
+  }
+
+  for part in 1..=message.parts {
+    if not does_part_last(statuses, merged, message, part) { return part }
+  }
+
+  none
+}
+
+// Returns the message's outcome if it's final, and none while it's open.
+pub fn final_outcome(
+  statuses: Definition,
+  merged: Ledger,
+  message: Message,
+  is_closed: Bool,
+) -> Outcome? {
+  claim (result is not none) == (is_closed or lasts(statuses, merged, message))
+  claim if result is some(final) { final == outcome.of(statuses, merged, message) }
+
+  // Only a closing makes a failed or pending message final.
+  claim is_closed or result is none or result == :delivered
+
+  if not is_closed and first_open_part(statuses, merged, message) is not none { return none }
+  outcome.of(statuses, merged, message)
+}
+
+// A part whose delivery can be taken back, and a status that would do it.
+pub data Risk { part: Number, status: Status }
+
+// True if `high` is a non-delivery that covers some delivered attempt at the part.
+spec fn takes_back(
+  statuses: Definition,
+  merged: Ledger,
+  message: Message,
+  part: Number,
+  high: Status,
+) -> Bool {
+  not statuses.means(high, :delivered) and any attempt: Number {
+    merged.status(Slot { message, part, attempt }) is some(held)
+      and statuses.means(held, :delivered)
+      and statuses.order.covers(high, held)
+  }
+}
+
+fn first_to_take_back(
+  statuses: Definition,
+  merged: Ledger,
+  message: Message,
+  part: Number,
+) -> Status? {
+  claim if result is some(first) { takes_back(statuses, merged, message, part, first) }
+  claim every high: Status {
+    if takes_back(statuses, merged, message, part, high) { result is some(first) and first <= high }
+  }
+
+  parts = try merged.messages.get(message)
+  attempts = try parts.get(part)
+  attempts
+    .filter_map((_, held) => {
+      if statuses.means(held, :delivered) { statuses.first_non_delivery_over(held) } else { none }
+    })
+    .min()
+}
+
+// Says what could undo a delivered message, if any further receipt could.
+pub fn risk(statuses: Definition, merged: Ledger, message: Message) -> Risk? {
+  claim (result is not none)
+    == (outcome.of(statuses, merged, message) == :delivered
+      and not lasts(statuses, merged, message))
+
+  // It names the lowest part with no lasting delivery, and the first status to take that back.
+  claim if result is some(found) {
+    found.part <= message.parts
+      and not part_lasts(statuses, merged, message, found.part)
+      and (every part in 1..found.part { part_lasts(statuses, merged, message, part) })
+      and takes_back(statuses, merged, message, found.part, found.status)
+      and every high in 0..found.status {
+        not takes_back(statuses, merged, message, found.part, high)
+      }
+  }
+
+  if outcome.of(statuses, merged, message) != :delivered { return none }
+  part = try first_open_part(statuses, merged, message)
+  Risk { part, status: try first_to_take_back(statuses, merged, message, part) }
+}
