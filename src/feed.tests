@@ -53,8 +53,15 @@ test "any receipts are read just as they were written" (written: List<Written>) 
   expect feed.receipts() == expected.map(arrival => arrival.receipt)
 }
 
-// A `regions:` line, and then receipts for those regions.
-data Batch { first: Few, more: List<Few>, receipts: List<(u8, Sample)>, ending: Few }
+// A `regions:` line, some closings, and then receipts for those regions.
+data Batch {
+  first: Few,
+  more: List<Few>,
+  closed: List<Few>,
+  receipts: List<(u8, Sample)>,
+  ending: Few,
+}
+
 type Batches = List<Batch> where 1 <= it.size <= 3
 
 fn Batch.regions(self) -> List<Text> { Set.of([@first] + @more).map(number => "r{number}") }
@@ -67,6 +74,7 @@ fn Batch.arrivals(self) -> List<(Text, Receipt)> {
 fn Batch.text(self) -> Text {
   ending = ["\n", "\r\n", " # note\n\n"][@ending - 1]
   var text = "regions: {@regions().join(" ")}{ending}"
+  for parts in @closed { text.add("closed: {samples.message(parts).id}{ending}") }
   for (region, sent) in @arrivals() {
     slot = sent.slot
     text.add("{region} {slot.message.id} {slot.part}/{slot.message.parts} ")
@@ -85,7 +93,11 @@ fn merge_joined(first: Batches, second: Batches, start: Str) -> Text {
   expect feed.regions.all == Set.of(batches.flat_map(batch => batch.regions())).keys()
   expect feed.arrivals.map(arrival => (feed.regions.all[arrival.region], arrival.receipt))
     == batches.flat_map(batch => batch.arrivals())
-  report.outcomes(statuses, Ledger.of(statuses.order, feed.receipts()))
+  expect feed.closed
+    == Set.of(batches.flat_map(batch => batch.closed.map(parts => samples.message(parts).id)))
+
+  merged = Ledger.of(statuses.order, feed.receipts())
+  report.outcomes(statuses, merged) + report.outcomes(statuses, merged, feed.closed_messages())
 }
 
 test "any two files merge to the same result, joined in either order" (a: Batches, b: Batches) {

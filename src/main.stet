@@ -5,7 +5,7 @@ import system
 import ./cluster { Faults }
 import ./definition { Definition, Refused }
 import ./feed { Feed }
-import ./ledger { Ledger }
+import ./ledger { Ledger, Message }
 import ./lines { Mistake }
 import ./report
 import ./warnings
@@ -15,8 +15,12 @@ data Options { command: Command }
 
 type Command =
   | check(statuses: cli.File)  // show how each pair of statuses combines, or a pair that can't
-  | merge(statuses: cli.File, receipts: cli.File)  // merge all the receipts in one place
+  | merge(statuses: cli.File, receipts: cli.File, Detail)  // merge all the receipts in one place
   | simulate(statuses: cli.File, receipts: cli.File, Faults)  // show each region's status histories
+
+data Detail {
+  final: Bool,  // say which outcomes are final
+}
 
 Options is cli.Cli { command as "COMMAND" }
 
@@ -58,13 +62,18 @@ fn read_feed(statuses: Definition, path: Path) -> Feed {
   feed.parse(statuses, file) catch mistake { fail mistake_in(path, mistake) }
 }
 
+// Without `--final`, closings are ignored.
+fn Detail.closed(self, input: Feed) -> Set<Message>? {
+  if @final { input.closed_messages() } else { none }
+}
+
 fn run(command: Command) {
   output = match command {
     :check(file) => report.combinations(read_definition(file.path()))
-    :merge(statuses_file, receipts_file) => {
+    :merge(statuses_file, receipts_file, detail) => {
       statuses = read_definition(statuses_file.path())
       input = read_feed(statuses, receipts_file.path())
-      report.outcomes(statuses, Ledger.of(statuses.order, input.receipts()))
+      report.outcomes(statuses, Ledger.of(statuses.order, input.receipts()), detail.closed(input))
     }
     :simulate(statuses_file, receipts_file, faults) => {
       statuses = read_definition(statuses_file.path())

@@ -1,8 +1,9 @@
 // The text that the commands print.
 import unicode
 import ./cluster { Change, Run }
-import ./definition { Definition }
+import ./definition { Definition, Outcome }
 import ./feed { Feed }
+import ./finality
 import ./ledger { Attempts, Ledger, Message }
 import ./outcome
 
@@ -27,10 +28,10 @@ fn describe_attempts(statuses: Definition, attempts: Attempts) -> Text {
     .join(", ")
 }
 
-// A message's outcome, and the merged status of each attempt at each of its parts.
-fn describe_message(statuses: Definition, merged: Ledger, message: Message) -> Text {
-  parts = merged.messages[message]
-  var text = "{message.id}: {outcome.of(statuses, merged, message)}\n"
+// The merged status of each attempt at each of a message's parts.
+fn describe_parts(statuses: Definition, merged: Ledger, message: Message) -> Text {
+  parts = merged.messages.get(message) else return "  no receipts\n"
+  var text = ""
   for part in parts.keys().sorted() {
     text.add("  part {part}/{message.parts}: {describe_attempts(statuses, parts[part])}\n")
   }
@@ -43,13 +44,70 @@ fn describe_message(statuses: Definition, merged: Ledger, message: Message) -> T
   text
 }
 
-// Everything is sorted, so that the text doesn't depend on the order of the receipts either.
-fn sorted_messages(merged: Ledger) -> List<Message> {
-  merged.messages.keys().sorted_by(message => message.id[..])
+type Standing = final | open
+
+// A message's first line. It only has a standing with `--final`.
+data Heading { message: Message, outcome: Outcome, standing: Standing? }
+
+fn standing_of(
+  statuses: Definition,
+  merged: Ledger,
+  message: Message,
+  closed: Set<Message>,
+) -> Standing {
+  final = finality.final_outcome(statuses, merged, message, closed.has(message))
+  if final is none { :open } else { :final }
 }
 
-pub fn outcomes(statuses: Definition, merged: Ledger) -> Text {
-  sorted_messages(merged).map(message => describe_message(statuses, merged, message)).join("")
+// Everything is sorted, so that the text doesn't depend on the order of the receipts either.
+fn sorted_headings(statuses: Definition, merged: Ledger, closed: Set<Message>?) -> List<Heading> {
+  var messages = merged.messages.keys()
+  if closed is some(all) {
+    for message in all {
+      if not merged.messages.has(message) { messages.push(message) }
+    }
+  }
+
+  messages.sort_by(message => message.id[..])
+  messages.map(message => Heading {
+    message,
+    outcome: outcome.of(statuses, merged, message),
+    standing: closed.map(all => standing_of(statuses, merged, message, all)),
+  })
+}
+
+fn describe_message(statuses: Definition, merged: Ledger, heading: Heading) -> Text {
+  message = heading.message
+  var text = "{message.id}: {heading.outcome}"
+  if heading.standing is some(standing) { text.add(", {standing}") }
+  text.add("\n{describe_parts(statuses, merged, message)}")
+  if heading.standing == :open and finality.risk(statuses, merged, message) is some(risk) {
+    text.add("  part {risk.part} can be taken back by {statuses.name(risk.status)}\n")
+  }
+
+  text
+}
+
+fn describe_counts(headings: [Heading]) -> Text {
+  groups = Standing.all.map(standing => {
+    counts = [Outcome.delivered, Outcome.failed, Outcome.pending].map(derived => {
+      count = headings.count(each => each.standing == standing and each.outcome == derived)
+      "{count} {derived}"
+    })
+
+    "{standing}: {counts.join(", ")}"
+  })
+
+  "{groups.join("; ")}\n"
+}
+
+// If it's told which messages are closed, it also says which outcomes are final.
+pub fn outcomes(statuses: Definition, merged: Ledger, closed: Set<Message>? = none) -> Text {
+  headings = sorted_headings(statuses, merged, closed)
+  var text = ""
+  for heading in headings { text.add(describe_message(statuses, merged, heading)) }
+  if closed is not none { text.add(describe_counts(headings)) }
+  text
 }
 
 fn describe_faults(regions: [Text], ran: Run) -> Text {
@@ -95,9 +153,9 @@ pub fn histories(statuses: Definition, input: Feed, ran: Run) -> Text {
   regions = input.regions.all
   by_message = ran.changes.group_by(change => change.slot.message)
   var text = describe_faults(regions, ran)
-  for message in sorted_messages(merged) {
-    text.add("\n{describe_message(statuses, merged, message)}")
-    text.add(describe_history(statuses, regions, by_message[message]))
+  for heading in sorted_headings(statuses, merged, none) {
+    text.add("\n{describe_message(statuses, merged, heading)}")
+    text.add(describe_history(statuses, regions, by_message[heading.message]))
   }
 
   // The run goes on after the last change, until every acknowledgment is in and every outage over.
