@@ -2,34 +2,43 @@
 //
 // `are_sound` is what always holds among the regions. Every step of a Cluster has to keep it, and
 // `quiet_regions_agree` shows that it leaves each region with the merge of all the receipts.
+import ./entries { Closing, Entry, receipts_in }
 import ./feed { Arrival, RegionId }
-import ./ledger { Receipt }
+import ./ledger
 import ./order { Order }
 import ./region { Ack, Batch, Region }
 
-pub spec fn were_sent(arrivals: [Arrival], receipts: [Receipt]) -> Bool {
-  every receipt in receipts {
-    any arrival in arrivals { arrival.receipt == receipt }
+pub spec fn were_sent(arrivals: [Arrival], sent: [Entry]) -> Bool {
+  every entry in sent {
+    if entry is :receipt(receipt) {
+      any arrival in arrivals { arrival.receipt == receipt }
+    }
   }
 }
 
+pub spec fn will_hold(holder: Region, unsaved: [Entry], entry: Entry) -> Bool {
+  holder.holds(entry) or unsaved.has(entry)
+}
+
 // True if the holder has saved, or has in `unsaved`, all that the acknowledgment vouches for.
-// That's a carrier's one receipt, or a peer's whole journal up to the given end.
+// That's a carrier's one receipt or closing, or a peer's whole journal up to the given end.
 pub spec fn can_vouch(
   arrivals: [Arrival],
   regions: [Region],
   holder: RegionId,
   ack: Ack,
-  unsaved: [Receipt],
+  unsaved: [Entry],
 ) -> Bool {
   holder < regions.size and match ack {
     :to_carrier(index) => index < arrivals.size
       and arrivals[index].region == holder
-      and (regions[holder].holds(arrivals[index].receipt) or unsaved.has(arrivals[index].receipt))
+      and will_hold(regions[holder], unsaved, :receipt(arrivals[index].receipt))
+    :of_closing(message) =>
+      will_hold(regions[holder], unsaved, :closing(Closing { region: holder, message }))
     :to_peer(peer, end) => peer < regions.size
       and end <= regions[peer].journal.size
       and every at in 0..end {
-        regions[holder].holds(regions[peer].journal[at]) or unsaved.has(regions[peer].journal[at])
+        will_hold(regions[holder], unsaved, regions[peer].journal[at])
       }
   }
 }
@@ -45,14 +54,13 @@ pub spec fn is_sound_batch(
   to: RegionId,
   batch: Batch,
 ) -> Bool {
-  were_sent(arrivals, batch.receipts)
-    and can_vouch(arrivals, regions, to, batch.ack, batch.receipts)
+  were_sent(arrivals, batch.entries) and can_vouch(arrivals, regions, to, batch.ack, batch.entries)
 }
 
 pub spec fn is_sound(arrivals: [Arrival], regions: [Region], own: Region) -> Bool {
   own.confirmed.size == regions.size
     and were_sent(arrivals, own.journal)
-    and (every batch in own.inbox { is_sound_batch(arrivals, regions, own.id, batch) })
+    and (every batch in own.inbox.items() { is_sound_batch(arrivals, regions, own.id, batch) })
     and every peer, end in own.confirmed {
       is_true_ack(arrivals, regions, peer, :to_peer(own.id, end))
     }
@@ -64,11 +72,11 @@ pub spec fn are_sound(order: Order, arrivals: [Arrival], regions: [Region]) -> B
   }
 }
 
-// True if no region has lost a receipt, or changed what was already in its journal.
+// True if no region has lost an entry, or changed what was already in its journal.
 pub spec fn only_grew(before: [Region], after: [Region]) -> Bool {
   after.size == before.size and every id in 0..before.size {
-    before[id].journal.is_prefix_of(after[id].journal) and every receipt: Receipt {
-      if before[id].holds(receipt) { after[id].holds(receipt) }
+    before[id].journal.is_prefix_of(after[id].journal) and every entry: Entry {
+      if before[id].holds(entry) { after[id].holds(entry) }
     }
   }
 }
@@ -110,15 +118,21 @@ pub proof fn quiet_regions_agree(order: Order, arrivals: [Arrival], regions: [Re
   claim every own in regions {
     own.merged.is_merge_of(order, arrivals.map(arrival => arrival.receipt))
   } by {
-    prove every arrival in arrivals { own.holds(arrival.receipt) } by {
+    prove every arrival in arrivals { own.holds(:receipt(arrival.receipt)) } by {
       first = regions[arrival.region]
-      ledger.covers_what_follows(order, own.merged, first.merged, first.journal, arrival.receipt)
+      ledger.covers_what_follows(
+        order,
+        own.merged,
+        first.merged,
+        receipts_in(first.journal),
+        arrival.receipt,
+      )
     }
 
     ledger.is_merge_of_covered(
       order,
       own.merged,
-      own.journal,
+      receipts_in(own.journal),
       arrivals.map(arrival => arrival.receipt),
     )
   }

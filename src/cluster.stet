@@ -86,7 +86,7 @@ fn Cluster.send_receipt(edit self, input: Feed, index: Size) {
   proved require input.arrivals == @arrivals
 
   arrival = input.arrivals[index]
-  batch = Batch { receipts: [arrival.receipt], ack: :to_carrier(index) }
+  batch = Batch { entries: [:receipt(arrival.receipt)], ack: :to_carrier(index) }
   @network.send(@now, :batch(arrival.region, batch))
   @retries.push_back(Retry { due: @now + retry_interval, arrival: index })
 }
@@ -110,9 +110,10 @@ fn Cluster.run_carriers(edit self, input: Feed) {
 // A partition only separates regions. Each region's carriers can still reach it.
 fn Cluster.can_arrive(self, packet: Packet) -> Bool {
   match packet {
-    :batch(to, Batch { ack: :to_carrier(_), .. }) => not @schedule.is_down(to, @now)
+    :batch(to, Batch { ack: :to_carrier(_) | :of_closing(_), .. }) =>
+      not @schedule.is_down(to, @now)
     :batch(to, Batch { ack: :to_peer(from, _), .. }) => @schedule.can_reach(from, to, @now)
-    :ack(_, :to_carrier(_)) => true
+    :ack(_, :to_carrier(_) | :of_closing(_)) => true
     :ack(from, :to_peer(to, _)) => @schedule.can_reach(from, to, @now)
   }
 }
@@ -146,6 +147,7 @@ fn Cluster.deliver(edit self, take packet: Packet) {
   match take packet {
     :batch(to, batch) => @receive(to, batch)
     :ack(_, :to_carrier(index)) => _ = @unacknowledged.swap_remove(index)
+    :ack(_, :of_closing(_)) => {}
     :ack(from, :to_peer(to, journal_end)) => @confirm(to, from, journal_end)
   }
 }

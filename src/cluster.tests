@@ -237,7 +237,11 @@ fn cluster_in(kind: Kind) -> Cluster {
     arrivals: proof_only(input.arrivals),
   }
 
-  cluster.deliver(:batch(0, Batch { receipts: input.receipts(), ack: :to_carrier(0) }))
+  cluster.deliver(:batch(0, Batch {
+    entries: [:receipt(input.receipts()[0])],
+    ack: :to_carrier(0),
+  }))
+
   cluster.tick(statuses, input)
   cluster
 }
@@ -248,13 +252,13 @@ test "a crash loses what wasn't saved, and a partition stops packets between reg
   cut_off = cluster_in(:partition)
   expect down.regions[0].inbox.is_empty() and cut_off.regions[0].inbox.size == 1
 
-  from_carrier = Packet.batch(0, Batch { receipts: [], ack: :to_carrier(0) })
+  from_carrier = Packet.batch(0, Batch { entries: [], ack: :to_carrier(0) })
   expect not down.can_arrive(from_carrier) and cut_off.can_arrive(from_carrier)
   expect cut_off.can_arrive(:ack(0, :to_carrier(0)))
 
   (from, to) = each((0, 1), (1, 0))
   packet = each(
-    Packet.batch(to, Batch { receipts: [], ack: :to_peer(from, 0) }),
+    Packet.batch(to, Batch { entries: [], ack: :to_peer(from, 0) }),
     Packet.ack(from, :to_peer(to, 0)),
   )
   expect not cut_off.can_arrive(packet) and down.can_arrive(packet) == (to == 1)

@@ -4,32 +4,41 @@
 // then does the region report them, acknowledge them or pass them on, so that a crash loses nothing
 // that anyone else has relied on. A receipt that adds something goes on the end of the region's
 // journal, which it offers to each peer until that peer has acknowledged all of it.
+//
+// The region's own closings go in the journal too. So a peer that saves one has by then saved all
+// that came before it.
+import ./entries { Closing, Entry, receipts_in }
 import ./feed { RegionId }
-import ./ledger { Ledger, Receipt }
+import ./ledger { Ledger, Message, Receipt }
 import ./order { Order }
 
-// A longer journal is offered in pieces.
+// A journal with more receipts than this is offered in pieces.
 const batch_size = 256
 
 // What a sender is owed once its batch has been saved.
-pub type Ack = to_carrier(arrival: Size) | to_peer(peer: RegionId, journal_end: Size)
+pub type Ack =
+  | to_carrier(arrival: Size)
+  | of_closing(Message)
+  | to_peer(peer: RegionId, journal_end: Size)
 
-pub data Batch { receipts: List<Receipt>, ack: Ack }
+pub data Batch { entries: List<Entry>, ack: Ack }
 
 pub type Region {
   pub readonly id: RegionId,
   pub readonly order: Frozen<Order>,
 
-  // These two are on disk. `confirmed` says how much of the journal each region has saved.
-  pub readonly journal: List<Receipt> = [],
+  // These three are on disk. `confirmed` says how much of the journal each region has saved, and
+  // `closed_by` says whose closings this one has.
+  pub readonly journal: List<Entry> = [],
   pub readonly confirmed: List<Size>,
+  pub readonly closed_by: Map<Message, Set<RegionId>> = Map(),
 
   // These two are in memory.
   pub readonly merged: Ledger = Ledger.new(),
-  pub readonly inbox: List<Batch> = [],
+  pub readonly inbox: Deque<Batch> = Deque(),
 }
   // What a region reports is exactly the merge of what it has on disk.
-  claim @merged.is_merge_of(@order.value, @journal)
+  claim @merged.is_merge_of(@order.value, receipts_in(@journal))
 
 pub fn Region.new(order: Frozen<Order>, id: RegionId, region_count: Size) -> Region {
   claim result.journal.is_empty() and result.inbox.is_empty()
@@ -38,27 +47,39 @@ pub fn Region.new(order: Frozen<Order>, id: RegionId, region_count: Size) -> Reg
 }
 
 pub fn Region.receive(edit self, take batch: Batch) {
-  claim @inbox == old @inbox + [old batch]
+  claim @inbox.items() == old @inbox.items() + [old batch]
   claim identical(self, Region { ..old self, inbox: @inbox })
 
-  @inbox.push(batch)
+  @inbox.push_back(batch)
 }
 
-pub spec fn Region.holds(self, receipt: Receipt) -> Bool { @merged.covers(@order.value, receipt) }
+pub spec fn Region.holds(self, entry: Entry) -> Bool {
+  match entry {
+    :receipt(receipt) => @merged.covers(@order.value, receipt)
+    :closing(closing) =>
+      @closed_by.get(closing.message) is some(heard) and heard.has(closing.region)
+  }
+}
 
 // Returns true if the receipt added something.
 fn Region.save_receipt(edit self, receipt: Receipt) -> Bool {
-  claim @holds(receipt) and @inbox == old @inbox
-  claim result == not (old self).holds(receipt)
-  claim @journal == if result { old @journal + [receipt] } else { old @journal }
-  claim every earlier: Receipt {
+  claim @holds(:receipt(receipt)) and @inbox == old @inbox
+  claim result == not (old self).holds(:receipt(receipt))
+  claim @journal == if result { old @journal + [Entry.receipt(receipt)] } else { old @journal }
+  claim every earlier: Entry {
     if (old self).holds(earlier) { @holds(earlier) }
   }
 
   if @merged.covers(@order.value, receipt) { return false }
   @merged.add(@order.value, receipt)
-  @journal.push(receipt)
+  @journal.push(:receipt(receipt))
   true
+}
+
+// A peer's closing isn't passed on. If it were, each journal would grow with the number of regions.
+fn Region.save_closing(edit self, closing: Closing) {
+  is_new = @closed_by.get_or_insert(closing.message, Set()).add(closing.region)
+  if is_new and closing.region == @id { @journal.push(:closing(closing)) }
 }
 
 // Saves the batch that has waited longest, and returns its acknowledgment. `on_change` is told of
@@ -67,34 +88,55 @@ pub fn Region.save_next(edit self, on_change: fn(Receipt, Ledger)) -> Ack? {
   // A batch is only acknowledged once all of it is held, and nothing that was held is lost.
   claim (result is none) == (old @inbox).is_empty()
   claim if result is some(ack) {
-    ack == (old @inbox)[0].ack and every receipt in (old @inbox)[0].receipts { @holds(receipt) }
+    ack == (old @inbox)[0].ack and every entry in (old @inbox)[0].entries { @holds(entry) }
   }
 
-  claim every earlier: Receipt {
+  claim every earlier: Entry {
     if (old self).holds(earlier) { @holds(earlier) }
   }
 
-  // Nothing is made up. The journal only grows, and only by receipts from that batch, so each
+  // Nothing is made up. The journal only grows, and only by entries from that batch, so each
   // status is the least that covers what the region had and what it was sent.
   claim (old @journal).is_prefix_of(@journal)
   claim if result is none { identical(self, old self) }
   claim if (old @inbox).first() is some(saved) {
-    @inbox == (old @inbox)[1..]
-      and (every receipt in @journal { (old @journal).has(receipt) or saved.receipts.has(receipt) })
-      and @merged.is_merge_of(@order.value, old @journal + saved.receipts)
+    @inbox.items() == (old @inbox).items()[1..]
+      and (every entry in @journal { (old @journal).has(entry) or saved.entries.has(entry) })
+      and @merged.is_merge_of(@order.value, receipts_in(old @journal + saved.entries))
   }
 
-  if @inbox.is_empty() { return none }
-  batch = @inbox.remove(0)
+  batch = try @inbox.pop_front()
   spec before = @journal
-  for receipt in batch.receipts {
+  for entry in batch.entries {
     invariant before.is_prefix_of(@journal)
 
-    if @save_receipt(receipt) { on_change(receipt, @merged) }
+    match entry {
+      :receipt(receipt) => if @save_receipt(receipt) { on_change(receipt, @merged) }
+      :closing(closing) => @save_closing(closing)
+    }
   }
 
-  proof ledger.is_merge_of_covered(@order.value, @merged, @journal, before + batch.receipts)
+  proof ledger.is_merge_of_covered(
+    @order.value,
+    @merged,
+    receipts_in(@journal),
+    receipts_in(before + batch.entries),
+  )
   batch.ack
+}
+
+// Closings don't count toward a piece's size, or a lasting delivery could wait behind them.
+fn piece_end(journal: [Entry], start: Size) -> Size {
+  claim if start < journal.size { start < result <= journal.size }
+
+  var room = batch_size
+  for at in start..journal.size {
+    if journal[at] is :closing(_) { continue }
+    if room == 0 { return at }
+    room -= 1
+  }
+
+  journal.size
 }
 
 // Returns the next piece of the journal that the peer hasn't acknowledged, if there is one.
@@ -106,13 +148,13 @@ pub fn Region.offer(self, peer: RegionId) -> Batch? {
     batch.ack is :to_peer(sender, journal_end)
       and sender == @id
       and @confirmed[peer] < journal_end <= @journal.size
-      and batch.receipts == @journal[@confirmed[peer]..journal_end]
+      and batch.entries == @journal[@confirmed[peer]..journal_end]
   }
 
   start = @confirmed[peer]
   if peer == @id or start == @journal.size { return none }
-  end = min(start + batch_size, @journal.size)
-  Batch { receipts: copy @journal[start..end], ack: :to_peer(@id, end) }
+  end = piece_end(@journal, start)
+  Batch { entries: copy @journal[start..end], ack: :to_peer(@id, end) }
 }
 
 // True if every peer has acknowledged the whole journal.
@@ -142,5 +184,5 @@ pub fn Region.crash(edit self) {
   claim @journal == old @journal and @inbox.is_empty()
 
   @inbox.clear()
-  @merged = Ledger.of(@order.value, @journal)
+  @merged = entries.merge(@order.value, @journal)
 }

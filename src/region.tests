@@ -7,7 +7,9 @@ fn Region.save(edit self, take batch: Batch) -> Ack? {
   @save_next((_, _) => {})
 }
 
-fn from_carrier(take receipts: List<Receipt>) -> Batch { Batch { receipts, ack: :to_carrier(7) } }
+fn from_carrier(receipts: [Receipt]) -> Batch {
+  Batch { entries: receipts.map(each => Entry.receipt(each)), ack: :to_carrier(7) }
+}
 
 test "a receipt isn't reported, offered or acknowledged until it's saved" {
   var eu = region(0)
@@ -23,7 +25,7 @@ test "a saved receipt survives a crash, and is still offered" {
   expect eu.save(from_carrier([sent])) == :to_carrier(7)
   eu.crash()
   expect eu.merged.status(sent.slot) == sent.status
-  expect eu.offer(1) == Batch { receipts: [sent], ack: :to_peer(0, 1) }
+  expect eu.offer(1) == Batch { entries: [:receipt(sent)], ack: :to_peer(0, 1) }
   expect eu.offer(0) is none
 }
 
@@ -32,7 +34,7 @@ test "a stale or repeated receipt is acknowledged, but isn't passed on" {
   delivered = receipt(1, 1, 1, :delivered)
   _ = eu.save(from_carrier([delivered]))
   expect eu.save(from_carrier([delivered, receipt(1, 1, 1, :sent)])) == :to_carrier(7)
-  expect eu.journal == [delivered]
+  expect eu.journal == [:receipt(delivered)]
 }
 
 test "a save journals the receipts that were sent, and not what they combine into" {
@@ -42,7 +44,7 @@ test "a save journals the receipts that were sent, and not what they combine int
   eu.receive(from_carrier([failed, failed, delivered]))
   eu.receive(from_carrier([receipt(1, 1, 2, :read)]))
   _ = eu.save_next((saved, merged) => reported.push((saved, merged.status(saved.slot))))
-  expect eu.journal == [failed, delivered] and eu.inbox.size == 1
+  expect eu.journal == [:receipt(failed), :receipt(delivered)] and eu.inbox.size == 1
   expect reported == [(failed, failed.status), (delivered, receipt(1, 1, 1, :disputed).status)]
 }
 
@@ -51,7 +53,7 @@ test "a long journal is offered in pieces, and a late acknowledgment undoes noth
   _ = eu.save(from_carrier(List.filled_by(batch_size + 1, at => receipt(1, 1, at + 1, :sent))))
   expect eu.offer(1)?.ack == :to_peer(0, batch_size)
   eu.confirm(1, batch_size)
-  expect eu.offer(1)?.receipts == [receipt(1, 1, batch_size + 1, :sent)]
+  expect eu.offer(1)?.entries == [:receipt(receipt(1, 1, batch_size + 1, :sent))]
   eu.confirm(1, batch_size + 1)
   eu.confirm(1, batch_size)
   expect eu.offer(1) is none
@@ -65,8 +67,35 @@ test "a journal is passed on only when every peer has acknowledged its end" {
   eu.confirm(quick, 2)
   eu.confirm(slow, 1)
   expect not eu.is_passed_on() and eu.offer(quick) is none
-  expect eu.offer(slow) == Batch { receipts: [receipt(1, 1, 2, :sent)], ack: :to_peer(1, 2) }
+  expect eu.offer(slow)
+    == Batch { entries: [:receipt(receipt(1, 1, 2, :sent))], ack: :to_peer(1, 2) }
   eu.confirm(slow, 2)
   eu.crash()
   expect eu.is_passed_on()
+}
+
+fn closing_for(id: RegionId, parts: ledger.Number) -> Batch {
+  message = samples.message(parts)
+  Batch { entries: [:closing(Closing { region: id, message })], ack: :of_closing(message) }
+}
+
+test "a region's own closing is offered once, after its receipts, and a peer's is only kept" {
+  var eu = region(0), us = region(1)
+  failure = from_carrier([receipt(1, 1, 1, :failed)])
+  closing = closing_for(0, 1)
+  for batch in [failure, closing, closing] { expect eu.save(batch) == batch.ack }
+  eu.crash()
+  offered = eu.offer(1) else panic("nothing is acknowledged")
+  expect offered.entries == failure.entries + closing.entries
+
+  _ = us.save(offered)
+  us.crash()
+  expect us.journal == failure.entries and us.closed_by[samples.message(1)].keys() == [0]
+}
+
+test "closings take none of a piece's room for receipts" {
+  var eu = region(0)
+  for parts in 1..=2 * batch_size { _ = eu.save(closing_for(0, parts)) }
+  _ = eu.save(from_carrier(List.filled_by(batch_size + 1, at => receipt(1, 1, at + 1, :sent))))
+  expect eu.offer(1)?.ack == :to_peer(0, 3 * batch_size)
 }
