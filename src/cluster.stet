@@ -2,9 +2,11 @@
 import cli
 import random
 import ./agreement
+import ./closings { Closings }
 import ./definition { Definition, Outcome }
+import ./entries { Closing }
 import ./feed { Arrival, Feed, RegionId }
-import ./ledger { Ledger, Slot }
+import ./ledger { Ledger, Message, Slot }
 import ./network { LossPercent, Network, Percent, Traffic }
 import ./order { Order }
 import ./outages { Kind, Outage, Schedule }
@@ -44,7 +46,7 @@ pub data Run {
 
 type Packet = batch(to: RegionId, Batch) | ack(from: RegionId, Ack)
 
-data Retry { due: Int, arrival: Size }
+data Retry<T> { due: Int, item: T }
 
 type Cluster {
   regions: List<Region>,
@@ -53,10 +55,12 @@ type Cluster {
   now: Int = 0,
   changes: List<Change> = [],
 
-  // The carriers' side. Each receipt is sent again and again until its region acknowledges it.
+  // The carriers' side. Each receipt or closing is sent again until its region acknowledges it.
   next_arrival: Size = 0,
   unacknowledged: Set<Size> = Set(),
-  retries: Deque<Retry> = Deque(),
+  retries: Deque<Retry<Size>> = Deque(),
+  closings: Closings,
+  closing_retries: Deque<Retry<Closing>> = Deque(),
 
   // What the run was given, for the claims to refer to.
   order: ProofOnly<Order>,
@@ -88,7 +92,23 @@ fn Cluster.send_receipt(edit self, input: Feed, index: Size) {
   arrival = input.arrivals[index]
   batch = Batch { entries: [:receipt(arrival.receipt)], ack: :to_carrier(index) }
   @network.send(@now, :batch(arrival.region, batch))
-  @retries.push_back(Retry { due: @now + retry_interval, arrival: index })
+  @retries.push_back(Retry { due: @now + retry_interval, item: index })
+}
+
+fn Cluster.send_closing(edit self, take closing: Closing) {
+  batch = Batch { entries: [:closing(closing)], ack: :of_closing(closing.message) }
+  @network.send(@now, :batch(closing.region, batch))
+  @closing_retries.push_back(Retry { due: @now + retry_interval, item: closing })
+}
+
+fn Cluster.close_if_due(edit self, input: Feed, id: RegionId, message: Message) {
+  if @closings.is_due(id, message, input.arrivals, @next_arrival, @unacknowledged) {
+    @send_closing(Closing { region: id, message })
+  }
+}
+
+fn Cluster.close_wherever_due(edit self, input: Feed, message: Message) {
+  for id in 0..@regions.size { @close_if_due(input, id, message) }
 }
 
 fn Cluster.run_carriers(edit self, input: Feed) {
@@ -97,14 +117,29 @@ fn Cluster.run_carriers(edit self, input: Feed) {
   if @now % receipt_interval == 0 and @next_arrival < input.arrivals.size {
     @unacknowledged.add(@next_arrival)
     @send_receipt(input, @next_arrival)
+    message = input.arrivals[@next_arrival].receipt.slot.message
     @next_arrival += 1
+    @close_wherever_due(input, message)
   }
 
   while @retries.first() is some(retry) and retry.due <= @now {
-    index = retry.arrival
+    index = retry.item
     _ = @retries.pop_front()
     if @unacknowledged.has(index) { @send_receipt(input, index) }
   }
+
+  while @closing_retries.first() is some(retry) and retry.due <= @now {
+    closing = retry.item
+    _ = @closing_retries.pop_front()
+    if @closings.unacknowledged.has(closing) { @send_closing(closing) }
+  }
+}
+
+fn Cluster.acknowledge(edit self, input: Feed, index: Size) {
+  // A repeated acknowledgment mustn't start a closing again.
+  if not @unacknowledged.swap_remove(index) { return }
+  arrival = input.arrivals[index]
+  @close_if_due(input, arrival.region, arrival.receipt.slot.message)
 }
 
 // A partition only separates regions. Each region's carriers can still reach it.
@@ -140,14 +175,14 @@ fn Cluster.crash(edit self, id: RegionId) {
   proof agreement.vouching_lasts(@arrivals, before, @regions)
 }
 
-fn Cluster.deliver(edit self, take packet: Packet) {
+fn Cluster.deliver(edit self, input: Feed, take packet: Packet) {
   proved require packet.is_sound(@arrivals, @regions)
 
   if not @can_arrive(packet) { return }
   match take packet {
     :batch(to, batch) => @receive(to, batch)
-    :ack(_, :to_carrier(index)) => _ = @unacknowledged.swap_remove(index)
-    :ack(_, :of_closing(_)) => {}
+    :ack(_, :to_carrier(index)) => @acknowledge(input, index)
+    :ack(from, :of_closing(message)) => @closings.acknowledge(Closing { region: from, message })
     :ack(from, :to_peer(to, journal_end)) => @confirm(to, from, journal_end)
   }
 }
@@ -179,6 +214,7 @@ fn Cluster.offer(edit self, id: RegionId) {
 fn Cluster.is_quiet(self, input: Feed) -> Bool {
   @next_arrival == input.arrivals.size
     and @unacknowledged.is_empty()
+    and @closings.unacknowledged.is_empty()
     and @regions.all(each => each.is_passed_on())
     and @schedule.is_over(@now)
 }
@@ -191,7 +227,7 @@ fn Cluster.tick(edit self, statuses: Definition, input: Feed) {
   }
 
   @run_carriers(input)
-  while @network.next_due(@now) is some(packet) { @deliver(packet) }
+  while @network.next_due(@now) is some(packet) { @deliver(input, packet) }
   for id in 0..@regions.size {
     if @schedule.is_down(id, @now) { continue }
     if @now % save_interval == 0 { @save(statuses, id) }
@@ -208,7 +244,8 @@ fn plan_outages(input: Feed, faults: Faults) -> List<Outage> {
   outages.plan(edit rng, kinds, input.regions.all.size, horizon)
 }
 
-pub fn run(statuses: Definition, input: Feed, faults: Faults) -> Run {
+// If it's told which messages are closed, the carriers send their closings too.
+pub fn run(statuses: Definition, input: Feed, faults: Faults, closed: Set<Message>? = none) -> Run {
   require every arrival in input.arrivals { arrival.region < input.regions.all.size }
 
   // Whatever goes wrong, every region ends with the merge of all the receipts.
@@ -219,14 +256,18 @@ pub fn run(statuses: Definition, input: Feed, faults: Faults) -> Run {
 
   order = Frozen.of(statuses.order)
   count = input.regions.all.size
+  to_close = closed else Set()
   var cluster = Cluster {
     regions: List.filled_by(count, id => Region.new(order, id, count)),
     network: Network.new<Packet>(random.stream(faults.seed, 0), faults.loss, faults.repeats),
     schedule: Schedule.new(plan_outages(input, faults), count),
+    closings: Closings.new(input, to_close),
     order: proof_only(statuses.order),
     arrivals: proof_only(input.arrivals),
   }
 
+  // A message with no receipts has nothing to wait for.
+  for message in to_close { cluster.close_wherever_due(input, message) }
   while not cluster.is_quiet(input) { cluster.tick(statuses, input) }
 
   proof agreement.quiet_regions_agree(statuses.order, input.arrivals, cluster.regions)

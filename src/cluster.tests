@@ -216,6 +216,22 @@ test "a run loses and repeats packets at the rates that were asked for" {
   expect traffic.repeated * 100 == (traffic.sent - traffic.lost) * repeats
 }
 
+test "a closing's packets are counted, and the run goes on until it's acknowledged" {
+  statuses = samples.statuses()
+  closed = Set.of([samples.message(1)])
+  faults = Faults { seed: 1, loss: 0, repeats: 0, crashes: 0, partitions: 0 }
+  expect run(statuses, feed_of(1, []), faults, closed).traffic == Traffic { sent: 2 }
+
+  // The receipt and the closing are each sent once, arrive twice and are acknowledged twice.
+  input = feed_of(1, [(0, samples.receipt(1, 1, 1, :failed))])
+  expect run(statuses, input, Faults { ..faults, repeats: 100 }, closed).traffic
+    == Traffic { sent: 6, repeated: 6 }
+
+  lossy = run(statuses, feed_of(1, []), Faults { ..faults, loss: 90 }, closed)
+  expect lossy.traffic.lost > 0 and lossy.traffic.sent - lossy.traffic.lost >= 2
+  expect lossy.duration > retry_interval
+}
+
 test "a seed repeats its run, and another gives other histories" {
   faults = Faults { seed: 1, loss: 20, repeats: 10, crashes: 2, partitions: 1 }
   first = expect_agreement(distinct_receipts(9), faults)
@@ -233,11 +249,12 @@ fn cluster_in(kind: Kind) -> Cluster {
     network: Network.new<Packet>(random.new(1), 0, 0),
     schedule: Schedule.new([Outage { kind, region: 0, start: 1, end: 50 }], 2),
     now: 1,
+    closings: Closings.new(input, Set()),
     order: proof_only(statuses.order),
     arrivals: proof_only(input.arrivals),
   }
 
-  cluster.deliver(:batch(0, Batch {
+  cluster.deliver(input, :batch(0, Batch {
     entries: [:receipt(input.receipts()[0])],
     ack: :to_carrier(0),
   }))
@@ -252,9 +269,10 @@ test "a crash loses what wasn't saved, and a partition stops packets between reg
   cut_off = cluster_in(:partition)
   expect down.regions[0].inbox.is_empty() and cut_off.regions[0].inbox.size == 1
 
-  from_carrier = Packet.batch(0, Batch { entries: [], ack: :to_carrier(0) })
+  ack = each(Ack.to_carrier(0), Ack.of_closing(samples.message(1)))
+  from_carrier = Packet.batch(0, Batch { entries: [], ack })
   expect not down.can_arrive(from_carrier) and cut_off.can_arrive(from_carrier)
-  expect cut_off.can_arrive(:ack(0, :to_carrier(0)))
+  expect cut_off.can_arrive(:ack(0, ack))
 
   (from, to) = each((0, 1), (1, 0))
   packet = each(

@@ -1,0 +1,61 @@
+// The carriers' record of the closed messages, which says when each closing may be sent.
+import ./entries { Closing }
+import ./feed { Arrival, Feed, RegionId }
+import ./ledger { Message }
+
+pub type Closings {
+  // For each closed message, the positions of its receipts in the file.
+  pub readonly positions: Map<Message, List<Size>>,
+
+  // This includes those that aren't due yet.
+  pub readonly unacknowledged: Set<Closing>,
+}
+
+fn positions_of(arrivals: [Arrival], closed: Set<Message>) -> Map<Message, List<Size>> {
+  var positions = Map<Message, List<Size>>()
+  for message in closed { positions[message] = [] }
+  for index, arrival in arrivals {
+    if edit positions.get(arrival.receipt.slot.message) is some(own) { own.push(index) }
+  }
+
+  positions
+}
+
+fn every_closing(closed: Set<Message>, region_count: Size) -> Set<Closing> {
+  var all = Set<Closing>()
+  for message in closed {
+    for region in 0..region_count { all.put(Closing { region, message }) }
+  }
+
+  all
+}
+
+pub fn Closings.new(input: Feed, closed: Set<Message>) -> Closings {
+  Closings {
+    positions: positions_of(input.arrivals, closed),
+    unacknowledged: every_closing(closed, input.regions.all.size),
+  }
+}
+
+// True if the message is closed, all of its receipts have been sent, and the region has
+// acknowledged all of its own. The first `sent` arrivals have been sent, and `waiting` has those of
+// them that aren't acknowledged.
+pub fn Closings.is_due(
+  self,
+  region: RegionId,
+  message: Message,
+  arrivals: [Arrival],
+  sent: Size,
+  waiting: Set<Size>,
+) -> Bool {
+  own = @positions.get(message) else return false
+
+  // The latest are the likeliest to hold it up, so a message with many receipts is seldom scanned.
+  for index in reverse own {
+    if index >= sent or (arrivals[index].region == region and waiting.has(index)) { return false }
+  }
+
+  true
+}
+
+pub fn Closings.acknowledge(edit self, closing: Closing) { @unacknowledged.swap_remove(closing) }
