@@ -13,6 +13,7 @@ import ./outages { Kind, Outage, Schedule }
 import ./outcome
 import ./ranking { Status }
 import ./region { Ack, Batch, Region }
+import ./verdicts { Verdicts }
 
 // In milliseconds. Carriers send their receipts one after another, in the file's order.
 const receipt_interval = 10
@@ -37,7 +38,8 @@ Faults is cli.Cli
 pub data Change { time: Int, region: RegionId, slot: Slot, status: Status, outcome: Outcome }
 
 pub data Run {
-  ledgers: List<Ledger>,  // by region
+  ledgers: List<Ledger>,     // by region
+  verdicts: List<Verdicts>,  // by region
   changes: List<Change>,
   outages: List<Outage>,
   traffic: Traffic,
@@ -54,6 +56,8 @@ type Cluster {
   schedule: Schedule,
   now: Int = 0,
   changes: List<Change> = [],
+  wants_verdicts: Bool,
+  verdicts: List<Verdicts>,
 
   // The carriers' side. Each receipt or closing is sent again until its region acknowledges it.
   next_arrival: Size = 0,
@@ -190,15 +194,19 @@ fn Cluster.deliver(edit self, input: Feed, take packet: Packet) {
 fn Cluster.save(edit self, statuses: Definition, id: RegionId) {
   loop {
     spec before = @regions
-    ack = @regions[id].save_next((receipt, merged) => {
+    saved = @regions[id].save_next((receipt, merged) => {
       slot = receipt.slot
       status = merged.status(slot) else panic("a saved receipt has a status")
       derived = outcome.of(statuses, merged, slot.message)
       @changes.push(Change { time: @now, region: id, slot, status, outcome: derived })
     }) else return
 
+    if @wants_verdicts {
+      verdicts.record(edit @verdicts[id], statuses, @regions[id], saved.entries, @now)
+    }
+
     proof agreement.vouching_lasts(@arrivals, before, @regions)
-    @network.send(@now, :ack(id, ack))
+    @network.send(@now, :ack(id, saved.ack))
   }
 }
 
@@ -244,7 +252,7 @@ fn plan_outages(input: Feed, faults: Faults) -> List<Outage> {
   outages.plan(edit rng, kinds, input.regions.all.size, horizon)
 }
 
-// If it's told which messages are closed, the carriers send their closings too.
+// If it's told which messages are closed, it also sends their closings, and records the verdicts.
 pub fn run(statuses: Definition, input: Feed, faults: Faults, closed: Set<Message>? = none) -> Run {
   require every arrival in input.arrivals { arrival.region < input.regions.all.size }
 
@@ -261,6 +269,8 @@ pub fn run(statuses: Definition, input: Feed, faults: Faults, closed: Set<Messag
     regions: List.filled_by(count, id => Region.new(order, id, count)),
     network: Network.new<Packet>(random.stream(faults.seed, 0), faults.loss, faults.repeats),
     schedule: Schedule.new(plan_outages(input, faults), count),
+    wants_verdicts: closed is not none,
+    verdicts: List.filled(count, Verdicts()),
     closings: Closings.new(input, to_close),
     order: proof_only(statuses.order),
     arrivals: proof_only(input.arrivals),
@@ -273,6 +283,7 @@ pub fn run(statuses: Definition, input: Feed, faults: Faults, closed: Set<Messag
   proof agreement.quiet_regions_agree(statuses.order, input.arrivals, cluster.regions)
   Run {
     ledgers: cluster.regions.map(each => each.merged),
+    verdicts: cluster.verdicts,
     changes: cluster.changes,
     outages: cluster.schedule.planned,
     traffic: cluster.network.traffic,

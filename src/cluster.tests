@@ -249,6 +249,8 @@ fn cluster_in(kind: Kind) -> Cluster {
     network: Network.new<Packet>(random.new(1), 0, 0),
     schedule: Schedule.new([Outage { kind, region: 0, start: 1, end: 50 }], 2),
     now: 1,
+    wants_verdicts: false,
+    verdicts: List.filled(2, Verdicts()),
     closings: Closings.new(input, Set()),
     order: proof_only(statuses.order),
     arrivals: proof_only(input.arrivals),

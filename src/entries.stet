@@ -8,6 +8,13 @@ pub data Closing { region: RegionId, message: Message }
 
 pub type Entry = receipt(Receipt) | closing(Closing)
 
+pub fn Entry.message(self) -> read Message {
+  match self {
+    :receipt(receipt) => receipt.slot.message
+    :closing(closing) => closing.message
+  }
+}
+
 pub spec fn receipts_in(entries: [Entry]) -> List<Receipt> {
   claim every receipt: Receipt { result.has(receipt) == entries.has(:receipt(receipt)) }
 

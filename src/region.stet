@@ -7,8 +7,10 @@
 //
 // The region's own closings go in the journal too. So a peer that saves one has by then saved all
 // that came before it.
+import ./definition { Definition, Outcome }
 import ./entries { Closing, Entry, receipts_in }
 import ./feed { RegionId }
+import ./finality
 import ./ledger { Ledger, Message, Receipt }
 import ./order { Order }
 
@@ -82,13 +84,13 @@ fn Region.save_closing(edit self, closing: Closing) {
   if is_new and closing.region == @id { @journal.push(:closing(closing)) }
 }
 
-// Saves the batch that has waited longest, and returns its acknowledgment. `on_change` is told of
-// each receipt that adds something, along with the ledger just after it.
-pub fn Region.save_next(edit self, on_change: fn(Receipt, Ledger)) -> Ack? {
+// Saves the batch that has waited longest, and returns it to be acknowledged. `on_change` is told
+// of each receipt that adds something, along with the ledger just after it.
+pub fn Region.save_next(edit self, on_change: fn(Receipt, Ledger)) -> Batch? {
   // A batch is only acknowledged once all of it is held, and nothing that was held is lost.
   claim (result is none) == (old @inbox).is_empty()
-  claim if result is some(ack) {
-    ack == (old @inbox)[0].ack and every entry in (old @inbox)[0].entries { @holds(entry) }
+  claim if result is some(saved) {
+    saved == (old @inbox)[0] and every entry in saved.entries { @holds(entry) }
   }
 
   claim every earlier: Entry {
@@ -122,7 +124,21 @@ pub fn Region.save_next(edit self, on_change: fn(Receipt, Ledger)) -> Ack? {
     receipts_in(@journal),
     receipts_in(before + batch.entries),
   )
-  batch.ack
+  batch
+}
+
+fn Region.has_every_closing(self, message: Message) -> Bool {
+  heard = @closed_by.get(message) else return false
+  for region in 0..@confirmed.size {
+    if not heard.has(region) { return false }
+  }
+
+  true
+}
+
+// Returns the message's outcome, if what this region has saved makes it final.
+pub fn Region.final_outcome(self, statuses: Definition, message: Message) -> Outcome? {
+  finality.final_outcome(statuses, @merged, message, @has_every_closing(message))
 }
 
 // Closings don't count toward a piece's size, or a lasting delivery could wait behind them.

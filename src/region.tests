@@ -4,7 +4,7 @@ fn region(id: RegionId) -> Region { Region.new(Frozen.of(samples.statuses().orde
 
 fn Region.save(edit self, take batch: Batch) -> Ack? {
   @receive(batch)
-  @save_next((_, _) => {})
+  @save_next((_, _) => {})?.ack
 }
 
 fn from_carrier(receipts: [Receipt]) -> Batch {
@@ -98,4 +98,24 @@ test "closings take none of a piece's room for receipts" {
   for parts in 1..=2 * batch_size { _ = eu.save(closing_for(0, parts)) }
   _ = eu.save(from_carrier(List.filled_by(batch_size + 1, at => receipt(1, 1, at + 1, :sent))))
   expect eu.offer(1)?.ack == :to_peer(0, 3 * batch_size)
+}
+
+test "a failure is final once every region's closing is saved, and still is after a crash" {
+  statuses = samples.statuses()
+  message = samples.message(1)
+  var eu = region(0), us = region(1)
+  _ = us.save(from_carrier([receipt(1, 1, 1, :failed)]))
+  _ = us.save(closing_for(1, 1))
+  offered = us.offer(0) else panic("nothing is acknowledged")
+  (first, second) = each((offered, closing_for(0, 1)), (closing_for(0, 1), offered))
+
+  // Neither a repeat, nor another message's closing, nor one that isn't saved will do.
+  for batch in [first, first, closing_for(0, 2)] { _ = eu.save(batch) }
+  eu.receive(second)
+  expect eu.final_outcome(statuses, message) is none
+
+  _ = eu.save_next((_, _) => {})
+  expect eu.final_outcome(statuses, message) == :failed
+  eu.crash()
+  expect eu.final_outcome(statuses, message) == :failed
 }

@@ -1,0 +1,96 @@
+import ./cluster { Faults, Run }
+import ./feed { Arrival, Feed }
+import ./finality
+import ./ledger { Ledger, Receipt }
+import ./network { Percent }
+import ./samples { Few }
+import ./sketches { Drawn, Sketch }
+
+// When the region's history first shows a lasting delivery of every part.
+fn time_of_lasting(statuses: Definition, ran: Run, id: Size, message: Message) -> Int? {
+  var shown = Ledger.new()
+  for change in ran.changes.filter(change => change.region == id) {
+    shown.add(statuses.order, Receipt { slot: change.slot, status: change.status })
+    if finality.final_outcome(statuses, shown, message, false) is not none { return change.time }
+  }
+
+  none
+}
+
+fn expect_true_verdicts(statuses: Definition, input: Feed, faults: Faults) -> ignorable Run {
+  closed = input.closed_messages()
+  ran = cluster.run(statuses, input, faults, closed)
+  merged = Ledger.of(statuses.order, input.receipts())
+  expect ran.verdicts.size == input.regions.all.size
+  for id, called in ran.verdicts {
+    for message in merged.messages.keys() + closed.keys() + called.keys() {
+      expect called.get(message)?.outcome
+        == finality.final_outcome(statuses, merged, message, closed.has(message))
+    }
+
+    // A lasting delivery is called at once. Otherwise the region has had its last change.
+    for message, verdict in called {
+      if time_of_lasting(statuses, ran, id, message) is some(time) {
+        expect verdict.time == time
+      } else {
+        own = ran.changes.filter(change => change.region == id and change.slot.message == message)
+        expect own.all(change => change.time <= verdict.time)
+      }
+    }
+  }
+
+  ran
+}
+
+type OutageCount = u16 where it <= 12
+
+// Higher losses only make a run longer. A plain test has the highest.
+type Loss = Int where 0 <= it <= 80
+
+test "whatever goes wrong, each region calls final just what a merge does, and never too soon" (
+  sketch: Sketch,
+  region_count: Few,
+  drawn: List<Drawn>,
+  is_closed: [Bool; 3],
+  seed: Int,
+  loss: Loss,
+  repeats: Percent,
+  crashes: OutageCount,
+  partitions: OutageCount,
+) {
+  model = sketch.usable()
+  statuses = definition.parse(model.text)
+  names = List.filled_by(region_count, id => "r{id}").join(" ")
+  var input = feed.parse(statuses, "regions: {names}\n")
+  for each in drawn {
+    receipt = each.receipt(model)
+    input.messages[receipt.slot.message.id] = receipt.slot.message
+    input.arrivals.push(Arrival { region: Int(each.region) % region_count, receipt })
+  }
+
+  for parts in 1..=3 {
+    if is_closed[parts - 1] { input.closed.add(samples.message(parts).id) }
+  }
+
+  expect_true_verdicts(statuses, input, Faults { seed, loss, repeats, crashes, partitions })
+}
+
+// Two closed messages, m1 delivered and m2 failed, whose receipts all go to the first region.
+fn run_delivery_and_failure(faults: Faults) -> ignorable Run {
+  statuses = definition.parse("statuses: failed delivered\ndelivered supersedes failed")
+  file = "regions: eu us\neu m1 1/1 1 delivered\neu m2 1/2 1 failed\nclosed: m1 m2\n"
+  expect_true_verdicts(statuses, feed.parse(statuses, file), faults)
+}
+
+test "an outage holds up a final failure, but not a lasting delivery" {
+  // So many partitions leave no gap between them.
+  faults = Faults { seed: 1, loss: 0, repeats: 0, crashes: 0, partitions: 500 }
+  ran = run_delivery_and_failure(faults)
+  healed = ran.outages.map(outage => outage.end).max() else panic("there are outages")
+  eu = ran.verdicts[0]
+  expect eu[samples.message(1)].time < healed <= eu[samples.message(2)].time
+}
+
+test "closings get through a network that loses nearly everything" {
+  run_delivery_and_failure(Faults { seed: 1, loss: 99, repeats: 100, crashes: 1, partitions: 1 })
+}
