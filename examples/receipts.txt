@@ -14,3 +14,6 @@ us        invoice  1/2   1        delivered   # a repeat
 eu        offer    1/3   1        read
 us        offer    2/3   1        failed
 ap        offer    2/3   1        expired
+
+# The carriers have no more receipts for these.
+closed: invoice offer

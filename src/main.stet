@@ -16,7 +16,8 @@ data Options { command: Command }
 type Command =
   | check(statuses: cli.File)  // show how each pair of statuses combines, or a pair that can't
   | merge(statuses: cli.File, receipts: cli.File, Detail)  // merge all the receipts in one place
-  | simulate(statuses: cli.File, receipts: cli.File, Faults)  // show each region's status histories
+  // show each region's status histories
+  | simulate(statuses: cli.File, receipts: cli.File, Faults, Detail)
 
 data Detail {
   final: Bool,  // say which outcomes are final
@@ -75,10 +76,11 @@ fn run(command: Command) {
       input = read_feed(statuses, receipts_file.path())
       report.outcomes(statuses, Ledger.of(statuses.order, input.receipts()), detail.closed(input))
     }
-    :simulate(statuses_file, receipts_file, faults) => {
+    :simulate(statuses_file, receipts_file, faults, detail) => {
       statuses = read_definition(statuses_file.path())
       input = read_feed(statuses, receipts_file.path())
-      report.histories(statuses, input, cluster.run(statuses, input, faults))
+      closed = detail.closed(input)
+      report.histories(statuses, input, cluster.run(statuses, input, faults, closed), closed)
     }
   }
 

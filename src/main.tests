@@ -544,6 +544,82 @@ test "a closing needs an id" with scenarios {
   })
 }
 
+test "simulate --final prints when each region first called an outcome final" with scenarios {
+  statuses = """
+    statuses: failed delivered disputed confirmed
+    delivered supersedes failed
+    disputed supersedes delivered
+    confirmed supersedes disputed
+    confirmed means delivered
+    """
+  receipts = """
+    regions: eu us
+    eu a 1/1 1 delivered
+    us b 1/1 1 failed
+    eu c 1/1 1 confirmed
+    closed: b ghost
+
+    """
+  with_tool(() => {
+    expect run_on("simulate", statuses, receipts, "--final --crashes 1") == CommandResult {
+      stdout: """
+        packets: 35 sent, 2 lost at random, 4 repeated
+        us is cut off from 26 to 346 ms
+        us is down from 89 to 583 ms
+
+        a: delivered, open
+          part 1/1: attempt 1 delivered
+          part 1 can be taken back by disputed
+          history:
+            eu   60 ms  part 1 attempt 1  delivered  -> delivered
+            us  660 ms  part 1 attempt 1  delivered  -> delivered
+
+        b: failed, final
+          part 1/1: attempt 1 failed
+          history:
+            eu  660 ms  part 1 attempt 1  failed  -> failed
+            us   80 ms  part 1 attempt 1  failed  -> failed
+          final:
+            eu  1120 ms  failed
+            us  1040 ms  failed
+
+        c: delivered, final
+          part 1/1: attempt 1 confirmed
+          history:
+            eu   60 ms  part 1 attempt 1  confirmed  -> delivered
+            us  660 ms  part 1 attempt 1  confirmed  -> delivered
+          final:
+            eu   60 ms  delivered
+            us  660 ms  delivered
+
+        ghost: pending, final
+          no receipts
+          final:
+            eu  660 ms  pending
+            us  660 ms  pending
+
+        All regions agree after 660 ms. The run ends after 1123 ms.
+        final: 1 delivered, 1 failed, 1 pending; open: 1 delivered, 0 failed, 0 pending
+
+        """,
+      stderr: warned([
+        "disputed supersedes delivered, so a delivered message can stop being delivered",
+      ]),
+    }
+  })
+}
+
+test "simulate --final has every line of merge --final, whatever the seed" (seed: Int)
+    with scenarios {
+  with_tool(() => {
+    merged = run_on("merge", with_read, scattered_closings, "--final").stdout
+    options = "--final --loss 50 --crashes 5 --seed {seed}"
+    ran = run_on("simulate", with_read, scattered_closings, options)
+    expect ran.exit_code == 0
+    expect ran.stdout.lines().filter(line => merged.lines().has(line)) == merged.lines()
+  })
+}
+
 test "a reader that goes away ends the tool with 141" with scenarios {
   with_tool(() => {
     process = start_command("check chain")

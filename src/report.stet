@@ -143,8 +143,25 @@ fn describe_history(statuses: Definition, regions: [Text], changes: [Change]) ->
   "  history:\n" + unicode.format_table(rows, [:left, :right])
 }
 
-// What went wrong in a run, and then each message's final statuses and its history in each region.
-pub fn histories(statuses: Definition, input: Feed, ran: Run) -> Text {
+// When each region first called the message's outcome final, and the outcome that it had then.
+fn describe_verdicts(regions: [Text], ran: Run, message: Message) -> Text {
+  var rows = List<List<Text>>()
+  for id, called in ran.verdicts {
+    verdict = called.get(message) else panic("a region hasn't called a final outcome final")
+    rows.push(["    {regions[id]}", "{verdict.time} ms", verdict.outcome.name])
+  }
+
+  "  final:\n" + unicode.format_table(rows, [:left, :right])
+}
+
+// What went wrong in a run, and then each message's last statuses and its history in each region.
+// `closed` has to be what the run was given.
+pub fn histories(
+  statuses: Definition,
+  input: Feed,
+  ran: Run,
+  closed: Set<Message>? = none,
+) -> Text {
   merged = Ledger.of(statuses.order, input.receipts())
   if ran.ledgers.any(held => held != merged) {
     panic("a region differs from the merge of all receipts")
@@ -153,12 +170,19 @@ pub fn histories(statuses: Definition, input: Feed, ran: Run) -> Text {
   regions = input.regions.all
   by_message = ran.changes.group_by(change => change.slot.message)
   var text = describe_faults(regions, ran)
-  for heading in sorted_headings(statuses, merged, none) {
+  headings = sorted_headings(statuses, merged, closed)
+  for heading in headings {
     text.add("\n{describe_message(statuses, merged, heading)}")
-    text.add(describe_history(statuses, regions, by_message[heading.message]))
+    if by_message.get(heading.message) is some(changes) {
+      text.add(describe_history(statuses, regions, changes))
+    }
+
+    if heading.standing == :final { text.add(describe_verdicts(regions, ran, heading.message)) }
   }
 
   // The run goes on after the last change, until every acknowledgment is in and every outage over.
   agreed = ran.changes.last()?.time else 0
-  text + "\nAll regions agree after {agreed} ms. The run ends after {ran.duration} ms.\n"
+  text.add("\nAll regions agree after {agreed} ms. The run ends after {ran.duration} ms.\n")
+  if closed is not none { text.add(describe_counts(headings)) }
+  text
 }

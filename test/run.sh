@@ -34,6 +34,11 @@ expect_exit 0 "$PROGRAM" simulate "$examples/statuses.txt" "$examples/receipts.t
 expect_text out 'offer: failed'
 expect_text out 'All regions agree'
 
+for command in merge simulate; do
+  expect_exit 0 "$PROGRAM" $command "$examples/statuses.txt" "$examples/receipts.txt" --final
+  expect_text out 'offer: failed, final'
+done
+
 expect_exit 2 "$PROGRAM" check missing
 expect_text err 'no such file or folder'
 
