@@ -1,6 +1,6 @@
 // Decides whether a message's outcome is final, and so safe to tell a customer.
 import ./definition { Definition, Outcome }
-import ./ledger { Ledger, Message, Number, Slot }
+import ./ledger { Attempts, Ledger, Message, Number, Slot }
 import ./outcome
 import ./ranking { Status }
 
@@ -26,11 +26,8 @@ pub spec fn lasts(statuses: Definition, merged: Ledger, message: Message) -> Boo
   every part in 1..=message.parts { part_lasts(statuses, merged, message, part) }
 }
 
-fn does_part_last(statuses: Definition, merged: Ledger, message: Message, part: Number) -> Bool {
-  claim result == part_lasts(statuses, merged, message, part)
-
-  parts = merged.messages.get(message) else return false
-  attempts = parts.get(part) else return false
+fn has_lasting(statuses: Definition, attempts: Attempts) -> Bool {
+  claim result == any _, status in attempts { is_lasting(statuses, status) }
 
   attempts.any((_, status) => statuses.first_non_delivery_over(status) is none)
 }
@@ -44,8 +41,10 @@ fn first_open_part(statuses: Definition, merged: Ledger, message: Message) -> Nu
       and every part in 1..first { part_lasts(statuses, merged, message, part) }
   }
 
+  parts = merged.messages.get(message) else return 1
   for part in 1..=message.parts {
-    if not does_part_last(statuses, merged, message, part) { return part }
+    attempts = parts.get(part) else return part
+    if not has_lasting(statuses, attempts) { return part }
   }
 
   none

@@ -74,7 +74,8 @@ fn run(command: Command) {
     :merge(statuses_file, receipts_file, detail) => {
       statuses = read_definition(statuses_file.path())
       input = read_feed(statuses, receipts_file.path())
-      report.outcomes(statuses, Ledger.of(statuses.order, input.receipts()), detail.closed(input))
+      closed = detail.closed(input)
+      report.outcomes(statuses, Ledger.of(statuses.order, input.receipts()), closed)
     }
     :simulate(statuses_file, receipts_file, faults, detail) => {
       statuses = read_definition(statuses_file.path())

@@ -142,17 +142,20 @@ pub fn Region.final_outcome(self, statuses: Definition, message: Message) -> Out
 }
 
 // Closings don't count toward a piece's size, or a lasting delivery could wait behind them.
-fn piece_end(journal: [Entry], start: Size) -> Size {
-  claim if start < journal.size { start < result <= journal.size }
+fn Region.piece_end(self, start: Size) -> Size {
+  claim if start < @journal.size { start < result <= @journal.size }
+
+  // A run with no closings needn't pay for the scan.
+  if @closed_by.is_empty() { return min(start + batch_size, @journal.size) }
 
   var room = batch_size
-  for at in start..journal.size {
-    if journal[at] is :closing(_) { continue }
+  for at in start..@journal.size {
+    if @journal[at] is :closing(_) { continue }
     if room == 0 { return at }
     room -= 1
   }
 
-  journal.size
+  @journal.size
 }
 
 // Returns the next piece of the journal that the peer hasn't acknowledged, if there is one.
@@ -169,7 +172,7 @@ pub fn Region.offer(self, peer: RegionId) -> Batch? {
 
   start = @confirmed[peer]
   if peer == @id or start == @journal.size { return none }
-  end = piece_end(@journal, start)
+  end = @piece_end(start)
   Batch { entries: copy @journal[start..end], ack: :to_peer(@id, end) }
 }
 

@@ -28,10 +28,37 @@ fn describe_attempts(statuses: Definition, attempts: Attempts) -> Text {
     .join(", ")
 }
 
-// The merged status of each attempt at each of a message's parts.
-fn describe_parts(statuses: Definition, merged: Ledger, message: Message) -> Text {
-  parts = merged.messages.get(message) else return "  no receipts\n"
-  var text = ""
+type Standing = final | open
+
+// What a message's first line says of it. It only has a standing with `--final`.
+data Heading { outcome: Outcome, standing: Standing? }
+
+fn Heading.of(
+  statuses: Definition,
+  merged: Ledger,
+  message: Message,
+  closed: Set<Message>?,
+) -> Heading {
+  standing = closed.map(all => {
+    final = finality.final_outcome(statuses, merged, message, all.has(message))
+    if final is none { Standing.open } else { Standing.final }
+  })
+
+  Heading { outcome: outcome.of(statuses, merged, message), standing }
+}
+
+// A message's outcome, and the merged status of each attempt at each of its parts.
+fn describe_message(
+  statuses: Definition,
+  merged: Ledger,
+  message: Message,
+  heading: Heading,
+) -> Text {
+  var text = "{message.id}: {heading.outcome}"
+  if heading.standing is some(standing) { text.add(", {standing}") }
+  text.push('\n')
+
+  parts = merged.messages.get(message) else return text + "  no receipts\n"
   for part in parts.keys().sorted() {
     text.add("  part {part}/{message.parts}: {describe_attempts(statuses, parts[part])}\n")
   }
@@ -41,26 +68,15 @@ fn describe_parts(statuses: Definition, merged: Ledger, message: Message) -> Tex
     text.add("  no receipt for {unheard.with_noun("part", "parts")}\n")
   }
 
+  if heading.standing == :open and finality.risk(statuses, merged, message) is some(risk) {
+    text.add("  part {risk.part} can be taken back by {statuses.name(risk.status)}\n")
+  }
+
   text
 }
 
-type Standing = final | open
-
-// A message's first line. It only has a standing with `--final`.
-data Heading { message: Message, outcome: Outcome, standing: Standing? }
-
-fn standing_of(
-  statuses: Definition,
-  merged: Ledger,
-  message: Message,
-  closed: Set<Message>,
-) -> Standing {
-  final = finality.final_outcome(statuses, merged, message, closed.has(message))
-  if final is none { :open } else { :final }
-}
-
 // Everything is sorted, so that the text doesn't depend on the order of the receipts either.
-fn sorted_headings(statuses: Definition, merged: Ledger, closed: Set<Message>?) -> List<Heading> {
+fn sorted_messages(merged: Ledger, closed: Set<Message>?) -> List<Message> {
   var messages = merged.messages.keys()
   if closed is some(all) {
     for message in all {
@@ -69,33 +85,17 @@ fn sorted_headings(statuses: Definition, merged: Ledger, closed: Set<Message>?) 
   }
 
   messages.sort_by(message => message.id[..])
-  messages.map(message => Heading {
-    message,
-    outcome: outcome.of(statuses, merged, message),
-    standing: closed.map(all => standing_of(statuses, merged, message, all)),
-  })
+  messages
 }
 
-fn describe_message(statuses: Definition, merged: Ledger, heading: Heading) -> Text {
-  message = heading.message
-  var text = "{message.id}: {heading.outcome}"
-  if heading.standing is some(standing) { text.add(", {standing}") }
-  text.add("\n{describe_parts(statuses, merged, message)}")
-  if heading.standing == :open and finality.risk(statuses, merged, message) is some(risk) {
-    text.add("  part {risk.part} can be taken back by {statuses.name(risk.status)}\n")
-  }
-
-  text
-}
-
-fn describe_counts(headings: [Heading]) -> Text {
+fn describe_counts(counts: Map<Heading, Int>) -> Text {
   groups = Standing.all.map(standing => {
-    counts = [Outcome.delivered, Outcome.failed, Outcome.pending].map(derived => {
-      count = headings.count(each => each.standing == standing and each.outcome == derived)
+    each = [Outcome.delivered, Outcome.failed, Outcome.pending].map(derived => {
+      count = counts.get(Heading { outcome: derived, standing }) else 0
       "{count} {derived}"
     })
 
-    "{standing}: {counts.join(", ")}"
+    "{standing}: {each.join(", ")}"
   })
 
   "{groups.join("; ")}\n"
@@ -103,10 +103,14 @@ fn describe_counts(headings: [Heading]) -> Text {
 
 // If it's told which messages are closed, it also says which outcomes are final.
 pub fn outcomes(statuses: Definition, merged: Ledger, closed: Set<Message>? = none) -> Text {
-  headings = sorted_headings(statuses, merged, closed)
-  var text = ""
-  for heading in headings { text.add(describe_message(statuses, merged, heading)) }
-  if closed is not none { text.add(describe_counts(headings)) }
+  var text = "", counts = Map<Heading, Int>()
+  for message in sorted_messages(merged, closed) {
+    heading = Heading.of(statuses, merged, message, closed)
+    counts.increment(heading)
+    text.add(describe_message(statuses, merged, message, heading))
+  }
+
+  if closed is not none { text.add(describe_counts(counts)) }
   text
 }
 
@@ -169,20 +173,21 @@ pub fn histories(
 
   regions = input.regions.all
   by_message = ran.changes.group_by(change => change.slot.message)
-  var text = describe_faults(regions, ran)
-  headings = sorted_headings(statuses, merged, closed)
-  for heading in headings {
-    text.add("\n{describe_message(statuses, merged, heading)}")
-    if by_message.get(heading.message) is some(changes) {
+  var text = describe_faults(regions, ran), counts = Map<Heading, Int>()
+  for message in sorted_messages(merged, closed) {
+    heading = Heading.of(statuses, merged, message, closed)
+    counts.increment(heading)
+    text.add("\n{describe_message(statuses, merged, message, heading)}")
+    if by_message.get(message) is some(changes) {
       text.add(describe_history(statuses, regions, changes))
     }
 
-    if heading.standing == :final { text.add(describe_verdicts(regions, ran, heading.message)) }
+    if heading.standing == :final { text.add(describe_verdicts(regions, ran, message)) }
   }
 
   // The run goes on after the last change, until every acknowledgment is in and every outage over.
   agreed = ran.changes.last()?.time else 0
   text.add("\nAll regions agree after {agreed} ms. The run ends after {ran.duration} ms.\n")
-  if closed is not none { text.add(describe_counts(headings)) }
+  if closed is not none { text.add(describe_counts(counts)) }
   text
 }
