@@ -81,6 +81,12 @@ pub spec fn only_grew(before: [Region], after: [Region]) -> Bool {
   }
 }
 
+pub spec fn only_changed(before: [Region], after: [Region], id: RegionId) -> Bool {
+  id < before.size
+    and after.size == before.size
+    and every other in 0..before.size { other == id or identical(after[other], before[other]) }
+}
+
 // A packet is as good when it arrives as when it was sent, however late or often that is.
 pub proof fn vouching_lasts(arrivals: [Arrival], before: [Region], after: [Region]) {
   require only_grew(before, after)
@@ -91,6 +97,25 @@ pub proof fn vouching_lasts(arrivals: [Arrival], before: [Region], after: [Regio
   claim every to: RegionId, batch: Batch {
     if is_sound_batch(arrivals, before, to, batch) { is_sound_batch(arrivals, after, to, batch) }
   }
+}
+
+pub proof fn saving_is_sound(
+  order: Order,
+  arrivals: [Arrival],
+  before: [Region],
+  after: [Region],
+  id: RegionId,
+  saved: Batch,
+) {
+  require are_sound(order, arrivals, before) and only_changed(before, after, id)
+  require after[id].has_saved(before[id], saved)
+  claim only_grew(before, after) and are_sound(order, arrivals, after)
+  claim is_true_ack(arrivals, after, id, saved.ack)
+
+  vouching_lasts(arrivals, before, after)
+  prove is_sound_batch(arrivals, before, id, saved)
+  prove were_sent(arrivals, after[id].journal)
+  prove is_sound(arrivals, after, after[id])
 }
 
 // An offer starts where the peer's acknowledgments had reached, so the next one vouches for it all.

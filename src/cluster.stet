@@ -100,6 +100,8 @@ fn Cluster.send_receipt(edit self, input: Feed, index: Size) {
 }
 
 fn Cluster.send_closing(edit self, take closing: Closing) {
+  require closing.region < @regions.size
+
   batch = Batch { entries: [:closing(closing)], ack: :of_closing(closing.message) }
   @network.send(@now, :batch(closing.region, batch))
   @closing_retries.push_back(Retry { due: @now + retry_interval, item: closing })
@@ -140,6 +142,14 @@ fn Cluster.run_carriers(edit self, input: Feed) {
 }
 
 fn Cluster.acknowledge(edit self, input: Feed, index: Size) {
+  proved require input.arrivals == @arrivals and index < @arrivals.size
+  proved require agreement.is_true_ack(
+    @arrivals,
+    @regions,
+    @arrivals[index].region,
+    :to_carrier(index),
+  )
+
   // A repeated acknowledgment mustn't start a closing again.
   if not @unacknowledged.swap_remove(index) { return }
   arrival = input.arrivals[index]
@@ -180,7 +190,7 @@ fn Cluster.crash(edit self, id: RegionId) {
 }
 
 fn Cluster.deliver(edit self, input: Feed, take packet: Packet) {
-  proved require packet.is_sound(@arrivals, @regions)
+  proved require input.arrivals == @arrivals and packet.is_sound(@arrivals, @regions)
 
   if not @can_arrive(packet) { return }
   match take packet {
@@ -205,6 +215,7 @@ fn Cluster.save(edit self, statuses: Definition, id: RegionId) {
       verdicts.record(edit @verdicts[id], statuses, @regions[id], saved.entries, @now)
     }
 
+    proof agreement.saving_is_sound(@order, @arrivals, before, @regions, id, saved)
     proof agreement.vouching_lasts(@arrivals, before, @regions)
     @network.send(@now, :ack(id, saved.ack))
   }

@@ -20,6 +20,11 @@ pub fn Feed.receipts(self) -> List<Receipt> { @arrivals.map(arrival => arrival.r
 
 // An id with no receipt is given one part. It's pending however many it really has.
 pub fn Feed.closed_messages(self) -> Set<Message> {
+  claim every message: Message {
+    result.has(message)
+      == (@closed.has(message.id) and message.parts == (@messages.get(message.id)?.parts else 1))
+  }
+
   Set.of(@closed.map(id => Message { id, parts: @messages.get(id)?.parts else 1 }))
 }
 

@@ -1,6 +1,7 @@
 // Decides whether a message's outcome is final, and so safe to tell a customer.
 import ./definition { Definition, Outcome }
-import ./ledger { Attempts, Ledger, Message, Number, Slot }
+import ./ledger { Attempts, Ledger, Message, Number, Receipt, Slot }
+import ./order { Order }
 import ./outcome
 import ./ranking { Status }
 
@@ -125,4 +126,36 @@ pub fn risk(statuses: Definition, merged: Ledger, message: Message) -> Risk? {
   if outcome.of(statuses, merged, message) != :delivered { return none }
   part = try first_open_part(statuses, merged, message)
   Risk { part, status: try first_to_take_back(statuses, merged, message, part) }
+}
+
+// True if each of the message's statuses in `high` covers the one in `low`.
+pub spec fn has_risen(order: Order, low: Ledger, high: Ledger, message: Message) -> Bool {
+  every slot: Slot {
+    if slot.message == message and low.status(slot) is some(status) {
+      high.status(slot) is some(risen) and order.covers(risen, status)
+    }
+  }
+}
+
+pub proof fn lasting_stays(statuses: Definition, low: Ledger, high: Ledger, message: Message) {
+  require has_risen(statuses.order, low, high, message)
+  claim if lasts(statuses, low, message) { lasts(statuses, high, message) }
+}
+
+// No further receipts can change an outcome that's final without being closed.
+pub proof fn further_receipts_change_nothing(
+  statuses: Definition,
+  earlier: Ledger,
+  receipts: [Receipt],
+  later: Ledger,
+  more: [Receipt],
+  message: Message,
+) {
+  require earlier.is_merge_of(statuses.order, receipts) and later.is_merge_of(statuses.order, more)
+  require every receipt in receipts { more.has(receipt) }
+  claim if final_outcome(statuses, earlier, message, false) is some(final) {
+    outcome.of(statuses, later, message) == final and lasts(statuses, later, message)
+  }
+
+  lasting_stays(statuses, earlier, later, message)
 }

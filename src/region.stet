@@ -80,8 +80,34 @@ fn Region.save_receipt(edit self, receipt: Receipt) -> Bool {
 
 // A peer's closing isn't passed on. If it were, each journal would grow with the number of regions.
 fn Region.save_closing(edit self, closing: Closing) {
+  claim every entry: Entry {
+    @holds(entry) == ((old self).holds(entry) or entry == :closing(closing))
+  }
+
+  claim @journal
+    == if closing.region == @id and not (old self).holds(:closing(closing)) {
+      old @journal + [Entry.closing(closing)]
+    } else {
+      old @journal
+    }
+
   is_new = @closed_by.get_or_insert(closing.message, Set()).add(closing.region)
   if is_new and closing.region == @id { @journal.push(:closing(closing)) }
+}
+
+// True if this is what `before` becomes by saving the first batch in its inbox.
+pub spec fn Region.has_saved(self, before: Region, saved: Batch) -> Bool {
+  @id == before.id
+    and @order.value == before.order.value
+    and @confirmed == before.confirmed
+    and before.inbox.items().first() == saved
+    and @inbox.items() == before.inbox.items()[1..]
+    and (every entry in saved.entries { @holds(entry) })
+    and (every entry: Entry {
+      if before.holds(entry) { @holds(entry) }
+    })
+    and before.journal.is_prefix_of(@journal)
+    and every entry in @journal { before.journal.has(entry) or saved.entries.has(entry) }
 }
 
 // Saves the batch that has waited longest, and returns it to be acknowledged. `on_change` is told
@@ -107,10 +133,14 @@ pub fn Region.save_next(edit self, on_change: fn(Receipt, Ledger)) -> Batch? {
       and @merged.is_merge_of(@order.value, receipts_in(old @journal + saved.entries))
   }
 
+  claim if result is some(saved) { @has_saved(old self, saved) }
+
   batch = try @inbox.pop_front()
   spec before = @journal
-  for entry in batch.entries {
+  for at, entry in batch.entries {
     invariant before.is_prefix_of(@journal)
+    invariant every done in batch.entries[..at] { @holds(done) }
+    invariant every kept in @journal { before.has(kept) or batch.entries.has(kept) }
 
     match entry {
       :receipt(receipt) => if @save_receipt(receipt) { on_change(receipt, @merged) }
