@@ -87,7 +87,22 @@ fn is_all_delivered(statuses: Definition, merged: Ledger, message: Message) -> B
   true
 }
 
+pub spec fn is_outcome(
+  statuses: Definition,
+  merged: Ledger,
+  message: Message,
+  derived: Outcome,
+) -> Bool {
+  if every part in 1..=message.parts { part_delivered(statuses, merged, message, part) } {
+    return derived == :delivered
+  }
+
+  if any part: Number { part_failed(statuses, merged, message, part) } { return derived == :failed }
+  derived == :pending
+}
+
 pub fn of(statuses: Definition, merged: Ledger, message: Message) -> Outcome {
+  claim is_outcome(statuses, merged, message, result)
   claim (result == :delivered)
     == every part in 1..=message.parts { part_delivered(statuses, merged, message, part) }
   claim if result != :delivered {
@@ -112,6 +127,22 @@ pub proof fn order_and_repeats_are_ignored(
   claim of(statuses, a, message) == of(statuses, b, message)
 
   ledger.order_and_repeats_are_ignored(statuses.order, a, xs, b, ys)
+  prove every part: Number {
+    part_delivered(statuses, a, message, part) == part_delivered(statuses, b, message, part)
+  }
+
+  prove every part: Number {
+    part_failed(statuses, a, message, part) == part_failed(statuses, b, message, part)
+  }
+}
+
+// A message's outcome depends on no other message's statuses.
+pub proof fn others_are_ignored(statuses: Definition, a: Ledger, b: Ledger, message: Message) {
+  require every slot: Slot { slot.message != message or a.status(slot) == b.status(slot) }
+  claim every derived: Outcome {
+    is_outcome(statuses, a, message, derived) == is_outcome(statuses, b, message, derived)
+  }
+
   prove every part: Number {
     part_delivered(statuses, a, message, part) == part_delivered(statuses, b, message, part)
   }

@@ -13,6 +13,7 @@ import ./feed { RegionId }
 import ./finality
 import ./ledger { Ledger, Message, Receipt }
 import ./order { Order }
+import ./outcome
 
 // A journal with more receipts than this is offered in pieces.
 const batch_size = 256
@@ -42,6 +43,15 @@ pub type Region {
   // What a region reports is exactly the merge of what it has on disk.
   claim @merged.is_merge_of(@order.value, receipts_in(@journal))
 
+  // The journal has each of the region's own closings, and no others.
+  claim every closing: Closing {
+    @journal.has(:closing(closing)) == (closing.region == @id and is_among(closing, @closed_by))
+  }
+
+spec fn is_among(closing: Closing, closed_by: Map<Message, Set<RegionId>>) -> Bool {
+  closed_by.get(closing.message) is some(heard) and heard.has(closing.region)
+}
+
 pub fn Region.new(order: Frozen<Order>, id: RegionId, region_count: Size) -> Region {
   claim result.journal.is_empty() and result.inbox.is_empty()
 
@@ -58,8 +68,7 @@ pub fn Region.receive(edit self, take batch: Batch) {
 pub spec fn Region.holds(self, entry: Entry) -> Bool {
   match entry {
     :receipt(receipt) => @merged.covers(@order.value, receipt)
-    :closing(closing) =>
-      @closed_by.get(closing.message) is some(heard) and heard.has(closing.region)
+    :closing(closing) => is_among(closing, @closed_by)
   }
 }
 
@@ -70,6 +79,10 @@ fn Region.save_receipt(edit self, receipt: Receipt) -> Bool {
   claim @journal == if result { old @journal + [Entry.receipt(receipt)] } else { old @journal }
   claim every earlier: Entry {
     if (old self).holds(earlier) { @holds(earlier) }
+  }
+
+  claim every slot: ledger.Slot {
+    slot == receipt.slot or @merged.status(slot) == (old self).merged.status(slot)
   }
 
   if @merged.covers(@order.value, receipt) { return false }
@@ -107,7 +120,21 @@ pub spec fn Region.has_saved(self, before: Region, saved: Batch) -> Bool {
       if before.holds(entry) { @holds(entry) }
     })
     and before.journal.is_prefix_of(@journal)
-    and every entry in @journal { before.journal.has(entry) or saved.entries.has(entry) }
+    and @has_only_added(before, saved.entries)
+}
+
+// True if nothing differs from `before` but what those entries are about.
+spec fn Region.has_only_added(self, before: Region, added: [Entry]) -> Bool {
+  (every at in before.journal.size..@journal.size { added.has(@journal[at]) })
+    and (every closing: Closing {
+      if @holds(:closing(closing)) {
+        before.holds(:closing(closing)) or added.has(:closing(closing))
+      }
+    })
+    and every slot: ledger.Slot {
+      @merged.status(slot) == before.merged.status(slot)
+        or any entry in added { entry.message() == slot.message }
+    }
 }
 
 // Saves the batch that has waited longest, and returns it to be acknowledged. `on_change` is told
@@ -139,6 +166,7 @@ pub fn Region.save_next(edit self, on_change: fn(Receipt, Ledger)) -> Batch? {
   spec before = @journal
   for at, entry in batch.entries {
     invariant before.is_prefix_of(@journal)
+    invariant @has_only_added(old self, batch.entries)
     invariant every done in batch.entries[..at] { @holds(done) }
     invariant every kept in @journal { before.has(kept) or batch.entries.has(kept) }
 
@@ -157,7 +185,18 @@ pub fn Region.save_next(edit self, on_change: fn(Receipt, Ledger)) -> Batch? {
   batch
 }
 
+pub spec fn Region.is_closed(self, message: Message) -> Bool {
+  every region in 0..@confirmed.size { @holds(:closing(Closing { region, message })) }
+}
+
+pub spec fn Region.is_final(self, statuses: Definition, message: Message) -> Bool {
+  @is_closed(message) or finality.lasts(statuses, @merged, message)
+}
+
 fn Region.has_every_closing(self, message: Message) -> Bool {
+  require @id < @confirmed.size
+  claim result == @is_closed(message)
+
   heard = @closed_by.get(message) else return false
   for region in 0..@confirmed.size {
     if not heard.has(region) { return false }
@@ -168,6 +207,9 @@ fn Region.has_every_closing(self, message: Message) -> Bool {
 
 // Returns the message's outcome, if what this region has saved makes it final.
 pub fn Region.final_outcome(self, statuses: Definition, message: Message) -> Outcome? {
+  claim (result is not none) == @is_final(statuses, message)
+  claim if result is some(final) { outcome.is_outcome(statuses, @merged, message, final) }
+
   finality.final_outcome(statuses, @merged, message, @has_every_closing(message))
 }
 
@@ -231,6 +273,7 @@ pub fn Region.crash(edit self) {
   // A crash changes no status that the region has reported.
   claim every slot: ledger.Slot { @merged.status(slot) == (old self).merged.status(slot) }
   claim @journal == old @journal and @inbox.is_empty()
+  claim identical(@closed_by, old @closed_by)
 
   @inbox.clear()
   @merged = entries.merge(@order.value, @journal)
