@@ -3,12 +3,12 @@ import cli
 import random
 import ./agreement
 import ./closings { Closings }
+import ./closure { Given }
 import ./definition { Definition, Outcome }
 import ./entries { Closing }
 import ./feed { Arrival, Feed, RegionId }
 import ./ledger { Ledger, Message, Slot }
 import ./network { LossPercent, Network, Percent, Traffic }
-import ./order { Order }
 import ./outages { Kind, Outage, Schedule }
 import ./outcome
 import ./ranking { Status }
@@ -67,31 +67,52 @@ type Cluster {
   closing_retries: Deque<Retry<Closing>> = Deque(),
 
   // What the run was given, for the claims to refer to.
-  order: ProofOnly<Order>,
-  arrivals: ProofOnly<List<Arrival>>,
+  given: ProofOnly<Given>,
 }
-  claim every arrival in @arrivals { arrival.region < @regions.size }
-  claim agreement.are_sound(@order, @arrivals, @regions)
+  claim every arrival in @given.arrivals { arrival.region < @regions.size }
+  claim agreement.are_sound(@given.order, @given.arrivals, @regions)
+  claim @given.are_timely(@regions)
   claim every packet: Packet {
-    if @network.carries(packet) { packet.is_sound(@arrivals, @regions) }
+    if @network.carries(packet) { packet.is_sound(@given, @regions) }
+  }
+
+  claim @closings.is_for(@given.arrivals, @given.closed)
+  claim every retry in @closing_retries.items() { may_close(@given, @regions, retry.item) }
+
+  // Once a carrier has stopped sending a closing, its region holds it.
+  claim every message in @given.closed {
+    every region in 0..@regions.size {
+      closing = Closing { region, message }
+      @closings.unacknowledged.has(closing) or @regions[region].holds(:closing(closing))
+    }
   }
 
   // Once a carrier has stopped sending a receipt, its region holds it, whatever happens afterward.
   claim every index in 0..@next_arrival {
-    index < @arrivals.size
+    index < @given.arrivals.size
       and (@unacknowledged.has(index)
-        or agreement.is_true_ack(@arrivals, @regions, @arrivals[index].region, :to_carrier(index)))
+        or agreement.is_true_ack(
+          @given.arrivals,
+          @regions,
+          @given.arrivals[index].region,
+          :to_carrier(index),
+        ))
   }
 
-spec fn Packet.is_sound(self, arrivals: [Arrival], regions: [Region]) -> Bool {
+spec fn may_close(given: Given, regions: [Region], closing: Closing) -> Bool {
+  closing.region < regions.size and given.backs(regions[closing.region].merged, closing)
+}
+
+spec fn Packet.is_sound(self, given: Given, regions: [Region]) -> Bool {
   match self {
-    :batch(to, batch) => agreement.is_sound_batch(arrivals, regions, to, batch)
-    :ack(from, ack) => agreement.is_true_ack(arrivals, regions, from, ack)
+    :batch(to, batch) => agreement.is_sound_batch(given.arrivals, regions, to, batch)
+      and given.is_timely_batch(regions, to, batch)
+    :ack(from, ack) => agreement.is_true_ack(given.arrivals, regions, from, ack)
   }
 }
 
 fn Cluster.send_receipt(edit self, input: Feed, index: Size) {
-  proved require input.arrivals == @arrivals
+  proved require input.arrivals == @given.arrivals
 
   arrival = input.arrivals[index]
   batch = Batch { entries: [:receipt(arrival.receipt)], ack: :to_carrier(index) }
@@ -100,7 +121,7 @@ fn Cluster.send_receipt(edit self, input: Feed, index: Size) {
 }
 
 fn Cluster.send_closing(edit self, take closing: Closing) {
-  require closing.region < @regions.size
+  proved require may_close(@given, @regions, closing)
 
   batch = Batch { entries: [:closing(closing)], ack: :of_closing(closing.message) }
   @network.send(@now, :batch(closing.region, batch))
@@ -108,17 +129,21 @@ fn Cluster.send_closing(edit self, take closing: Closing) {
 }
 
 fn Cluster.close_if_due(edit self, input: Feed, id: RegionId, message: Message) {
+  proved require input.arrivals == @given.arrivals and id < @regions.size
+
   if @closings.is_due(id, message, input.arrivals, @next_arrival, @unacknowledged) {
     @send_closing(Closing { region: id, message })
   }
 }
 
 fn Cluster.close_wherever_due(edit self, input: Feed, message: Message) {
+  proved require input.arrivals == @given.arrivals
+
   for id in 0..@regions.size { @close_if_due(input, id, message) }
 }
 
 fn Cluster.run_carriers(edit self, input: Feed) {
-  proved require input.arrivals == @arrivals
+  proved require input.arrivals == @given.arrivals
 
   if @now % receipt_interval == 0 and @next_arrival < input.arrivals.size {
     @unacknowledged.add(@next_arrival)
@@ -142,11 +167,11 @@ fn Cluster.run_carriers(edit self, input: Feed) {
 }
 
 fn Cluster.acknowledge(edit self, input: Feed, index: Size) {
-  proved require input.arrivals == @arrivals and index < @arrivals.size
+  proved require input.arrivals == @given.arrivals and index < @given.arrivals.size
   proved require agreement.is_true_ack(
-    @arrivals,
+    @given.arrivals,
     @regions,
-    @arrivals[index].region,
+    @given.arrivals[index].region,
     :to_carrier(index),
   )
 
@@ -168,29 +193,33 @@ fn Cluster.can_arrive(self, packet: Packet) -> Bool {
 }
 
 fn Cluster.receive(edit self, to: RegionId, take batch: Batch) {
-  proved require agreement.is_sound_batch(@arrivals, @regions, to, batch)
+  proved require agreement.is_sound_batch(@given.arrivals, @regions, to, batch)
+  proved require @given.is_timely_batch(@regions, to, batch)
 
   spec before = @regions
   @regions[to].receive(batch)
-  proof agreement.vouching_lasts(@arrivals, before, @regions)
+  proof agreement.vouching_lasts(@given.arrivals, before, @regions)
+  proof closure.backing_lasts(@given, before, @regions)
 }
 
 fn Cluster.confirm(edit self, to: RegionId, from: RegionId, journal_end: Size) {
-  proved require agreement.is_true_ack(@arrivals, @regions, from, :to_peer(to, journal_end))
+  proved require agreement.is_true_ack(@given.arrivals, @regions, from, :to_peer(to, journal_end))
 
   spec before = @regions
   @regions[to].confirm(from, journal_end)
-  proof agreement.vouching_lasts(@arrivals, before, @regions)
+  proof agreement.vouching_lasts(@given.arrivals, before, @regions)
+  proof closure.backing_lasts(@given, before, @regions)
 }
 
 fn Cluster.crash(edit self, id: RegionId) {
   spec before = @regions
   @regions[id].crash()
-  proof agreement.vouching_lasts(@arrivals, before, @regions)
+  proof agreement.vouching_lasts(@given.arrivals, before, @regions)
+  proof closure.backing_lasts(@given, before, @regions)
 }
 
 fn Cluster.deliver(edit self, input: Feed, take packet: Packet) {
-  proved require input.arrivals == @arrivals and packet.is_sound(@arrivals, @regions)
+  proved require input.arrivals == @given.arrivals and packet.is_sound(@given, @regions)
 
   if not @can_arrive(packet) { return }
   match take packet {
@@ -215,8 +244,10 @@ fn Cluster.save(edit self, statuses: Definition, id: RegionId) {
       verdicts.record(edit @verdicts[id], statuses, @regions[id], saved.entries, @now)
     }
 
-    proof agreement.saving_is_sound(@order, @arrivals, before, @regions, id, saved)
-    proof agreement.vouching_lasts(@arrivals, before, @regions)
+    proof agreement.saving_is_sound(@given.order, @given.arrivals, before, @regions, id, saved)
+    proof agreement.vouching_lasts(@given.arrivals, before, @regions)
+    proof closure.saving_is_timely(@given, before, @regions, id, saved)
+    proof closure.backing_lasts(@given, before, @regions)
     @network.send(@now, :ack(id, saved.ack))
   }
 }
@@ -224,7 +255,8 @@ fn Cluster.save(edit self, statuses: Definition, id: RegionId) {
 fn Cluster.offer(edit self, id: RegionId) {
   for peer in 0..@regions.size {
     batch = @regions[id].offer(peer) else continue
-    proof agreement.offers_are_sound(@order, @arrivals, @regions, id, peer)
+    proof agreement.offers_are_sound(@given.order, @given.arrivals, @regions, id, peer)
+    proof closure.offers_are_timely(@given, @regions, id, peer)
     @network.send(@now, :batch(peer, batch))
   }
 }
@@ -239,7 +271,7 @@ fn Cluster.is_quiet(self, input: Feed) -> Bool {
 }
 
 fn Cluster.tick(edit self, statuses: Definition, input: Feed) {
-  proved require input.arrivals == @arrivals
+  proved require input.arrivals == @given.arrivals
 
   while @schedule.start_next(@now) is some(outage) {
     if outage.kind is :crash { @crash(outage.region) }
@@ -283,8 +315,7 @@ pub fn run(statuses: Definition, input: Feed, faults: Faults, closed: Set<Messag
     wants_verdicts: closed is not none,
     verdicts: List.filled(count, Verdicts()),
     closings: Closings.new(input, to_close),
-    order: proof_only(statuses.order),
-    arrivals: proof_only(input.arrivals),
+    given: proof_only(Given { order: statuses.order, arrivals: input.arrivals, closed: to_close }),
   }
 
   // A message with no receipts has nothing to wait for.

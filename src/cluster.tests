@@ -252,8 +252,7 @@ fn cluster_in(kind: Kind) -> Cluster {
     wants_verdicts: false,
     verdicts: List.filled(2, Verdicts()),
     closings: Closings.new(input, Set()),
-    order: proof_only(statuses.order),
-    arrivals: proof_only(input.arrivals),
+    given: proof_only(Given { order: statuses.order, arrivals: input.arrivals, closed: Set() }),
   }
 
   cluster.deliver(input, :batch(0, Batch {

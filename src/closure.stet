@@ -1,0 +1,166 @@
+// Why a region that has every closing of a message has its true outcome. None of this runs.
+//
+// `are_timely` always holds among the regions: none has a closing before it has the receipts that
+// the closing speaks for. Every step of a Cluster has to keep it.
+import ./agreement { are_sound, only_changed, only_grew }
+import ./entries { Closing, Entry, receipts_in }
+import ./feed { Arrival, RegionId }
+import ./ledger { Ledger, Message, Slot }
+import ./order { Order }
+import ./region { Batch, Region }
+
+// What a run was given.
+pub spec data Given { order: Order, arrivals: List<Arrival>, closed: Set<Message> }
+
+// True if the message is closed, and the ledger covers all that the closing's region gets for it.
+pub spec fn Given.backs(self, merged: Ledger, closing: Closing) -> Bool {
+  @closed.has(closing.message) and every arrival in @arrivals {
+    if arrival.region == closing.region and arrival.receipt.slot.message == closing.message {
+      merged.covers(@order, arrival.receipt)
+    }
+  }
+}
+
+spec fn covers_start(order: Order, merged: Ledger, journal: [Entry], end: Int) -> Bool {
+  end <= journal.size and every at in 0..end {
+    if journal[at] is :receipt(receipt) { merged.covers(order, receipt) }
+  }
+}
+
+// True if whoever has saved the journal up to a closing has all that the closing speaks for.
+spec fn Given.is_in_order(self, journal: [Entry]) -> Bool {
+  every at in 0..journal.size {
+    if journal[at] is :closing(closing) {
+      every merged: Ledger {
+        if covers_start(@order, merged, journal, at) { @backs(merged, closing) }
+      }
+    }
+  }
+}
+
+// A carrier's closing is backed already. A peer's is in the part of its journal that's offered.
+pub spec fn Given.is_timely_batch(self, regions: [Region], to: RegionId, batch: Batch) -> Bool {
+  to < regions.size and every entry in batch.entries {
+    if entry is :closing(closing) {
+      if closing.region == to {
+        @backs(regions[to].merged, closing)
+      } else {
+        batch.ack is :to_peer(peer, end)
+          and peer < regions.size
+          and end <= regions[peer].journal.size
+          and any at in 0..end { regions[peer].journal[at] == entry }
+      }
+    }
+  }
+}
+
+pub spec fn Given.is_backed(self, own: Region) -> Bool {
+  every closing: Closing {
+    if own.holds(:closing(closing)) { @backs(own.merged, closing) }
+  }
+}
+
+pub spec fn Given.are_timely(self, regions: [Region]) -> Bool {
+  every id, own in regions {
+    @is_backed(own)
+      and @is_in_order(own.journal)
+      and every batch in own.inbox.items() { @is_timely_batch(regions, id, batch) }
+  }
+}
+
+pub proof fn backing_lasts(given: Given, before: [Region], after: [Region]) {
+  require only_grew(before, after)
+  require every id in 0..before.size {
+    before[id].order.value == given.order and after[id].order.value == given.order
+  }
+
+  claim every id in 0..before.size {
+    every closing: Closing {
+      if given.backs(before[id].merged, closing) { given.backs(after[id].merged, closing) }
+    }
+  }
+
+  claim every to: RegionId, batch: Batch {
+    if given.is_timely_batch(before, to, batch) { given.is_timely_batch(after, to, batch) }
+  }
+
+  prove every id in 0..before.size, arrival in given.arrivals {
+    if before[id].holds(:receipt(arrival.receipt)) { after[id].holds(:receipt(arrival.receipt)) }
+  }
+}
+
+pub proof fn offers_are_timely(given: Given, regions: [Region], id: RegionId, peer: RegionId) {
+  require id < regions.size and peer < regions.size and regions[id].id == id
+  claim if regions[id].offer(peer) returns some(batch) {
+    given.is_timely_batch(regions, peer, batch)
+  }
+}
+
+// A region's own closing goes in its journal after all the receipts that back it.
+proof fn saving_keeps_order(given: Given, before: Region, after: Region, saved: Batch) {
+  require after.has_saved(before, saved) and before.order.value == given.order
+  require given.is_in_order(before.journal)
+  require every entry in saved.entries {
+    if entry is :closing(closing) and closing.region == before.id {
+      given.backs(before.merged, closing)
+    }
+  }
+
+  claim given.is_in_order(after.journal)
+
+  prove every at in 0..after.journal.size, merged: Ledger {
+    if after.journal[at] is :closing(closing)
+        and covers_start(given.order, merged, after.journal, at) {
+      given.backs(merged, closing)
+    }
+  } by {
+    prove covers_start(given.order, merged, before.journal, min(at, before.journal.size))
+    if at >= before.journal.size { covers_what_it_holds(before, merged) }
+  }
+}
+
+proof fn covers_what_it_holds(own: Region, merged: Ledger) {
+  require covers_start(own.order.value, merged, own.journal, own.journal.size)
+  claim every receipt: ledger.Receipt {
+    if own.merged.covers(own.order.value, receipt) { merged.covers(own.order.value, receipt) }
+  } by {
+    ledger.covers_what_follows(
+      own.order.value,
+      merged,
+      own.merged,
+      receipts_in(own.journal),
+      receipt,
+    )
+  }
+}
+
+pub proof fn saving_is_timely(
+  given: Given,
+  before: [Region],
+  after: [Region],
+  id: RegionId,
+  saved: Batch,
+) {
+  require are_sound(given.order, given.arrivals, before) and given.are_timely(before)
+  require only_changed(before, after, id) and after[id].has_saved(before[id], saved)
+  claim given.are_timely(after)
+
+  agreement.saving_is_sound(given.order, given.arrivals, before, after, id, saved)
+  backing_lasts(given, before, after)
+  prove given.is_timely_batch(before, id, saved)
+  saving_keeps_order(given, before[id], after[id], saved)
+
+  // The acknowledgment is true, so the region has all that came before a peer's closing.
+  if saved.ack is :to_peer(peer, end) {
+    prove every at in 0..end { after[id].holds(before[peer].journal[at]) }
+    prove every at in 0..end {
+      covers_start(given.order, after[id].merged, before[peer].journal, at)
+    }
+  }
+
+  prove every entry in saved.entries {
+    if entry is :closing(closing) { given.backs(after[id].merged, closing) }
+  }
+
+  prove given.is_backed(after[id])
+}
