@@ -3,20 +3,27 @@
 // `are_timely` always holds among the regions: none has a closing before it has the receipts that
 // the closing speaks for. Every step of a Cluster has to keep it.
 import ./agreement { are_sound, only_changed, only_grew }
+import ./definition { Definition, Outcome }
 import ./entries { Closing, Entry, receipts_in }
 import ./feed { Arrival, RegionId }
+import ./finality
 import ./ledger { Ledger, Message, Slot }
 import ./order { Order }
+import ./outcome
 import ./region { Batch, Region }
 
 // What a run was given.
-pub spec data Given { order: Order, arrivals: List<Arrival>, closed: Set<Message> }
+pub spec data Given { statuses: Definition, arrivals: List<Arrival>, closed: Set<Message> }
+
+pub spec fn Given.merges_to(self, whole: Ledger) -> Bool {
+  whole.is_merge_of(@statuses.order, @arrivals.map(arrival => arrival.receipt))
+}
 
 // True if the message is closed, and the ledger covers all that the closing's region gets for it.
 pub spec fn Given.backs(self, merged: Ledger, closing: Closing) -> Bool {
   @closed.has(closing.message) and every arrival in @arrivals {
     if arrival.region == closing.region and arrival.receipt.slot.message == closing.message {
-      merged.covers(@order, arrival.receipt)
+      merged.covers(@statuses.order, arrival.receipt)
     }
   }
 }
@@ -32,7 +39,7 @@ spec fn Given.is_in_order(self, journal: [Entry]) -> Bool {
   every at in 0..journal.size {
     if journal[at] is :closing(closing) {
       every merged: Ledger {
-        if covers_start(@order, merged, journal, at) { @backs(merged, closing) }
+        if covers_start(@statuses.order, merged, journal, at) { @backs(merged, closing) }
       }
     }
   }
@@ -71,7 +78,7 @@ pub spec fn Given.are_timely(self, regions: [Region]) -> Bool {
 pub proof fn backing_lasts(given: Given, before: [Region], after: [Region]) {
   require only_grew(before, after)
   require every id in 0..before.size {
-    before[id].order.value == given.order and after[id].order.value == given.order
+    before[id].order.value == given.statuses.order and after[id].order.value == given.statuses.order
   }
 
   claim every id in 0..before.size {
@@ -98,7 +105,7 @@ pub proof fn offers_are_timely(given: Given, regions: [Region], id: RegionId, pe
 
 // A region's own closing goes in its journal after all the receipts that back it.
 proof fn saving_keeps_order(given: Given, before: Region, after: Region, saved: Batch) {
-  require after.has_saved(before, saved) and before.order.value == given.order
+  require after.has_saved(before, saved) and before.order.value == given.statuses.order
   require given.is_in_order(before.journal)
   require every entry in saved.entries {
     if entry is :closing(closing) and closing.region == before.id {
@@ -110,11 +117,11 @@ proof fn saving_keeps_order(given: Given, before: Region, after: Region, saved: 
 
   prove every at in 0..after.journal.size, merged: Ledger {
     if after.journal[at] is :closing(closing)
-        and covers_start(given.order, merged, after.journal, at) {
+        and covers_start(given.statuses.order, merged, after.journal, at) {
       given.backs(merged, closing)
     }
   } by {
-    prove covers_start(given.order, merged, before.journal, min(at, before.journal.size))
+    prove covers_start(given.statuses.order, merged, before.journal, min(at, before.journal.size))
     if at >= before.journal.size { covers_what_it_holds(before, merged) }
   }
 }
@@ -141,11 +148,11 @@ pub proof fn saving_is_timely(
   id: RegionId,
   saved: Batch,
 ) {
-  require are_sound(given.order, given.arrivals, before) and given.are_timely(before)
+  require are_sound(given.statuses.order, given.arrivals, before) and given.are_timely(before)
   require only_changed(before, after, id) and after[id].has_saved(before[id], saved)
   claim given.are_timely(after)
 
-  agreement.saving_is_sound(given.order, given.arrivals, before, after, id, saved)
+  agreement.saving_is_sound(given.statuses.order, given.arrivals, before, after, id, saved)
   backing_lasts(given, before, after)
   prove given.is_timely_batch(before, id, saved)
   saving_keeps_order(given, before[id], after[id], saved)
@@ -154,7 +161,7 @@ pub proof fn saving_is_timely(
   if saved.ack is :to_peer(peer, end) {
     prove every at in 0..end { after[id].holds(before[peer].journal[at]) }
     prove every at in 0..end {
-      covers_start(given.order, after[id].merged, before[peer].journal, at)
+      covers_start(given.statuses.order, after[id].merged, before[peer].journal, at)
     }
   }
 
@@ -163,4 +170,42 @@ pub proof fn saving_is_timely(
   }
 
   prove given.is_backed(after[id])
+}
+
+// Whenever a region calls an outcome final, it's the outcome of merging all the receipts.
+pub proof fn finals_are_right(given: Given, own: Region, message: Message, whole: Ledger) {
+  require own.order.value == given.statuses.order
+    and agreement.were_sent(given.arrivals, own.journal)
+  require every arrival in given.arrivals { arrival.region < own.confirmed.size }
+  require given.is_backed(own) and given.merges_to(whole) and own.is_final(given.statuses, message)
+  claim every derived: Outcome {
+    outcome.is_outcome(given.statuses, own.merged, message, derived)
+      == outcome.is_outcome(given.statuses, whole, message, derived)
+  }
+
+  order = given.statuses.order
+  all = given.arrivals.map(arrival => arrival.receipt)
+  prove every receipt in receipts_in(own.journal) { all.has(receipt) }
+  prove finality.has_risen(order, own.merged, whole, message)
+  if own.is_closed(message) {
+    prove every arrival in given.arrivals {
+      if arrival.receipt.slot.message == message { own.merged.covers(order, arrival.receipt) }
+    } by {
+      prove own.holds(:closing(Closing { region: arrival.region, message }))
+    }
+
+    prove every slot: Slot {
+      slot.message != message or own.merged.status(slot) == whole.status(slot)
+    } by {
+      if slot.message == message {
+        kept = receipts_in(own.journal)
+        ledger.is_merged_if_covered(order, own.merged, kept, all, slot)
+        ledger.has_one_merge(order, slot, own.merged.status(slot), all, whole.status(slot), all)
+      }
+    }
+
+    outcome.others_are_ignored(given.statuses, own.merged, whole, message)
+  } else {
+    finality.lasting_stays(given.statuses, own.merged, whole, message)
+  }
 }

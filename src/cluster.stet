@@ -70,7 +70,7 @@ type Cluster {
   given: ProofOnly<Given>,
 }
   claim every arrival in @given.arrivals { arrival.region < @regions.size }
-  claim agreement.are_sound(@given.order, @given.arrivals, @regions)
+  claim agreement.are_sound(@given.statuses.order, @given.arrivals, @regions)
   claim @given.are_timely(@regions)
   claim every packet: Packet {
     if @network.carries(packet) { packet.is_sound(@given, @regions) }
@@ -97,6 +97,17 @@ type Cluster {
           @given.arrivals[index].region,
           :to_carrier(index),
         ))
+  }
+
+  // A region calls final just what it has a verdict on, and no step takes a verdict back.
+  claim @verdicts.size == @regions.size
+  claim if @wants_verdicts {
+    every id, own in @regions { verdicts.are_true(@given, own, @verdicts[id]) }
+  }
+
+  claim every method {
+    @verdicts.size == old @verdicts.size
+      and every id in 0..@verdicts.size { verdicts.are_kept((old @verdicts)[id], @verdicts[id]) }
   }
 
 spec fn may_close(given: Given, regions: [Region], closing: Closing) -> Bool {
@@ -200,6 +211,7 @@ fn Cluster.receive(edit self, to: RegionId, take batch: Batch) {
   @regions[to].receive(batch)
   proof agreement.vouching_lasts(@given.arrivals, before, @regions)
   proof closure.backing_lasts(@given, before, @regions)
+  proof verdicts.stay_true(@given, before[to], @regions[to], @verdicts[to])
 }
 
 fn Cluster.confirm(edit self, to: RegionId, from: RegionId, journal_end: Size) {
@@ -209,6 +221,7 @@ fn Cluster.confirm(edit self, to: RegionId, from: RegionId, journal_end: Size) {
   @regions[to].confirm(from, journal_end)
   proof agreement.vouching_lasts(@given.arrivals, before, @regions)
   proof closure.backing_lasts(@given, before, @regions)
+  proof verdicts.stay_true(@given, before[to], @regions[to], @verdicts[to])
 }
 
 fn Cluster.crash(edit self, id: RegionId) {
@@ -216,6 +229,7 @@ fn Cluster.crash(edit self, id: RegionId) {
   @regions[id].crash()
   proof agreement.vouching_lasts(@given.arrivals, before, @regions)
   proof closure.backing_lasts(@given, before, @regions)
+  proof verdicts.stay_true(@given, before[id], @regions[id], @verdicts[id])
 }
 
 fn Cluster.deliver(edit self, input: Feed, take packet: Packet) {
@@ -231,6 +245,8 @@ fn Cluster.deliver(edit self, input: Feed, take packet: Packet) {
 }
 
 fn Cluster.save(edit self, statuses: Definition, id: RegionId) {
+  proved require identical(statuses, @given.statuses)
+
   loop {
     spec before = @regions
     saved = @regions[id].save_next((receipt, merged) => {
@@ -240,14 +256,25 @@ fn Cluster.save(edit self, statuses: Definition, id: RegionId) {
       @changes.push(Change { time: @now, region: id, slot, status, outcome: derived })
     }) else return
 
-    if @wants_verdicts {
-      verdicts.record(edit @verdicts[id], statuses, @regions[id], saved.entries, @now)
-    }
-
-    proof agreement.saving_is_sound(@given.order, @given.arrivals, before, @regions, id, saved)
+    proof agreement.saving_is_sound(
+      @given.statuses.order, @given.arrivals, before, @regions, id, saved,
+    )
     proof agreement.vouching_lasts(@given.arrivals, before, @regions)
     proof closure.saving_is_timely(@given, before, @regions, id, saved)
     proof closure.backing_lasts(@given, before, @regions)
+    if @wants_verdicts {
+      spec earlier = @verdicts[id]
+      verdicts.record(edit @verdicts[id], statuses, @regions[id], saved.entries, @now)
+      proof verdicts.are_true_after_saving(
+        @given,
+        before[id],
+        @regions[id],
+        saved,
+        earlier,
+        @verdicts[id],
+      )
+    }
+
     @network.send(@now, :ack(id, saved.ack))
   }
 }
@@ -255,7 +282,7 @@ fn Cluster.save(edit self, statuses: Definition, id: RegionId) {
 fn Cluster.offer(edit self, id: RegionId) {
   for peer in 0..@regions.size {
     batch = @regions[id].offer(peer) else continue
-    proof agreement.offers_are_sound(@given.order, @given.arrivals, @regions, id, peer)
+    proof agreement.offers_are_sound(@given.statuses.order, @given.arrivals, @regions, id, peer)
     proof closure.offers_are_timely(@given, @regions, id, peer)
     @network.send(@now, :batch(peer, batch))
   }
@@ -271,7 +298,7 @@ fn Cluster.is_quiet(self, input: Feed) -> Bool {
 }
 
 fn Cluster.tick(edit self, statuses: Definition, input: Feed) {
-  proved require input.arrivals == @given.arrivals
+  proved require identical(statuses, @given.statuses) and input.arrivals == @given.arrivals
 
   while @schedule.start_next(@now) is some(outage) {
     if outage.kind is :crash { @crash(outage.region) }
@@ -305,6 +332,14 @@ pub fn run(statuses: Definition, input: Feed, faults: Faults, closed: Set<Messag
     held.is_merge_of(statuses.order, input.arrivals.map(arrival => arrival.receipt))
   }
 
+  // And it ends by calling final just what a merge does, with the same outcomes.
+  claim result.verdicts.size == input.regions.all.size
+  claim if closed is some(all) {
+    every called in result.verdicts {
+      verdicts.match_merge(Given { statuses, arrivals: input.arrivals, closed: all }, called)
+    }
+  }
+
   order = Frozen.of(statuses.order)
   count = input.regions.all.size
   to_close = closed else Set()
@@ -315,7 +350,7 @@ pub fn run(statuses: Definition, input: Feed, faults: Faults, closed: Set<Messag
     wants_verdicts: closed is not none,
     verdicts: List.filled(count, Verdicts()),
     closings: Closings.new(input, to_close),
-    given: proof_only(Given { order: statuses.order, arrivals: input.arrivals, closed: to_close }),
+    given: proof_only(Given { statuses, arrivals: input.arrivals, closed: to_close }),
   }
 
   // A message with no receipts has nothing to wait for.
@@ -323,6 +358,12 @@ pub fn run(statuses: Definition, input: Feed, faults: Faults, closed: Set<Messag
   while not cluster.is_quiet(input) { cluster.tick(statuses, input) }
 
   proof agreement.quiet_regions_agree(statuses.order, input.arrivals, cluster.regions)
+  prove every id in 0..count {
+    if cluster.wants_verdicts { verdicts.match_merge(cluster.given, cluster.verdicts[id]) }
+  } by {
+    verdicts.quiet_regions_match(cluster.given, cluster.regions, id, cluster.verdicts[id])
+  }
+
   Run {
     ledgers: cluster.regions.map(each => each.merged),
     verdicts: cluster.verdicts,

@@ -252,7 +252,7 @@ fn cluster_in(kind: Kind) -> Cluster {
     wants_verdicts: false,
     verdicts: List.filled(2, Verdicts()),
     closings: Closings.new(input, Set()),
-    given: proof_only(Given { order: statuses.order, arrivals: input.arrivals, closed: Set() }),
+    given: proof_only(Given { statuses, arrivals: input.arrivals, closed: Set() }),
   }
 
   cluster.deliver(input, :batch(0, Batch {

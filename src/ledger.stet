@@ -92,6 +92,20 @@ pub proof fn is_merge_of_covered(order: Order, merged: Ledger, kept: [Receipt], 
   claim merged.is_merge_of(order, given)
 }
 
+// The same holds for one slot, whatever the ledger lacks for the others.
+pub proof fn is_merged_if_covered(
+  order: Order,
+  merged: Ledger,
+  kept: [Receipt],
+  given: [Receipt],
+  slot: Slot,
+) {
+  require is_merged(order, merged.status(slot), kept, slot)
+  require every receipt in kept { given.has(receipt) }
+  require every receipt in given { receipt.slot != slot or merged.covers(order, receipt) }
+  claim is_merged(order, merged.status(slot), given, slot)
+}
+
 // A ledger that covers some receipts also covers any other that their merge does.
 pub proof fn covers_what_follows(
   order: Order,

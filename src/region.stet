@@ -160,6 +160,7 @@ pub fn Region.save_next(edit self, on_change: fn(Receipt, Ledger)) -> Batch? {
       and @merged.is_merge_of(@order.value, receipts_in(old @journal + saved.entries))
   }
 
+  // This is the form that the lemmas about several regions take.
   claim if result is some(saved) { @has_saved(old self, saved) }
 
   batch = try @inbox.pop_front()

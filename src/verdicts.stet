@@ -1,19 +1,202 @@
 // The simulator's record of when a region first called each outcome final. No region reads it.
+import ./agreement
+import ./closure { Given }
 import ./definition { Definition, Outcome }
-import ./entries { Entry }
-import ./ledger { Message }
-import ./region { Region }
+import ./entries { Closing, Entry }
+import ./finality
+import ./ledger { Ledger, Message, Slot }
+import ./outcome { is_outcome }
+import ./region { Batch, Region }
 
 pub data Verdict { time: Int, outcome: Outcome }
 
 pub type Verdicts = Map<Message, Verdict>
 
+// True if there's a verdict on just what the region now calls final, with the true outcome.
+pub spec fn are_true(given: Given, own: Region, called: Verdicts) -> Bool {
+  (every message: Message { called.has(message) == own.is_final(given.statuses, message) })
+    and are_right(given, called)
+}
+
+spec fn are_right(given: Given, called: Verdicts) -> Bool {
+  every message: Message, whole: Ledger {
+    if called.get(message) is some(verdict) and given.merges_to(whole) {
+      is_outcome(given.statuses, whole, message, verdict.outcome)
+    }
+  }
+}
+
+pub spec fn are_kept(before: Verdicts, after: Verdicts) -> Bool {
+  every message: Message {
+    if before.has(message) { after.get(message) == before.get(message) }
+  }
+}
+
+// True if `after` adds the region's verdicts on the entries' messages, and no others.
+spec fn is_recorded(
+  before: Verdicts,
+  after: Verdicts,
+  statuses: Definition,
+  own: Region,
+  saved: [Entry],
+) -> Bool {
+  are_kept(before, after)
+    and (every entry in saved {
+      if own.is_final(statuses, entry.message()) { after.has(entry.message()) }
+    })
+    and every message: Message {
+      if after.get(message) is some(verdict) and not before.has(message) {
+        own.is_final(statuses, message)
+          and is_outcome(statuses, own.merged, message, verdict.outcome)
+      }
+    }
+}
+
 // Asks the region about each message that it has just saved something for.
 pub fn record(edit called: Verdicts, statuses: Definition, own: Region, saved: [Entry], time: Int) {
-  for entry in saved {
+  claim is_recorded(old called, called, statuses, own, saved)
+
+  for at, entry in saved {
+    invariant is_recorded(old called, called, statuses, own, saved[..at])
+
     message = entry.message()
-    if not called.has(message) and own.final_outcome(statuses, message) is some(outcome) {
-      called[message] = Verdict { time, outcome }
+    if not called.has(message) and own.final_outcome(statuses, message) is some(final) {
+      called[message] = Verdict { time, outcome: final }
     }
+  }
+}
+
+// Only a message's own statuses and closings decide whether it's final.
+proof fn is_unaffected(statuses: Definition, before: Region, after: Region, message: Message) {
+  require after.confirmed.size == before.confirmed.size
+  require every slot: Slot {
+    slot.message != message or after.merged.status(slot) == before.merged.status(slot)
+  }
+
+  require every region: Size {
+    after.holds(:closing(Closing { region, message }))
+      == before.holds(:closing(Closing { region, message }))
+  }
+
+  claim after.is_final(statuses, message) == before.is_final(statuses, message)
+
+  finality.others_are_ignored(statuses, before.merged, after.merged, message)
+}
+
+// This covers a crash, and every other step but a save.
+pub proof fn stay_true(given: Given, before: Region, after: Region, called: Verdicts) {
+  require after.confirmed.size == before.confirmed.size
+    and identical(after.closed_by, before.closed_by)
+  require every slot: Slot { after.merged.status(slot) == before.merged.status(slot) }
+  claim if are_true(given, before, called) { are_true(given, after, called) }
+
+  prove every message: Message {
+    after.is_final(given.statuses, message) == before.is_final(given.statuses, message)
+  } by {
+    is_unaffected(given.statuses, before, after, message)
+  }
+}
+
+// No save makes a final outcome open again.
+proof fn stays_final(
+  statuses: Definition,
+  before: Region,
+  after: Region,
+  saved: Batch,
+  message: Message,
+) {
+  require after.has_saved(before, saved) and before.order.value == statuses.order
+  claim if before.is_final(statuses, message) { after.is_final(statuses, message) }
+
+  prove every slot: Slot {
+    if before.merged.status(slot) is some(status) {
+      after.holds(:receipt(ledger.Receipt { slot, status }))
+    }
+  }
+
+  finality.lasting_stays(statuses, before.merged, after.merged, message)
+}
+
+pub proof fn are_true_after_saving(
+  given: Given,
+  before: Region,
+  after: Region,
+  saved: Batch,
+  earlier: Verdicts,
+  called: Verdicts,
+) {
+  require after.has_saved(before, saved) and are_true(given, before, earlier)
+  require is_recorded(earlier, called, given.statuses, after, saved.entries)
+  require after.order.value == given.statuses.order and given.is_backed(after)
+  require agreement.were_sent(given.arrivals, after.journal)
+  require every arrival in given.arrivals { arrival.region < after.confirmed.size }
+  claim are_true(given, after, called)
+
+  prove every message: Message {
+    called.has(message) == after.is_final(given.statuses, message)
+  } by {
+    stays_final(given.statuses, before, after, saved, message)
+    if every entry in saved.entries { entry.message() != message } {
+      is_unaffected(given.statuses, before, after, message)
+    }
+  }
+
+  prove every message: Message, whole: Ledger {
+    if called.get(message) is some(verdict) and given.merges_to(whole) {
+      is_outcome(given.statuses, whole, message, verdict.outcome)
+    }
+  } by {
+    closure.finals_are_right(given, after, message, whole)
+  }
+}
+
+// True if the verdicts are on just the messages that a merge calls final, with the same outcomes.
+pub spec fn match_merge(given: Given, called: Verdicts) -> Bool {
+  are_right(given, called) and every message: Message, whole: Ledger {
+    if given.merges_to(whole) {
+      called.has(message)
+        == (given.closed.has(message) or finality.lasts(given.statuses, whole, message))
+    }
+  }
+}
+
+// Once every closing and every journal is acknowledged, each region has every closing.
+pub proof fn quiet_regions_match(given: Given, regions: [Region], id: Size, called: Verdicts) {
+  require id < regions.size and agreement.are_sound(given.statuses.order, given.arrivals, regions)
+  require given.is_backed(regions[id]) and given.merges_to(regions[id].merged)
+  require every own in regions { own.is_passed_on() }
+  require every message in given.closed {
+    every region in 0..regions.size { regions[region].holds(:closing(Closing { region, message })) }
+  }
+
+  require are_true(given, regions[id], called)
+  claim match_merge(given, called)
+
+  own = regions[id]
+  prove every message in given.closed, region in 0..regions.size {
+    own.holds(:closing(Closing { region, message }))
+  } by {
+    prove regions[region].journal.has(:closing(Closing { region, message }))
+    prove agreement.is_true_ack(
+      given.arrivals,
+      regions,
+      id,
+      :to_peer(region, regions[region].confirmed[id]),
+    )
+  }
+
+  prove every message: Message { own.is_closed(message) == given.closed.has(message) } by {
+    prove if own.is_closed(message) { own.holds(:closing(Closing { region: id, message })) }
+  }
+
+  prove every message: Message, whole: Ledger {
+    if given.merges_to(whole) {
+      finality.lasts(given.statuses, own.merged, message)
+        == finality.lasts(given.statuses, whole, message)
+    }
+  } by {
+    all = given.arrivals.map(arrival => arrival.receipt)
+    ledger.order_and_repeats_are_ignored(given.statuses.order, own.merged, all, whole, all)
+    finality.others_are_ignored(given.statuses, own.merged, whole, message)
   }
 }

@@ -1,7 +1,6 @@
 import ./cluster { Faults, Run }
 import ./feed { Arrival, Feed }
-import ./finality
-import ./ledger { Ledger, Receipt }
+import ./ledger { Receipt }
 import ./network { Percent }
 import ./samples { Few }
 import ./sketches { Drawn, Sketch }
