@@ -114,8 +114,6 @@ pub proof fn saving_is_sound(
 
   vouching_lasts(arrivals, before, after)
   prove is_sound_batch(arrivals, before, id, saved)
-  prove were_sent(arrivals, after[id].journal)
-  prove is_sound(arrivals, after, after[id])
 }
 
 // An offer starts where the peer's acknowledgments had reached, so the next one vouches for it all.

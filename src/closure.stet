@@ -121,7 +121,6 @@ proof fn saving_keeps_order(given: Given, before: Region, after: Region, saved: 
       given.backs(merged, closing)
     }
   } by {
-    prove covers_start(given.statuses.order, merged, before.journal, min(at, before.journal.size))
     if at >= before.journal.size { covers_what_it_holds(before, merged) }
   }
 }

@@ -211,7 +211,6 @@ fn Cluster.receive(edit self, to: RegionId, take batch: Batch) {
   @regions[to].receive(batch)
   proof agreement.vouching_lasts(@given.arrivals, before, @regions)
   proof closure.backing_lasts(@given, before, @regions)
-  proof verdicts.stay_true(@given, before[to], @regions[to], @verdicts[to])
 }
 
 fn Cluster.confirm(edit self, to: RegionId, from: RegionId, journal_end: Size) {
@@ -219,15 +218,12 @@ fn Cluster.confirm(edit self, to: RegionId, from: RegionId, journal_end: Size) {
 
   spec before = @regions
   @regions[to].confirm(from, journal_end)
-  proof agreement.vouching_lasts(@given.arrivals, before, @regions)
   proof closure.backing_lasts(@given, before, @regions)
-  proof verdicts.stay_true(@given, before[to], @regions[to], @verdicts[to])
 }
 
 fn Cluster.crash(edit self, id: RegionId) {
   spec before = @regions
   @regions[id].crash()
-  proof agreement.vouching_lasts(@given.arrivals, before, @regions)
   proof closure.backing_lasts(@given, before, @regions)
   proof verdicts.stay_true(@given, before[id], @regions[id], @verdicts[id])
 }

@@ -159,13 +159,3 @@ pub proof fn further_receipts_change_nothing(
 
   lasting_stays(statuses, earlier, later, message)
 }
-
-// Whether a message lasts depends on no other message's statuses.
-pub proof fn others_are_ignored(statuses: Definition, a: Ledger, b: Ledger, message: Message) {
-  require every slot: Slot { slot.message != message or a.status(slot) == b.status(slot) }
-  claim lasts(statuses, a, message) == lasts(statuses, b, message)
-
-  prove every part: Number {
-    part_lasts(statuses, a, message, part) == part_lasts(statuses, b, message, part)
-  }
-}

@@ -131,6 +131,7 @@ pub proof fn order_and_repeats_are_ignored(
     part_delivered(statuses, a, message, part) == part_delivered(statuses, b, message, part)
   }
 
+  // Failed parts are all else that an outcome depends on.
   prove every part: Number {
     part_failed(statuses, a, message, part) == part_failed(statuses, b, message, part)
   }
@@ -147,6 +148,7 @@ pub proof fn others_are_ignored(statuses: Definition, a: Ledger, b: Ledger, mess
     part_delivered(statuses, a, message, part) == part_delivered(statuses, b, message, part)
   }
 
+  // Failed parts are all else that an outcome depends on.
   prove every part: Number {
     part_failed(statuses, a, message, part) == part_failed(statuses, b, message, part)
   }

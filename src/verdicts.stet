@@ -79,22 +79,14 @@ proof fn is_unaffected(statuses: Definition, before: Region, after: Region, mess
   }
 
   claim after.is_final(statuses, message) == before.is_final(statuses, message)
-
-  finality.others_are_ignored(statuses, before.merged, after.merged, message)
 }
 
-// This covers a crash, and every other step but a save.
+// A crash rebuilds the same statuses and keeps the closings, so it changes nothing that's final.
 pub proof fn stay_true(given: Given, before: Region, after: Region, called: Verdicts) {
   require after.confirmed.size == before.confirmed.size
     and identical(after.closed_by, before.closed_by)
   require every slot: Slot { after.merged.status(slot) == before.merged.status(slot) }
   claim if are_true(given, before, called) { are_true(given, after, called) }
-
-  prove every message: Message {
-    after.is_final(given.statuses, message) == before.is_final(given.statuses, message)
-  } by {
-    is_unaffected(given.statuses, before, after, message)
-  }
 }
 
 // No save makes a final outcome open again.
@@ -113,8 +105,6 @@ proof fn stays_final(
       after.holds(:receipt(ledger.Receipt { slot, status }))
     }
   }
-
-  finality.lasting_stays(statuses, before.merged, after.merged, message)
 }
 
 pub proof fn are_true_after_saving(
@@ -185,9 +175,7 @@ pub proof fn quiet_regions_match(given: Given, regions: [Region], id: Size, call
     )
   }
 
-  prove every message: Message { own.is_closed(message) == given.closed.has(message) } by {
-    prove if own.is_closed(message) { own.holds(:closing(Closing { region: id, message })) }
-  }
+  prove every message: Message { own.is_closed(message) == given.closed.has(message) }
 
   prove every message: Message, whole: Ledger {
     if given.merges_to(whole) {
@@ -197,6 +185,5 @@ pub proof fn quiet_regions_match(given: Given, regions: [Region], id: Size, call
   } by {
     all = given.arrivals.map(arrival => arrival.receipt)
     ledger.order_and_repeats_are_ignored(given.statuses.order, own.merged, all, whole, all)
-    finality.others_are_ignored(given.statuses, own.merged, whole, message)
   }
 }
