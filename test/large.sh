@@ -26,6 +26,22 @@ cmp merged merged_joined
 "$PROGRAM" simulate "$statuses" forward --loss 50 --crashes 40 --partitions 200 > histories
 grep -E '^m|^  (part|no receipt)' histories | cmp - merged
 
+# Half of those messages are closed, as are 20,000 ids with no receipt.
+awk 'BEGIN { for (i = 10000; i < 40000; i++) print "closed: m" i }' > closings
+cat forward closings > closed
+cat closings backward closings > closed_backward
+
+"$PROGRAM" merge "$statuses" closed > ignored
+cmp merged ignored
+"$PROGRAM" merge "$statuses" closed --final > final
+[ "$(grep -c '^  no receipts' final)" = 20000 ]
+"$PROGRAM" merge "$statuses" closed_backward --final > final_backward
+cmp final final_backward
+
+"$PROGRAM" simulate "$statuses" closed --final --loss 50 --crashes 40 --partitions 200 > histories
+grep -E '^(m|final)|^  (part|no receipt)' histories | cmp - final
+[ "$(grep -cE '^    r. +[0-9]+ ms  [a-z]+$' histories)" = $((3 * $(grep -c ', final$' final))) ]
+
 # 500 statuses, none of which supersedes another, with one more above them all.
 awk 'BEGIN {
   print "statuses: failed delivered\ndelivered supersedes failed"
