@@ -9,12 +9,14 @@ shows regions merging receipts by that order, across a simulated network that fa
     tmp/main check examples/ambiguous.txt
     tmp/main merge examples/statuses.txt examples/receipts.txt
     tmp/main simulate examples/statuses.txt examples/receipts.txt --seed 7 --loss 40 --crashes 3
+    tmp/main simulate examples/statuses.txt examples/receipts.txt --final
 
 - `check` prints how each pair combines, or the pair that makes the definition unusable.
 - `merge` merges all the receipts in one place, and prints what became of each message.
 - `simulate` prints that too, with each region's history of the message. It takes `--seed`, `--loss`
   and `--repeats` (in percent), `--crashes` and `--partitions`. In a history line such as
   `eu  640 ms  part 2 attempt 1  failed  -> failed`, the arrow points to the whole message's outcome.
+- With `--final`, `merge` and `simulate` also say which outcomes are safe to tell a customer.
 
 It exits with 1 if the definition is refused, 2 for a bad file or option, and 3 if output was lost.
 
@@ -48,11 +50,34 @@ the region keeps its first place.
 A part is delivered if any attempt at it is. Otherwise it has failed if its latest attempt has. A
 message is **delivered** if all its parts are, **failed** if any part has failed, and else **pending**.
 
+## When an outcome is final
+A line such as `closed: invoice offer` says that the carriers have no receipts for those messages
+beyond the ones in the file. It may stand anywhere, and receipts below it count too. An id may be
+closed any number of times, and needn't have a receipt. Without `--final`, closings change nothing.
+
+**A closing is taken on trust, so a message that's closed too soon can change when another file is
+joined on.**
+
+An outcome is **final** if the message is closed, or if each of its parts has an attempt whose merged
+status is a *lasting* delivery: every status that covers it means delivered. Otherwise it's **open**.
+With `--final`:
+- Each message's first line says which, as in `offer: failed, open`, and a last line counts them.
+- An open, delivered message says why it's open, as in `part 2 can be taken back by disputed`.
+- A closed id with no receipt is listed too, as pending and final.
+- `simulate` prints, under `final:`, when each region first called the outcome final, and the outcome
+  that it had then. Statuses may still rise afterward, as from `delivered` to `read`.
+
 ## How the regions work
 A region (src/region.stet) saves a receipt to its journal before it reports or acknowledges it, and
 offers the journal to each peer until the peer acknowledges it. Carriers retry in the same way. A
 crash loses what wasn't saved, and the region starts again from its journal. The disk is simulated,
 and each save is all or nothing.
+
+With `--final`, a region's carriers send it a message's closing once the last receipt has been sent
+and that region has acknowledged its own. The closing goes in the journal after those receipts, so
+no peer has it without them. A region calls a closed message final once it has saved every region's
+closing. Lasting deliveries wait for none. So a region that's down can hold up a final failure
+elsewhere, but not a lasting delivery that has already arrived.
 
 ## What's proved
 **Definitions**
@@ -81,14 +106,27 @@ and each save is all or nothing.
 - Unless two non-deliveries can combine into a delivery, each part of a delivered message has a
   receipt that itself means delivered.
 
+**Final outcomes**
+- An outcome is final exactly when the message is closed or each part has a lasting delivery.
+  Reading the `closed:` lines, and printing and counting the answers, are only tested.
+- No further receipts can change an outcome that's final without being closed.
+- An open, delivered message always has a reason: its lowest part with no lasting delivery, and the
+  first-declared non-delivery that covers a delivered attempt at it.
+
 **Regions**, whatever is lost, repeated or delayed, and whichever of them crash
-- A region's statuses are always the merge of its journal, which has only receipts from the input.
+- A region's statuses are always the merge of its journal, whose receipts are all from the input.
   A save loses nothing, and adds nothing but what's in its batch. A crash changes no status.
 - A region offers a peer the next piece of its journal exactly when some of it is unacknowledged.
 - Every acknowledgment is true, and stays true: its sender's statuses cover the carrier's receipt,
-  or the peer's whole journal up to the end that it names.
+  or the peer's whole journal up to the end that it names, and it has saved any closing in those.
 - If a run ends, every region has the merge of all the receipts (src/agreement.stet says why).
   That it does end, and without a panic, is only tested.
+- No region has a closing of a message that isn't closed, or has one before its statuses cover all
+  the receipts that the closing's region gets for that message (src/closure.stet says why).
+- Once a region calls an outcome final, it stays final and unchanged there, even after a crash, and
+  it's the outcome of merging all the receipts.
+- If a run with `--final` ends, every region has called final exactly the messages that a merge does
+  (src/verdicts.stet says why).
 
 ## What's only tested, or checked at run time
 - Generated definitions of up to 16 statuses (src/sketches.tests) are compared with a model, for
@@ -96,10 +134,13 @@ and each save is all or nothing.
 - Histories are tested with generated definitions, receipts and faults. Each status rises and is a
   combination of receipts that were sent, and each arrow is right for the statuses so far. The
   printed time of agreement is the first at which every region has its final statuses.
-- That each line of the receipts file becomes the receipt that it describes is tested on generated
-  files, as is that two files join in either order. Mistakes in either file, line endings, the
-  message for a cut at each byte, the other printing, and that the simulated faults really happen are
-  tested on examples.
+- The times under `final:` are tested in the same way. A lasting delivery is called at the moment
+  when the region's history shows it, and anything else no sooner than the history's last line. That
+  closings are sent promptly, and their packets counted, is tested on examples.
+- That each line of the receipts file becomes the receipt or closing that it describes is tested on
+  generated files, as is that two files join in either order. Mistakes in either file, line endings,
+  the message for a cut at each byte, the other printing, and that the simulated faults really happen
+  are tested on examples.
 - `simulate` also checks on every run that the regions agree, and panics if not.
 
 A million receipts in three regions take about 4 s and 1 GB to simulate. These take longer:
@@ -109,3 +150,8 @@ A million receipts in three regions take about 4 s and 1 GB to simulate. These t
 - Each crash replays a journal. A million receipts with `--crashes 1000` take a minute, and 100,000
   with `--crashes 65535` take over five.
 - At `--loss 99`, each receipt is sent about 10,000 times, and 10,000 receipts take 6 s.
+
+With `--final` and every message closed, a million receipts in three regions take about 6 s and 1 GB
+to simulate, at ten receipts to a message. If each is a message of its own, they take 21 s and
+3.5 GB, against 8 s and 2 GB without `--final`. A million closed ids with no receipts take 40 s.
+1,000 closed messages take 12 s in 100 regions, and two minutes and 5 GB in 300.
