@@ -1,7 +1,13 @@
 # Notes
 
 ## Open questions about the spec
-None.
+**Should a failure that has run out of attempts be final even if a late receipt could undo it?**
+The ticket for `--max-attempts N` calls a message final once, at one part, attempt N has failed and
+no attempt is delivered. But `delivered` may supersede that failure, or an earlier attempt may yet
+be reported delivered. A region could then call `failed` final for a message that `merge` delivers.
+That breaks rules 10 to 12, which the ticket doesn't name, so just those messages stay open until
+they're closed. The cost is that where a delivery covers every failure, as in examples/statuses.txt,
+the option makes nothing final. To have it otherwise, those three rules would have to be loosened.
 
 ## Rules that must always hold
 1. A definition is refused if any pair of statuses lacks a single least status covering both, and
@@ -23,6 +29,10 @@ None.
 11. Whatever the faults, and the order or repeats of receipts and closings, every region ends by
     calling final exactly the messages that `merge --final` does.
 12. No further receipts can change an outcome that's final without being closed.
+13. With `--max-attempts`, a file with an attempt above the limit is never merged. So no such
+    receipt is among the further ones of rule 12.
+14. On a file that it accepts, `--max-attempts` changes no status, outcome, packet or history, and
+    makes nothing open that's final without it.
 
 ## Other rules
 - Statuses that supersede each other, or one that supersedes itself, are refused too.
@@ -58,6 +68,12 @@ None.
 - A `closed:` line with no id is a mistake, with or without `--final`.
 - An open, delivered message names its lowest part with no lasting delivery, and the first-declared
   non-delivery that covers the merged status of any delivered attempt at that part.
+- With `--max-attempts N`, a part has run out of attempts if every status that covers attempt N's
+  means failed, and none that covers an earlier attempt's means delivered. An attempt with no
+  receipt could still get any status. One such part makes the message failed and final.
+- N is written as an attempt is, in digits alone, so `03` is 3 and `+3` is a bad option.
+- An attempt above the limit is reported only if its line has no other mistake, counting a number of
+  parts that disagrees with an earlier line's.
 - A region's carriers send it a closing once the message's last receipt has been sent, and they have
   had that region's acknowledgment of each of its own receipts for it. For an id with no receipt,
   that's at the start of the run. Each closing is a packet, with the same faults as a receipt.
