@@ -13,7 +13,8 @@ pub data Feed {
   regions: Names,
   messages: Map<Text, Message> = Map(),  // by id, in the order of first mention
   arrivals: List<Arrival> = [],
-  closed: Set<Text> = Set(),  // the ids that have no receipts beyond these
+  closed: Set<Text> = Set(),     // the ids that have no receipts beyond these
+  max_attempts: Number? = none,  // no receipt, here or to come, is for an attempt above this
 }
 
 pub fn Feed.receipts(self) -> List<Receipt> { @arrivals.map(arrival => arrival.receipt) }
@@ -28,9 +29,10 @@ pub fn Feed.closed_messages(self) -> Set<Message> {
   Set.of(@closed.map(id => Message { id, parts: @messages.get(id)?.parts else 1 }))
 }
 
+pub fn number_of(word: Str) -> Number? { Number.of(try word.parse_digits(10)) }
+
 fn parse_number(line: Line, word: Str, what: Str) -> Number {
-  if word.parse_digits(10) is some(digits) and Number.of(digits) is some(number) { return number }
-  fail line.mistake("{what} has to be a whole number, from 1 up")
+  number_of(word) else fail line.mistake("{what} has to be a whole number, from 1 up")
 }
 
 fn parse_slot(line: Line, id: Str, fraction: Str, attempt: Str) -> Slot {
@@ -88,6 +90,10 @@ fn Feed.read(edit self, statuses: Definition, line: Line) {
         fail line.mistake("an earlier line gives {id} {known.with_noun("part", "parts")}")
       }
 
+      if @max_attempts is some(limit) and slot.attempt > limit {
+        fail line.mistake("attempt {slot.attempt} is beyond the limit of {limit}")
+      }
+
       @arrivals.push(Arrival { region, receipt: Receipt { slot, status } })
     }
     else =>
@@ -95,7 +101,7 @@ fn Feed.read(edit self, statuses: Definition, line: Line) {
   }
 }
 
-pub fn parse(statuses: Definition, file: [u8]) -> Feed {
+pub fn parse(statuses: Definition, file: [u8], max_attempts: Number? = none) -> Feed {
   claim if succeeds { result.is_consistent(statuses) }
 
   // A file that's cut partway through a line is never merged.
@@ -116,7 +122,7 @@ pub fn parse(statuses: Definition, file: [u8]) -> Feed {
   text = file[..end].utf8() else fail Mistake { line_number: none, message: "it isn't UTF-8 text" }
   ended = lines.split(text)
 
-  var feed = Feed { regions: Names.new("region") }
+  var feed = Feed { regions: Names.new("region"), max_attempts }
   for index, source in ended { feed.read(statuses, Line.of(index + 1, source)) }
 
   if end < file.size and file != lines.byte_order_mark.bytes {

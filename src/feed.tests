@@ -2,8 +2,8 @@ import ./ledger { Ledger }
 import ./report
 import ./samples { Few, Sample, Word, receipt }
 
-fn mistake(file: [u8]) -> Text? {
-  _ = parse(samples.statuses(), file) catch found {
+fn mistake(file: [u8], max_attempts: Number? = none) -> Text? {
+  _ = parse(samples.statuses(), file, max_attempts) catch found {
     return "{found.line_number else 0}: {found.message}"
   }
 
@@ -144,6 +144,32 @@ test "a cut takes the place of any mistake on its own line, but not of an earlie
   }
 
   expect mistake("# no regions") == "1: {cut_short}"
+}
+
+test "an attempt above the limit is a mistake, but any other on its line comes first" {
+  for (rest, message) in [
+    ("eu m 1/2 4 sent\nnonsense\n", "attempt 4 is beyond the limit of 3"),
+    ("us m 1/2 4 sent\n", "the region us hasn't been declared"),
+    ("eu m 3/2 4 sent\n", "there's no part 3 in a message of 2"),
+    ("eu m 1/2 4 lost\n", "the status lost hasn't been declared"),
+    ("eu m 1/3 4 sent\n", "an earlier line gives m 2 parts"),
+    ("eu m 1/2 4 sent", cut_short),
+  ] {
+    expect mistake("regions: eu\neu m 1/2 3 sent\n{rest}", max_attempts: 3) == "3: {message}"
+  }
+}
+
+test "a limit refuses just the files that go beyond it, and the rest are read as without it" (
+  batch: Batch,
+  limit: Few,
+) {
+  statuses = samples.statuses()
+  file = batch.text()
+  if batch.receipts.any(((_, sample)) => sample.attempt > limit) {
+    expect mistake(file, limit) is some(found) and found.ends_with("beyond the limit of {limit}")
+  } else {
+    expect parse(statuses, file, limit) == Feed { ..parse(statuses, file), max_attempts: limit }
+  }
 }
 
 test "bytes that aren't UTF-8 are a cut on the last line, and their own mistake before it" {

@@ -5,7 +5,7 @@ import system
 import ./cluster { Faults }
 import ./definition { Definition, Refused }
 import ./feed { Feed }
-import ./ledger { Ledger, Message }
+import ./ledger { Ledger, Message, Number }
 import ./lines { Mistake }
 import ./report
 import ./warnings
@@ -20,7 +20,23 @@ type Command =
   | simulate(statuses: cli.File, receipts: cli.File, Faults, Detail)
 
 data Detail {
-  final: Bool,  // say which outcomes are final
+  final: Bool,           // say which outcomes are final
+  max_attempts: Limit?,  // senders give up on a part after N attempts
+}
+
+Detail is cli.Cli { max_attempts as "--max-attempts N" }
+
+// It's written as an attempt is. An option that's a plain number could have a sign.
+data Limit { attempts: Number }
+
+Limit is Shown {
+  fn text(self) -> Text { "{@attempts}" }
+}
+
+Limit is FromText {
+  misfit = "has to be a whole number, from 1 up"
+
+  fn read(text: Str) -> Limit? { Limit { attempts: try feed.number_of(text) } }
 }
 
 Options is cli.Cli { command as "COMMAND" }
@@ -58,9 +74,9 @@ fn read_definition(path: Path) -> Definition {
   statuses
 }
 
-fn read_feed(statuses: Definition, path: Path) -> Feed {
+fn read_feed(statuses: Definition, path: Path, limit: Limit?) -> Feed {
   file = io.read(path) catch e { fail unreadable(e) }
-  feed.parse(statuses, file) catch mistake { fail mistake_in(path, mistake) }
+  feed.parse(statuses, file, limit?.attempts) catch mistake { fail mistake_in(path, mistake) }
 }
 
 // Without `--final`, closings are ignored.
@@ -73,13 +89,13 @@ fn run(command: Command) {
     :check(file) => report.combinations(read_definition(file.path()))
     :merge(statuses_file, receipts_file, detail) => {
       statuses = read_definition(statuses_file.path())
-      input = read_feed(statuses, receipts_file.path())
+      input = read_feed(statuses, receipts_file.path(), detail.max_attempts)
       closed = detail.closed(input)
       report.outcomes(statuses, Ledger.of(statuses.order, input.receipts()), closed)
     }
     :simulate(statuses_file, receipts_file, faults, detail) => {
       statuses = read_definition(statuses_file.path())
-      input = read_feed(statuses, receipts_file.path())
+      input = read_feed(statuses, receipts_file.path(), detail.max_attempts)
       closed = detail.closed(input)
       report.histories(statuses, input, cluster.run(statuses, input, faults, closed), closed)
     }

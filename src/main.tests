@@ -620,6 +620,69 @@ test "simulate --final has every line of merge --final, whatever the seed" (seed
   })
 }
 
+const with_rejected = """
+  statuses: sent delivered failed rejected
+  delivered supersedes sent
+  failed supersedes sent
+  rejected supersedes delivered
+  rejected supersedes failed
+  rejected means failed
+  """
+
+const rejected_warning =
+  warned(["rejected supersedes delivered, so a delivered message can stop being delivered"])
+
+const retried = """
+  regions: eu us
+  eu offer 1/1 1 failed
+  us offer 1/1 2 failed
+  eu offer 1/1 3 failed
+  eu code 1/1 1 failed
+  us code 1/1 2 failed
+
+  """
+
+test "a file with an attempt above the limit is never merged" with scenarios {
+  with_tool(() => {
+    options = each("--max-attempts 2", "--max-attempts 02 --final")
+    expect run_on(each("merge", "simulate"), with_rejected, retried, options) == CommandResult {
+      exit_code: 2,
+      stderr: "{rejected_warning}receipts: r.txt:4: attempt 3 is beyond the limit of 2\n",
+    }
+  })
+}
+
+test "a limit that couldn't be an attempt is a bad option" with scenarios {
+  with_tool(() => {
+    command = each("merge", "simulate")
+    for limit in ["0", "-1", "+3", "1.5", "three", "9223372036854775808"] {
+      expect run_on(command, with_rejected, "regions: eu us\n", "--final --max-attempts {limit}")
+        == CommandResult {
+          exit_code: 2,
+          stderr: "receipts: --max-attempts has to be a whole number, from 1 up (see --help)\n",
+        }
+    }
+  })
+}
+
+test "without --final, a limit that's kept changes no output" with scenarios {
+  with_tool(() => {
+    expect run_on("merge", with_rejected, retried, "--max-attempts 3") == CommandResult {
+      stdout: """
+        code: failed
+          part 1/1: attempt 1 failed, attempt 2 failed
+        offer: failed
+          part 1/1: attempt 1 failed, attempt 2 failed, attempt 3 failed
+
+        """,
+      stderr: rejected_warning,
+    }
+
+    expect run_on("simulate", with_rejected, retried, "--max-attempts 3")
+      == run_on("simulate", with_rejected, retried)
+  })
+}
+
 test "a reader that goes away ends the tool with 141" with scenarios {
   with_tool(() => {
     process = start_command("check chain")
