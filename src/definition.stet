@@ -12,6 +12,7 @@ pub type Definition {
   meanings: List<Outcome>,
   pub readonly order: Order,
   non_deliveries_over: List<Status?>,  // by status, the first non-delivery that covers it
+  meanings_over: List<List<Outcome>>,  // by status, the meanings of all that cover it
 } where meanings.size == order.count()
   claim @non_deliveries_over.size == @order.count()
   claim every low, first in @non_deliveries_over {
@@ -57,6 +58,20 @@ fn find_non_delivery(order: Order, meanings: [Outcome], low: Status) -> Status? 
 // Returns the first-declared non-delivery that covers the status. A lasting delivery has none.
 pub fn Definition.first_non_delivery_over(self, status: Status) -> Status? {
   @non_deliveries_over[status]
+}
+
+fn find_meanings_over(order: Order, meanings: [Outcome], low: Status) -> List<Outcome> {
+  var found = List<Outcome>()
+  for high, meaning in meanings {
+    if order.covers(high, low) { found.push_unique(meaning) }
+  }
+
+  found
+}
+
+// True if an attempt with this status, or with none yet, has that meaning or could come to have it.
+pub fn Definition.could_mean(self, held: Status?, meaning: Outcome) -> Bool {
+  if held is some(status) { @meanings_over[status].has(meaning) } else { @meanings.has(meaning) }
 }
 
 // The file's statements, before they're checked against each other.
@@ -237,5 +252,6 @@ fn parse_lines(file: [Str]) -> Definition {
 
   meanings = List.filled_by(names.size, status => draft.meaning(status))
   non_deliveries_over = List.filled_by(names.size, low => find_non_delivery(checked, meanings, low))
-  Definition { names: draft.names, meanings, order: checked, non_deliveries_over }
+  meanings_over = List.filled_by(names.size, low => find_meanings_over(checked, meanings, low))
+  Definition { names: draft.names, meanings, order: checked, non_deliveries_over, meanings_over }
 }

@@ -51,12 +51,41 @@ fn first_open_part(statuses: Definition, merged: Ledger, message: Message) -> Nu
   none
 }
 
+// It isn't enough that the last attempt has failed and none is delivered so far. Receipts come in
+// any order, so a part hasn't run out while a late one could deliver it or make it pending.
+fn has_part_run_out(statuses: Definition, attempts: Attempts, limit: Number) -> Bool {
+  last = attempts.get(limit) else return false
+  if statuses.could_mean(last, :pending) { return false }
+
+  // If anything does mean delivered, the loop stops at the first gap, however high the limit is.
+  if not statuses.can_deliver() { return true }
+  for attempt in 1..=limit {
+    if statuses.could_mean(attempts.get(attempt), :delivered) { return false }
+  }
+
+  true
+}
+
+fn has_run_out(
+  statuses: Definition,
+  merged: Ledger,
+  message: Message,
+  max_attempts: Number?,
+) -> Bool {
+  limit = max_attempts else return false
+  parts = merged.messages.get(message) else return false
+  parts.any(
+    (part, attempts) => part <= message.parts and has_part_run_out(statuses, attempts, limit)
+  )
+}
+
 // Returns the message's outcome if it's final, and none while it's open.
 pub fn final_outcome(
   statuses: Definition,
   merged: Ledger,
   message: Message,
   is_closed: Bool,
+  max_attempts: Number? = none,
 ) -> Outcome? {
   claim (result is not none) == (is_closed or lasts(statuses, merged, message))
   claim if result is some(final) { final == outcome.of(statuses, merged, message) }
@@ -64,8 +93,10 @@ pub fn final_outcome(
   // Only a closing makes a failed or pending message final.
   claim is_closed or result is none or result == :delivered
 
-  if not is_closed and first_open_part(statuses, merged, message) is not none { return none }
-  outcome.of(statuses, merged, message)
+  is_final = is_closed
+    or first_open_part(statuses, merged, message) is none
+    or has_run_out(statuses, merged, message, max_attempts)
+  if is_final { outcome.of(statuses, merged, message) } else { none }
 }
 
 // A part whose delivery can be taken back, and a status that would do it.

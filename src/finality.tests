@@ -1,20 +1,26 @@
+import random
 import ./ledger { Receipt }
 import ./samples { Few }
 import ./sketches { Drawn, Model, ModelStatus, Sketch }
 
-// The merged status of each delivered attempt at a part, worked out from the raw receipts.
-fn model_deliveries(
-  model: Model,
-  receipts: [Receipt],
-  message: Message,
-  part: Number,
-) -> List<ModelStatus> {
+// The merged status of each attempt at a part, worked out from the raw receipts.
+fn model_attempts(model: Model, receipts: [Receipt], message: Message, part: Number) -> Attempts {
   var held = Map<Number, Status>()
   for receipt in receipts.filter(each => each.slot.message == message and each.slot.part == part) {
     attempt = receipt.slot.attempt
     held[attempt] = model.combine(held.get(attempt) else receipt.status, receipt.status)
   }
 
+  held
+}
+
+fn model_deliveries(
+  model: Model,
+  receipts: [Receipt],
+  message: Message,
+  part: Number,
+) -> List<ModelStatus> {
+  held = model_attempts(model, receipts, message, part)
   held.values().map(at => model.statuses[at]).filter(status => status.meaning() == :delivered)
 }
 
@@ -54,4 +60,63 @@ test "a message with a huge number of parts is found to be open at once" {
   merged = Ledger.of(statuses.order, [receipt])
   expect final_outcome(statuses, merged, message, is_closed: false) is none
   expect risk(statuses, merged, message) is none
+}
+
+// True if the last attempt that's allowed has failed, and no attempt is delivered.
+fn is_out_of_attempts(model: Model, held: Attempts, limit: Number) -> Bool {
+  held.get(limit) is some(last)
+    and model.statuses[last].meaning() == :failed
+    and held.all((_, status) => model.statuses[status].meaning() != :delivered)
+}
+
+// Tries every receipt that could still come. Several for one attempt combine into one of these.
+fn stays_out_of_attempts(model: Model, held: Attempts, limit: Number) -> Bool {
+  for attempt in 1..=limit {
+    for status in 0..model.statuses.size {
+      var later = copy held
+      later[attempt] = model.combine(held.get(attempt) else status, status)
+      if not is_out_of_attempts(model, later, limit) { return false }
+    }
+  }
+
+  is_out_of_attempts(model, held, limit)
+}
+
+test "a limit makes final just the failures that are out of attempts, whatever comes later" (
+  sketch: Sketch,
+  parts: Few,
+  limit: Few,
+  seed: Int,
+) {
+  model = sketch.usable()
+  statuses = definition.parse(model.text)
+  message = samples.message(parts)
+
+  // Generated lists are mostly too short to use up a part's attempts.
+  var rng = random.new(seed), receipts = List<Receipt>()
+  for _ in 0..20 {
+    slot = Slot { message, part: rng.between(1, parts), attempt: rng.between(1, limit) }
+    receipts.push(Receipt { slot, status: rng.below(model.statuses.size) })
+    merged = Ledger.of(statuses.order, receipts)
+    by_part = List.filled_by(parts, at => model_attempts(model, receipts, message, at + 1))
+    is_out = by_part.any(held => stays_out_of_attempts(model, held, limit))
+    for is_closed in [false, true] {
+      without = final_outcome(statuses, merged, message, is_closed)
+      expect final_outcome(statuses, merged, message, is_closed, limit)
+        == if is_out { some(Outcome.failed) } else { without }
+    }
+  }
+}
+
+test "a huge limit is decided at once, whether or not the unheard attempts could be delivered" {
+  huge = Int.max_value()
+  message = samples.message(huge)
+  receipt = Receipt { slot: Slot { message, part: huge, attempt: huge }, status: 0 }
+  (text, expected) = each(
+    ("statuses: failed", some(Outcome.failed)),
+    ("statuses: failed delivered\nfailed supersedes delivered", none),
+  )
+  statuses = definition.parse(text)
+  merged = Ledger.of(statuses.order, [receipt])
+  expect final_outcome(statuses, merged, message, is_closed: false, max_attempts: huge) == expected
 }
