@@ -91,7 +91,8 @@ fn run(command: Command) {
       statuses = read_definition(statuses_file.path())
       input = read_feed(statuses, receipts_file.path(), detail.max_attempts)
       closed = detail.closed(input)
-      report.outcomes(statuses, Ledger.of(statuses.order, input.receipts()), closed)
+      merged = Ledger.of(statuses.order, input.receipts())
+      report.outcomes(statuses, merged, closed, input.max_attempts)
     }
     :simulate(statuses_file, receipts_file, faults, detail) => {
       statuses = read_definition(statuses_file.path())

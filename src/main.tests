@@ -1,5 +1,6 @@
 // These tests run the real main on a simulated machine.
 import server/scenarios { CommandResult, run_command, start_command, write_file }
+import ./samples
 
 const chain = """
   statuses: sent failed delivered
@@ -680,6 +681,99 @@ test "without --final, a limit that's kept changes no output" with scenarios {
 
     expect run_on("simulate", with_rejected, retried, "--max-attempts 3")
       == run_on("simulate", with_rejected, retried)
+  })
+}
+
+test "a failure is final once its last attempt has failed" with scenarios {
+  with_tool(() => {
+    expect run_on("merge", with_rejected, retried, "--final --max-attempts 3") == CommandResult {
+      stdout: """
+        code: failed, open
+          part 1/1: attempt 1 failed, attempt 2 failed
+        offer: failed, final
+          part 1/1: attempt 1 failed, attempt 2 failed, attempt 3 failed
+        final: 0 delivered, 1 failed, 0 pending; open: 0 delivered, 1 failed, 0 pending
+
+        """,
+      stderr: rejected_warning,
+    }
+  })
+}
+
+test "one part that has run out of attempts is enough" with scenarios {
+  receipts = """
+    regions: eu us
+    us offer 2/3 2 rejected
+    eu offer 1/3 1 delivered
+    eu offer 2/3 2 sent
+    eu offer 2/3 1 failed
+    us offer 2/3 1 failed
+
+    """
+  with_tool(() => {
+    expect run_on("merge", with_rejected, receipts, "--final --max-attempts 2") == CommandResult {
+      stdout: """
+        offer: failed, final
+          part 1/3: attempt 1 delivered
+          part 2/3: attempt 1 failed, attempt 2 rejected
+          no receipt for 1 part
+        final: 0 delivered, 1 failed, 0 pending; open: 0 delivered, 0 failed, 0 pending
+
+        """,
+      stderr: rejected_warning,
+    }
+  })
+}
+
+test "a message that hasn't run out of attempts is final or open as before" with scenarios {
+  receipts = """
+    regions: eu us
+    eu a 1/1 1 failed
+    us a 1/1 2 delivered
+    eu b 1/1 1 failed
+    us b 1/1 2 sent
+    eu c 1/1 1 failed
+    eu d 1/2 1 failed
+    eu d 1/2 2 delivered
+    us d 2/2 1 failed
+    closed: c
+
+    """
+  with_tool(() => {
+    expect run_on("merge", with_rejected, receipts, "--final --max-attempts 2") == CommandResult {
+      stdout: """
+        a: delivered, open
+          part 1/1: attempt 1 failed, attempt 2 delivered
+          part 1 can be taken back by rejected
+        b: pending, open
+          part 1/1: attempt 1 failed, attempt 2 sent
+        c: failed, final
+          part 1/1: attempt 1 failed
+        d: failed, open
+          part 1/2: attempt 1 failed, attempt 2 delivered
+          part 2/2: attempt 1 failed
+        final: 0 delivered, 1 failed, 0 pending; open: 1 delivered, 1 failed, 1 pending
+
+        """,
+      stderr: rejected_warning,
+    }
+  })
+}
+
+test "a failure stays open while a late receipt within the limit could undo it" with scenarios {
+  with_tool(() => {
+    (statuses, earlier, late, derived) = each(
+      (chain, "eu a 1/1 1 failed\n", "2 delivered", "delivered"),
+      (with_rejected, "eu a 1/1 1 sent\n", "1 delivered", "delivered"),
+      (with_rejected, "", "1 delivered", "delivered"),
+      (samples.disputes, "eu a 1/1 1 failed\n", "2 disputed", "pending"),
+    )
+    receipts = "regions: eu\n{earlier}eu a 1/1 2 failed\n"
+    options = "--final --max-attempts 2"
+    expect run_on("merge", statuses, receipts, options).stdout.starts_with("a: failed, open\n")
+
+    joined = run_on("merge", statuses, "{receipts}eu a 1/1 {late}\n", options)
+    expect joined.stdout.starts_with("a: {derived}, ")
   })
 }
 

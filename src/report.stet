@@ -4,7 +4,7 @@ import ./cluster { Change, Run }
 import ./definition { Definition, Outcome }
 import ./feed { Feed }
 import ./finality
-import ./ledger { Attempts, Ledger, Message }
+import ./ledger { Attempts, Ledger, Message, Number }
 import ./outcome
 
 // A table of each status's meaning, and of its combination with every other.
@@ -38,9 +38,10 @@ fn Heading.of(
   merged: Ledger,
   message: Message,
   closed: Set<Message>?,
+  max_attempts: Number?,
 ) -> Heading {
   standing = closed.map(all => {
-    final = finality.final_outcome(statuses, merged, message, all.has(message))
+    final = finality.final_outcome(statuses, merged, message, all.has(message), max_attempts)
     if final is none { Standing.open } else { Standing.final }
   })
 
@@ -102,10 +103,15 @@ fn describe_counts(counts: Map<Heading, Int>) -> Text {
 }
 
 // If it's told which messages are closed, it also says which outcomes are final.
-pub fn outcomes(statuses: Definition, merged: Ledger, closed: Set<Message>? = none) -> Text {
+pub fn outcomes(
+  statuses: Definition,
+  merged: Ledger,
+  closed: Set<Message>? = none,
+  max_attempts: Number? = none,
+) -> Text {
   var text = "", counts = Map<Heading, Int>()
   for message in sorted_messages(merged, closed) {
-    heading = Heading.of(statuses, merged, message, closed)
+    heading = Heading.of(statuses, merged, message, closed, max_attempts)
     counts.increment(heading)
     text.add(describe_message(statuses, merged, message, heading))
   }
@@ -175,7 +181,7 @@ pub fn histories(
   by_message = ran.changes.group_by(change => change.slot.message)
   var text = describe_faults(regions, ran), counts = Map<Heading, Int>()
   for message in sorted_messages(merged, closed) {
-    heading = Heading.of(statuses, merged, message, closed)
+    heading = Heading.of(statuses, merged, message, closed, none)
     counts.increment(heading)
     text.add("\n{describe_message(statuses, merged, message, heading)}")
     if by_message.get(message) is some(changes) {
