@@ -7,7 +7,7 @@ import ./closure { Given }
 import ./definition { Definition, Outcome }
 import ./entries { Closing }
 import ./feed { Arrival, Feed, RegionId }
-import ./ledger { Ledger, Message, Slot }
+import ./ledger { Ledger, Message, Number, Slot }
 import ./network { LossPercent, Network, Percent, Traffic }
 import ./outages { Kind, Outage, Schedule }
 import ./outcome
@@ -240,7 +240,7 @@ fn Cluster.deliver(edit self, input: Feed, take packet: Packet) {
   }
 }
 
-fn Cluster.save(edit self, statuses: Definition, id: RegionId) {
+fn Cluster.save(edit self, statuses: Definition, max_attempts: Number?, id: RegionId) {
   proved require identical(statuses, @given.statuses)
 
   loop {
@@ -260,7 +260,7 @@ fn Cluster.save(edit self, statuses: Definition, id: RegionId) {
     proof closure.backing_lasts(@given, before, @regions)
     if @wants_verdicts {
       spec earlier = @verdicts[id]
-      verdicts.record(edit @verdicts[id], statuses, @regions[id], saved.entries, @now)
+      verdicts.record(edit @verdicts[id], statuses, max_attempts, @regions[id], saved.entries, @now)
       proof verdicts.are_true_after_saving(
         @given,
         before[id],
@@ -304,7 +304,7 @@ fn Cluster.tick(edit self, statuses: Definition, input: Feed) {
   while @network.next_due(@now) is some(packet) { @deliver(input, packet) }
   for id in 0..@regions.size {
     if @schedule.is_down(id, @now) { continue }
-    if @now % save_interval == 0 { @save(statuses, id) }
+    if @now % save_interval == 0 { @save(statuses, input.max_attempts, id) }
     if @now % offer_interval == 0 { @offer(id) }
   }
 

@@ -777,6 +777,39 @@ test "a failure stays open while a late receipt within the limit could undo it" 
   })
 }
 
+test "each region calls a failure final as soon as its attempts have run out" with scenarios {
+  receipts = "regions: eu us\neu offer 1/1 1 sent\nus offer 1/1 1 failed\neu code 1/1 1 sent\n"
+  options = "--final --max-attempts 1 --loss 0 --repeats 0 --crashes 0 --partitions 0"
+  with_tool(() => {
+    expect run_on("simulate", with_rejected, receipts, options) == CommandResult {
+      stdout: """
+        packets: 13 sent, 0 lost at random, 0 repeated
+
+        code: pending, open
+          part 1/1: attempt 1 sent
+          history:
+            eu   80 ms  part 1 attempt 1  sent  -> pending
+            us  160 ms  part 1 attempt 1  sent  -> pending
+
+        offer: failed, final
+          part 1/1: attempt 1 failed
+          history:
+            eu   40 ms  part 1 attempt 1  sent    -> pending
+            eu  240 ms  part 1 attempt 1  failed  -> failed
+            us   40 ms  part 1 attempt 1  failed  -> failed
+          final:
+            eu  240 ms  failed
+            us   40 ms  failed
+
+        All regions agree after 240 ms. The run ends after 380 ms.
+        final: 0 delivered, 1 failed, 0 pending; open: 0 delivered, 0 failed, 1 pending
+
+        """,
+      stderr: rejected_warning,
+    }
+  })
+}
+
 test "a reader that goes away ends the tool with 141" with scenarios {
   with_tool(() => {
     process = start_command("check chain")

@@ -11,7 +11,7 @@ import ./definition { Definition, Outcome }
 import ./entries { Closing, Entry, receipts_in }
 import ./feed { RegionId }
 import ./finality
-import ./ledger { Ledger, Message, Receipt }
+import ./ledger { Ledger, Message, Number, Receipt }
 import ./order { Order }
 import ./outcome
 
@@ -207,11 +207,16 @@ fn Region.has_every_closing(self, message: Message) -> Bool {
 }
 
 // Returns the message's outcome, if what this region has saved makes it final.
-pub fn Region.final_outcome(self, statuses: Definition, message: Message) -> Outcome? {
+pub fn Region.final_outcome(
+  self,
+  statuses: Definition,
+  message: Message,
+  max_attempts: Number? = none,
+) -> Outcome? {
   claim (result is not none) == @is_final(statuses, message)
   claim if result is some(final) { outcome.is_outcome(statuses, @merged, message, final) }
 
-  finality.final_outcome(statuses, @merged, message, @has_every_closing(message))
+  finality.final_outcome(statuses, @merged, message, @has_every_closing(message), max_attempts)
 }
 
 // Closings don't count toward a piece's size, or a lasting delivery could wait behind them.

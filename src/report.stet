@@ -181,7 +181,7 @@ pub fn histories(
   by_message = ran.changes.group_by(change => change.slot.message)
   var text = describe_faults(regions, ran), counts = Map<Heading, Int>()
   for message in sorted_messages(merged, closed) {
-    heading = Heading.of(statuses, merged, message, closed, none)
+    heading = Heading.of(statuses, merged, message, closed, input.max_attempts)
     counts.increment(heading)
     text.add("\n{describe_message(statuses, merged, message, heading)}")
     if by_message.get(message) is some(changes) {

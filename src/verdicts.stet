@@ -4,7 +4,7 @@ import ./closure { Given }
 import ./definition { Definition, Outcome }
 import ./entries { Closing, Entry }
 import ./finality
-import ./ledger { Ledger, Message, Slot }
+import ./ledger { Ledger, Message, Number, Slot }
 import ./outcome { is_outcome }
 import ./region { Batch, Region }
 
@@ -53,14 +53,22 @@ spec fn is_recorded(
 }
 
 // Asks the region about each message that it has just saved something for.
-pub fn record(edit called: Verdicts, statuses: Definition, own: Region, saved: [Entry], time: Int) {
+pub fn record(
+  edit called: Verdicts,
+  statuses: Definition,
+  max_attempts: Number?,
+  own: Region,
+  saved: [Entry],
+  time: Int,
+) {
   claim is_recorded(old called, called, statuses, own, saved)
 
   for at, entry in saved {
     invariant is_recorded(old called, called, statuses, own, saved[..at])
 
     message = entry.message()
-    if not called.has(message) and own.final_outcome(statuses, message) is some(final) {
+    if not called.has(message)
+        and own.final_outcome(statuses, message, max_attempts) is some(final) {
       called[message] = Verdict { time, outcome: final }
     }
   }

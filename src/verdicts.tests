@@ -5,12 +5,20 @@ import ./network { Percent }
 import ./samples { Few }
 import ./sketches { Drawn, Sketch }
 
-// When the region's history first shows a lasting delivery of every part.
-fn time_of_lasting(statuses: Definition, ran: Run, id: Size, message: Message) -> Int? {
+// When the region's history first shows an outcome that's final with no closing.
+fn time_of_lasting(
+  statuses: Definition,
+  input: Feed,
+  ran: Run,
+  id: Size,
+  message: Message,
+) -> Int? {
   var shown = Ledger.new()
   for change in ran.changes.filter(change => change.region == id) {
     shown.add(statuses.order, Receipt { slot: change.slot, status: change.status })
-    if finality.final_outcome(statuses, shown, message, false) is not none { return change.time }
+    if finality.final_outcome(statuses, shown, message, false, input.max_attempts) is not none {
+      return change.time
+    }
   }
 
   none
@@ -23,13 +31,18 @@ fn expect_true_verdicts(statuses: Definition, input: Feed, faults: Faults) -> ig
   expect ran.verdicts.size == input.regions.all.size
   for id, called in ran.verdicts {
     for message in merged.messages.keys() + closed.keys() + called.keys() {
-      expect called.get(message)?.outcome
-        == finality.final_outcome(statuses, merged, message, closed.has(message))
+      expect called.get(message)?.outcome == finality.final_outcome(
+        statuses,
+        merged,
+        message,
+        closed.has(message),
+        input.max_attempts,
+      )
     }
 
-    // A lasting delivery is called at once. Otherwise the region has had its last change.
+    // What needs no closing is called at once. Otherwise the region has had its last change.
     for message, verdict in called {
-      if time_of_lasting(statuses, ran, id, message) is some(time) {
+      if time_of_lasting(statuses, input, ran, id, message) is some(time) {
         expect verdict.time == time
       } else {
         own = ran.changes.filter(change => change.region == id and change.slot.message == message)
@@ -71,7 +84,29 @@ test "whatever goes wrong, each region calls final just what a merge does, and n
     if is_closed[parts - 1] { input.closed.add(samples.message(parts).id) }
   }
 
-  expect_true_verdicts(statuses, input, Faults { seed, loss, repeats, crashes, partitions })
+  faults = Faults { seed, loss, repeats, crashes, partitions }
+  ran = expect_true_verdicts(statuses, input, faults)
+
+  // A limit changes nothing in the run but its verdicts.
+  input.max_attempts = drawn.map(each => each.attempt).max()
+  expect Run { ..expect_true_verdicts(statuses, input, faults), verdicts: ran.verdicts } == ran
+}
+
+test "a region that hears of the last attempt first waits to hear of the earlier one" (seed: Int) {
+  statuses = definition.parse("statuses: delivered failed\nfailed supersedes delivered")
+  file = """
+    regions: eu us
+    eu m1 1/1 2 failed
+    eu m2 1/2 2 failed
+    us m1 1/1 1 delivered
+    us m2 1/2 1 failed
+
+    """
+  input = feed.parse(statuses, file, max_attempts: 2)
+  ran = expect_true_verdicts(statuses, input, Faults { seed, loss: 40, crashes: 4 })
+  for called in ran.verdicts {
+    expect called.keys() == [samples.message(2)] and called[samples.message(2)].outcome == :failed
+  }
 }
 
 // Two closed messages, m1 delivered and m2 failed, whose receipts all go to the first region.
