@@ -48,12 +48,14 @@ fn parse_slot(line: Line, id: Str, fraction: Str, attempt: Str) -> Slot {
 }
 
 // True if each receipt names a declared region and status, and a part of the message with its id.
+// Its attempt has to be within any limit, too.
 spec fn Feed.is_consistent(self, statuses: Definition) -> Bool {
   every arrival in @arrivals {
     slot = arrival.receipt.slot
     arrival.region < @regions.all.size
       and arrival.receipt.status < statuses.names.all.size
       and slot.part <= slot.message.parts
+      and slot.is_within(@max_attempts)
       and @messages.get(slot.message.id)?.parts == slot.message.parts
   }
 }
@@ -106,6 +108,12 @@ pub fn parse(statuses: Definition, file: [u8], max_attempts: Number? = none) -> 
 
   // A file that's cut partway through a line is never merged.
   claim if succeeds { file.last() == '\n' }
+
+  // Nor is a file with an attempt above the limit.
+  claim if succeeds { result.max_attempts == max_attempts }
+  claim if succeeds and max_attempts is some(limit) {
+    every arrival in result.arrivals { arrival.receipt.slot.attempt <= limit }
+  }
 
   // A ledger would take one id with two counts for two messages, and could deliver the shorter.
   claim if succeeds {

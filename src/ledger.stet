@@ -10,6 +10,10 @@ pub data Message { id: Text, parts: Number }
 // What a receipt is about. Receipts are only ever combined with others for the same slot.
 pub data Slot { message: Message, part: Number, attempt: Number }
 
+pub spec fn Slot.is_within(self, max_attempts: Number?) -> Bool {
+  if max_attempts is some(limit) { @attempt <= limit }
+}
+
 pub data Receipt { slot: Slot, status: Status }
 
 pub type Attempts = Map<Number, Status>
