@@ -19,6 +19,9 @@ pub type Definition {
     is_first_non_delivery(@order, @meanings, low, first)
   }
 
+  claim @meanings_over.size == @order.count()
+  claim every low, found in @meanings_over { are_meanings_over(@order, @meanings, low, found) }
+
 // A definition that's well formed, but by which receipts couldn't always be merged.
 pub data Refused { message: Text }
 
@@ -60,7 +63,21 @@ pub fn Definition.first_non_delivery_over(self, status: Status) -> Status? {
   @non_deliveries_over[status]
 }
 
+spec fn are_meanings_over(
+  order: Order,
+  meanings: [Outcome],
+  low: Status,
+  found: [Outcome],
+) -> Bool {
+  every meaning: Outcome {
+    found.has(meaning)
+      == any high: Status { order.covers(high, low) and meanings.get(high) == meaning }
+  }
+}
+
 fn find_meanings_over(order: Order, meanings: [Outcome], low: Status) -> List<Outcome> {
+  claim are_meanings_over(order, meanings, low, result)
+
   var found = List<Outcome>()
   for high, meaning in meanings {
     if order.covers(high, low) { found.push_unique(meaning) }
@@ -69,8 +86,15 @@ fn find_meanings_over(order: Order, meanings: [Outcome], low: Status) -> List<Ou
   found
 }
 
+// True if a receipt could leave an attempt at `high`, from this status or from none.
+pub spec fn Definition.can_rise(self, held: Status?, high: Status) -> Bool {
+  high < @order.count() and if held is some(status) { @order.covers(high, status) }
+}
+
 // True if an attempt with this status, or with none yet, has that meaning or could come to have it.
 pub fn Definition.could_mean(self, held: Status?, meaning: Outcome) -> Bool {
+  claim result == any high: Status { @can_rise(held, high) and @means(high, meaning) }
+
   if held is some(status) { @meanings_over[status].has(meaning) } else { @meanings.has(meaning) }
 }
 

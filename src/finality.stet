@@ -51,9 +51,52 @@ fn first_open_part(statuses: Definition, merged: Ledger, message: Message) -> Nu
   none
 }
 
+// True if the status means failed, and so does every status that covers it.
+spec fn is_lasting_failure(statuses: Definition, status: Status) -> Bool {
+  statuses.means(status, :failed) and every high: Status {
+    if statuses.order.covers(high, status) { statuses.means(high, :failed) }
+  }
+}
+
+// True if the last attempt has failed and none is delivered, and no receipt can change either.
+spec fn are_spent(statuses: Definition, attempts: Attempts, limit: Number) -> Bool {
+  attempts.get(limit) is some(last)
+    and is_lasting_failure(statuses, last)
+    and every attempt in 1..=limit {
+      every high: Status {
+        if statuses.can_rise(attempts.get(attempt), high) { not statuses.means(high, :delivered) }
+      }
+    }
+}
+
+pub spec fn is_spent(
+  statuses: Definition,
+  merged: Ledger,
+  message: Message,
+  max_attempts: Number?,
+) -> Bool {
+  max_attempts is some(limit)
+    and merged.messages.get(message) is some(parts)
+    and any part, attempts in parts {
+      part <= message.parts and are_spent(statuses, attempts, limit)
+    }
+}
+
+// True if the outcome is final with no closing.
+pub spec fn is_settled(
+  statuses: Definition,
+  merged: Ledger,
+  message: Message,
+  max_attempts: Number?,
+) -> Bool {
+  lasts(statuses, merged, message) or is_spent(statuses, merged, message, max_attempts)
+}
+
 // It isn't enough that the last attempt has failed and none is delivered so far. Receipts come in
 // any order, so a part hasn't run out while a late one could deliver it or make it pending.
 fn has_part_run_out(statuses: Definition, attempts: Attempts, limit: Number) -> Bool {
+  claim result == are_spent(statuses, attempts, limit)
+
   last = attempts.get(limit) else return false
   if statuses.could_mean(last, :pending) { return false }
 
@@ -72,6 +115,8 @@ fn has_run_out(
   message: Message,
   max_attempts: Number?,
 ) -> Bool {
+  claim result == is_spent(statuses, merged, message, max_attempts)
+
   limit = max_attempts else return false
   parts = merged.messages.get(message) else return false
   parts.any(
@@ -87,11 +132,14 @@ pub fn final_outcome(
   is_closed: Bool,
   max_attempts: Number? = none,
 ) -> Outcome? {
-  claim (result is not none) == (is_closed or lasts(statuses, merged, message))
+  claim (result is not none) == (is_closed or is_settled(statuses, merged, message, max_attempts))
   claim if result is some(final) { final == outcome.of(statuses, merged, message) }
 
-  // Only a closing makes a failed or pending message final.
-  claim is_closed or result is none or result == :delivered
+  // Without a limit, only a closing makes a failed or pending message final.
+  claim if max_attempts is none { is_closed or result is none or result == :delivered }
+
+  // With one, a pending message still needs its closing.
+  claim if merged.is_within(max_attempts) { is_closed or result != :pending }
 
   is_final = is_closed
     or first_open_part(statuses, merged, message) is none
@@ -173,6 +221,69 @@ pub proof fn lasting_stays(statuses: Definition, low: Ledger, high: Ledger, mess
   claim if lasts(statuses, low, message) { lasts(statuses, high, message) }
 }
 
+// A message that has run out of attempts has failed, whatever its other parts have.
+pub proof fn spent_is_failed(
+  statuses: Definition,
+  merged: Ledger,
+  message: Message,
+  max_attempts: Number?,
+) {
+  require merged.is_within(max_attempts)
+  claim if is_spent(statuses, merged, message, max_attempts) {
+    outcome.is_outcome(statuses, merged, message, :failed)
+  }
+
+  if max_attempts is some(limit) and merged.messages.get(message) is some(parts) {
+    prove every part, attempts in parts {
+      if are_spent(statuses, attempts, limit) {
+        outcome.part_failed(statuses, merged, message, part)
+      }
+    }
+  }
+}
+
+pub proof fn spent_stays(
+  statuses: Definition,
+  low: Ledger,
+  high: Ledger,
+  message: Message,
+  max_attempts: Number?,
+) {
+  require has_risen(statuses.order, low, high, message)
+  claim if is_spent(statuses, low, message, max_attempts) {
+    is_spent(statuses, high, message, max_attempts)
+  }
+
+  if max_attempts is some(limit) and low.messages.get(message) is some(parts) {
+    prove every part, attempts in parts {
+      if are_spent(statuses, attempts, limit) {
+        high.messages.get(message) is some(later)
+          and later.get(part) is some(risen)
+          and are_spent(statuses, risen, limit)
+      }
+    } by {
+      prove every attempt: Number {
+        if attempts.get(attempt) is some(status) {
+          high.covers(statuses.order, Receipt { slot: Slot { message, part, attempt }, status })
+        }
+      }
+    }
+  }
+}
+
+// A limit makes nothing open that's final without it, and changes no final outcome.
+pub proof fn a_limit_opens_nothing(
+  statuses: Definition,
+  merged: Ledger,
+  message: Message,
+  is_closed: Bool,
+  limit: Number,
+) {
+  claim if final_outcome(statuses, merged, message, is_closed) is some(final) {
+    final_outcome(statuses, merged, message, is_closed, limit) == final
+  }
+}
+
 // No further receipts can change an outcome that's final without being closed.
 pub proof fn further_receipts_change_nothing(
   statuses: Definition,
@@ -181,12 +292,18 @@ pub proof fn further_receipts_change_nothing(
   later: Ledger,
   more: [Receipt],
   message: Message,
+  max_attempts: Number?,
 ) {
   require earlier.is_merge_of(statuses.order, receipts) and later.is_merge_of(statuses.order, more)
   require every receipt in receipts { more.has(receipt) }
-  claim if final_outcome(statuses, earlier, message, false) is some(final) {
-    outcome.of(statuses, later, message) == final and lasts(statuses, later, message)
+  require every receipt in more { receipt.slot.is_within(max_attempts) }
+  claim if final_outcome(statuses, earlier, message, false, max_attempts) is some(final) {
+    outcome.of(statuses, later, message) == final
+      and is_settled(statuses, later, message, max_attempts)
   }
 
   lasting_stays(statuses, earlier, later, message)
+  spent_stays(statuses, earlier, later, message, max_attempts)
+  spent_is_failed(statuses, earlier, message, max_attempts)
+  spent_is_failed(statuses, later, message, max_attempts)
 }

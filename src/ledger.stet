@@ -28,6 +28,10 @@ pub fn Ledger.status(self, slot: Slot) -> Status? {
   attempts.get(slot.attempt)
 }
 
+pub spec fn Ledger.is_within(self, max_attempts: Number?) -> Bool {
+  every slot: Slot { @status(slot) is none or slot.is_within(max_attempts) }
+}
+
 // True if the receipt has nothing to add.
 pub fn Ledger.covers(self, order: Order, receipt: Receipt) -> Bool {
   @status(receipt.slot) is some(held) and order.covers(held, receipt.status)
