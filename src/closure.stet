@@ -7,13 +7,22 @@ import ./definition { Definition, Outcome }
 import ./entries { Closing, Entry, receipts_in }
 import ./feed { Arrival, RegionId }
 import ./finality
-import ./ledger { Ledger, Message, Slot }
+import ./ledger { Ledger, Message, Number, Slot }
 import ./order { Order }
 import ./outcome
 import ./region { Batch, Region }
 
 // What a run was given.
-pub spec data Given { statuses: Definition, arrivals: List<Arrival>, closed: Set<Message> }
+pub spec data Given {
+  statuses: Definition,
+  arrivals: List<Arrival>,
+  closed: Set<Message>,
+  max_attempts: Number?,
+}
+
+pub spec fn Given.is_within_limit(self) -> Bool {
+  every arrival in @arrivals { arrival.receipt.slot.is_within(@max_attempts) }
+}
 
 pub spec fn Given.merges_to(self, whole: Ledger) -> Bool {
   whole.is_merge_of(@statuses.order, @arrivals.map(arrival => arrival.receipt))
@@ -176,7 +185,8 @@ pub proof fn finals_are_right(given: Given, own: Region, message: Message, whole
   require own.order.value == given.statuses.order
     and agreement.were_sent(given.arrivals, own.journal)
   require every arrival in given.arrivals { arrival.region < own.confirmed.size }
-  require given.is_backed(own) and given.merges_to(whole) and own.is_final(given.statuses, message)
+  require given.is_backed(own) and given.merges_to(whole) and given.is_within_limit()
+  require own.is_final(given.statuses, message, given.max_attempts)
   claim every derived: Outcome {
     outcome.is_outcome(given.statuses, own.merged, message, derived)
       == outcome.is_outcome(given.statuses, whole, message, derived)
@@ -206,5 +216,8 @@ pub proof fn finals_are_right(given: Given, own: Region, message: Message, whole
     outcome.others_are_ignored(given.statuses, own.merged, whole, message)
   } else {
     finality.lasting_stays(given.statuses, own.merged, whole, message)
+    finality.spent_stays(given.statuses, own.merged, whole, message, given.max_attempts)
+    finality.spent_is_failed(given.statuses, own.merged, message, given.max_attempts)
+    finality.spent_is_failed(given.statuses, whole, message, given.max_attempts)
   }
 }

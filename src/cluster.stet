@@ -70,6 +70,7 @@ type Cluster {
   given: ProofOnly<Given>,
 }
   claim every arrival in @given.arrivals { arrival.region < @regions.size }
+  claim @given.is_within_limit()
   claim agreement.are_sound(@given.statuses.order, @given.arrivals, @regions)
   claim @given.are_timely(@regions)
   claim every packet: Packet {
@@ -241,7 +242,7 @@ fn Cluster.deliver(edit self, input: Feed, take packet: Packet) {
 }
 
 fn Cluster.save(edit self, statuses: Definition, max_attempts: Number?, id: RegionId) {
-  proved require identical(statuses, @given.statuses)
+  proved require identical(statuses, @given.statuses) and max_attempts == @given.max_attempts
 
   loop {
     spec before = @regions
@@ -295,6 +296,7 @@ fn Cluster.is_quiet(self, input: Feed) -> Bool {
 
 fn Cluster.tick(edit self, statuses: Definition, input: Feed) {
   proved require identical(statuses, @given.statuses) and input.arrivals == @given.arrivals
+  proved require input.max_attempts == @given.max_attempts
 
   while @schedule.start_next(@now) is some(outage) {
     if outage.kind is :crash { @crash(outage.region) }
@@ -321,6 +323,9 @@ fn plan_outages(input: Feed, faults: Faults) -> List<Outage> {
 // If it's told which messages are closed, it also sends their closings, and records the verdicts.
 pub fn run(statuses: Definition, input: Feed, faults: Faults, closed: Set<Message>? = none) -> Run {
   require every arrival in input.arrivals { arrival.region < input.regions.all.size }
+  proved require every arrival in input.arrivals {
+    arrival.receipt.slot.is_within(input.max_attempts)
+  }
 
   // Whatever goes wrong, every region ends with the merge of all the receipts.
   claim result.ledgers.size == input.regions.all.size
@@ -332,7 +337,10 @@ pub fn run(statuses: Definition, input: Feed, faults: Faults, closed: Set<Messag
   claim result.verdicts.size == input.regions.all.size
   claim if closed is some(all) {
     every called in result.verdicts {
-      verdicts.match_merge(Given { statuses, arrivals: input.arrivals, closed: all }, called)
+      verdicts.match_merge(
+        Given { statuses, arrivals: input.arrivals, closed: all, max_attempts: input.max_attempts },
+        called,
+      )
     }
   }
 
@@ -346,7 +354,14 @@ pub fn run(statuses: Definition, input: Feed, faults: Faults, closed: Set<Messag
     wants_verdicts: closed is not none,
     verdicts: List.filled(count, Verdicts()),
     closings: Closings.new(input, to_close),
-    given: proof_only(Given { statuses, arrivals: input.arrivals, closed: to_close }),
+    given: proof_only(
+      Given {
+        statuses,
+        arrivals: input.arrivals,
+        closed: to_close,
+        max_attempts: input.max_attempts,
+      }
+    ),
   }
 
   // A message with no receipts has nothing to wait for.

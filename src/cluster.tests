@@ -252,7 +252,9 @@ fn cluster_in(kind: Kind) -> Cluster {
     wants_verdicts: false,
     verdicts: List.filled(2, Verdicts()),
     closings: Closings.new(input, Set()),
-    given: proof_only(Given { statuses, arrivals: input.arrivals, closed: Set() }),
+    given: proof_only(
+      Given { statuses, arrivals: input.arrivals, closed: Set(), max_attempts: none }
+    ),
   }
 
   cluster.deliver(input, :batch(0, Batch {

@@ -271,6 +271,22 @@ pub proof fn spent_stays(
   }
 }
 
+// Whether a message needs a closing depends on no other message's statuses.
+pub proof fn others_are_ignored(
+  statuses: Definition,
+  a: Ledger,
+  b: Ledger,
+  message: Message,
+  max_attempts: Number?,
+) {
+  require has_risen(statuses.order, a, b, message) and has_risen(statuses.order, b, a, message)
+  claim is_settled(statuses, a, message, max_attempts)
+    == is_settled(statuses, b, message, max_attempts)
+
+  spent_stays(statuses, a, b, message, max_attempts)
+  spent_stays(statuses, b, a, message, max_attempts)
+}
+
 // A limit makes nothing open that's final without it, and changes no final outcome.
 pub proof fn a_limit_opens_nothing(
   statuses: Definition,

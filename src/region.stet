@@ -190,8 +190,13 @@ pub spec fn Region.is_closed(self, message: Message) -> Bool {
   every region in 0..@confirmed.size { @holds(:closing(Closing { region, message })) }
 }
 
-pub spec fn Region.is_final(self, statuses: Definition, message: Message) -> Bool {
-  @is_closed(message) or finality.lasts(statuses, @merged, message)
+pub spec fn Region.is_final(
+  self,
+  statuses: Definition,
+  message: Message,
+  max_attempts: Number?,
+) -> Bool {
+  @is_closed(message) or finality.is_settled(statuses, @merged, message, max_attempts)
 }
 
 fn Region.has_every_closing(self, message: Message) -> Bool {
@@ -213,7 +218,7 @@ pub fn Region.final_outcome(
   message: Message,
   max_attempts: Number? = none,
 ) -> Outcome? {
-  claim (result is not none) == @is_final(statuses, message)
+  claim (result is not none) == @is_final(statuses, message, max_attempts)
   claim if result is some(final) { outcome.is_outcome(statuses, @merged, message, final) }
 
   finality.final_outcome(statuses, @merged, message, @has_every_closing(message), max_attempts)

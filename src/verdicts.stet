@@ -14,8 +14,9 @@ pub type Verdicts = Map<Message, Verdict>
 
 // True if there's a verdict on just what the region now calls final, with the true outcome.
 pub spec fn are_true(given: Given, own: Region, called: Verdicts) -> Bool {
-  (every message: Message { called.has(message) == own.is_final(given.statuses, message) })
-    and are_right(given, called)
+  (every message: Message {
+    called.has(message) == own.is_final(given.statuses, message, given.max_attempts)
+  }) and are_right(given, called)
 }
 
 spec fn are_right(given: Given, called: Verdicts) -> Bool {
@@ -37,16 +38,17 @@ spec fn is_recorded(
   before: Verdicts,
   after: Verdicts,
   statuses: Definition,
+  max_attempts: Number?,
   own: Region,
   saved: [Entry],
 ) -> Bool {
   are_kept(before, after)
     and (every entry in saved {
-      if own.is_final(statuses, entry.message()) { after.has(entry.message()) }
+      if own.is_final(statuses, entry.message(), max_attempts) { after.has(entry.message()) }
     })
     and every message: Message {
       if after.get(message) is some(verdict) and not before.has(message) {
-        own.is_final(statuses, message)
+        own.is_final(statuses, message, max_attempts)
           and is_outcome(statuses, own.merged, message, verdict.outcome)
       }
     }
@@ -61,10 +63,10 @@ pub fn record(
   saved: [Entry],
   time: Int,
 ) {
-  claim is_recorded(old called, called, statuses, own, saved)
+  claim is_recorded(old called, called, statuses, max_attempts, own, saved)
 
   for at, entry in saved {
-    invariant is_recorded(old called, called, statuses, own, saved[..at])
+    invariant is_recorded(old called, called, statuses, max_attempts, own, saved[..at])
 
     message = entry.message()
     if not called.has(message)
@@ -75,8 +77,14 @@ pub fn record(
 }
 
 // Only a message's own statuses and closings decide whether it's final.
-proof fn is_unaffected(statuses: Definition, before: Region, after: Region, message: Message) {
-  require after.confirmed.size == before.confirmed.size
+proof fn is_unaffected(
+  statuses: Definition,
+  max_attempts: Number?,
+  before: Region,
+  after: Region,
+  message: Message,
+) {
+  require after.confirmed.size == before.confirmed.size and before.order.value == statuses.order
   require every slot: Slot {
     slot.message != message or after.merged.status(slot) == before.merged.status(slot)
   }
@@ -86,33 +94,49 @@ proof fn is_unaffected(statuses: Definition, before: Region, after: Region, mess
       == before.holds(:closing(Closing { region, message }))
   }
 
-  claim after.is_final(statuses, message) == before.is_final(statuses, message)
+  claim after.is_final(statuses, message, max_attempts)
+    == before.is_final(statuses, message, max_attempts)
+
+  finality.others_are_ignored(statuses, before.merged, after.merged, message, max_attempts)
 }
 
 // A crash rebuilds the same statuses and keeps the closings, so it changes nothing that's final.
 pub proof fn stay_true(given: Given, before: Region, after: Region, called: Verdicts) {
   require after.confirmed.size == before.confirmed.size
+    and before.order.value == given.statuses.order
     and identical(after.closed_by, before.closed_by)
   require every slot: Slot { after.merged.status(slot) == before.merged.status(slot) }
   claim if are_true(given, before, called) { are_true(given, after, called) }
+
+  prove every message: Message {
+    after.is_final(given.statuses, message, given.max_attempts)
+      == before.is_final(given.statuses, message, given.max_attempts)
+  } by {
+    is_unaffected(given.statuses, given.max_attempts, before, after, message)
+  }
 }
 
 // No save makes a final outcome open again.
 proof fn stays_final(
   statuses: Definition,
+  max_attempts: Number?,
   before: Region,
   after: Region,
   saved: Batch,
   message: Message,
 ) {
   require after.has_saved(before, saved) and before.order.value == statuses.order
-  claim if before.is_final(statuses, message) { after.is_final(statuses, message) }
+  claim if before.is_final(statuses, message, max_attempts) {
+    after.is_final(statuses, message, max_attempts)
+  }
 
   prove every slot: Slot {
     if before.merged.status(slot) is some(status) {
       after.holds(:receipt(ledger.Receipt { slot, status }))
     }
   }
+
+  finality.spent_stays(statuses, before.merged, after.merged, message, max_attempts)
 }
 
 pub proof fn are_true_after_saving(
@@ -124,18 +148,19 @@ pub proof fn are_true_after_saving(
   called: Verdicts,
 ) {
   require after.has_saved(before, saved) and are_true(given, before, earlier)
-  require is_recorded(earlier, called, given.statuses, after, saved.entries)
+  require is_recorded(earlier, called, given.statuses, given.max_attempts, after, saved.entries)
   require after.order.value == given.statuses.order and given.is_backed(after)
   require agreement.were_sent(given.arrivals, after.journal)
   require every arrival in given.arrivals { arrival.region < after.confirmed.size }
+  require given.is_within_limit()
   claim are_true(given, after, called)
 
   prove every message: Message {
-    called.has(message) == after.is_final(given.statuses, message)
+    called.has(message) == after.is_final(given.statuses, message, given.max_attempts)
   } by {
-    stays_final(given.statuses, before, after, saved, message)
+    stays_final(given.statuses, given.max_attempts, before, after, saved, message)
     if every entry in saved.entries { entry.message() != message } {
-      is_unaffected(given.statuses, before, after, message)
+      is_unaffected(given.statuses, given.max_attempts, before, after, message)
     }
   }
 
@@ -153,7 +178,8 @@ pub spec fn match_merge(given: Given, called: Verdicts) -> Bool {
   are_right(given, called) and every message: Message, whole: Ledger {
     if given.merges_to(whole) {
       called.has(message)
-        == (given.closed.has(message) or finality.lasts(given.statuses, whole, message))
+        == (given.closed.has(message)
+          or finality.is_settled(given.statuses, whole, message, given.max_attempts))
     }
   }
 }
@@ -187,11 +213,12 @@ pub proof fn quiet_regions_match(given: Given, regions: [Region], id: Size, call
 
   prove every message: Message, whole: Ledger {
     if given.merges_to(whole) {
-      finality.lasts(given.statuses, own.merged, message)
-        == finality.lasts(given.statuses, whole, message)
+      finality.is_settled(given.statuses, own.merged, message, given.max_attempts)
+        == finality.is_settled(given.statuses, whole, message, given.max_attempts)
     }
   } by {
     all = given.arrivals.map(arrival => arrival.receipt)
     ledger.order_and_repeats_are_ignored(given.statuses.order, own.merged, all, whole, all)
+    finality.others_are_ignored(given.statuses, own.merged, whole, message, given.max_attempts)
   }
 }
