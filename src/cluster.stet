@@ -217,9 +217,7 @@ fn Cluster.receive(edit self, to: RegionId, take batch: Batch) {
 fn Cluster.confirm(edit self, to: RegionId, from: RegionId, journal_end: Size) {
   proved require agreement.is_true_ack(@given.arrivals, @regions, from, :to_peer(to, journal_end))
 
-  spec before = @regions
   @regions[to].confirm(from, journal_end)
-  proof closure.backing_lasts(@given, before, @regions)
 }
 
 fn Cluster.crash(edit self, id: RegionId) {

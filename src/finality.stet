@@ -284,6 +284,8 @@ pub proof fn others_are_ignored(
     == is_settled(statuses, b, message, max_attempts)
 
   spent_stays(statuses, a, b, message, max_attempts)
+
+  // Each ledger covers the other, so it stays spent in the other direction too.
   spent_stays(statuses, b, a, message, max_attempts)
 }
 

@@ -144,6 +144,7 @@ pub proof fn others_are_ignored(statuses: Definition, a: Ledger, b: Ledger, mess
     is_outcome(statuses, a, message, derived) == is_outcome(statuses, b, message, derived)
   }
 
+  // The same parts are delivered in both.
   prove every part: Number {
     part_delivered(statuses, a, message, part) == part_delivered(statuses, b, message, part)
   }

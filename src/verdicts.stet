@@ -217,8 +217,6 @@ pub proof fn quiet_regions_match(given: Given, regions: [Region], id: Size, call
         == finality.is_settled(given.statuses, whole, message, given.max_attempts)
     }
   } by {
-    all = given.arrivals.map(arrival => arrival.receipt)
-    ledger.order_and_repeats_are_ignored(given.statuses.order, own.merged, all, whole, all)
     finality.others_are_ignored(given.statuses, own.merged, whole, message, given.max_attempts)
   }
 }
