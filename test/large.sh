@@ -42,6 +42,34 @@ cmp final final_backward
 grep -E '^(m|final)|^  (part|no receipt)' histories | cmp - final
 [ "$(grep -cE '^    r. +[0-9]+ ms  [a-z]+$' histories)" = $((3 * $(grep -c ', final$' final))) ]
 
+# Here a delivery covers every failure, so a limit makes nothing final.
+"$PROGRAM" merge "$statuses" closed --final --max-attempts 2 > limited
+cmp final limited
+
+# If the failures are on top, a part has run out once each of its two attempts has had one.
+cat > rejecting <<END
+statuses: sent delivered read failed expired undeliverable
+delivered supersedes sent
+read supersedes delivered
+failed supersedes sent
+expired supersedes sent
+undeliverable supersedes read failed expired
+read means delivered
+expired means failed
+undeliverable means failed
+END
+awk '$5 ~ /failed|expired|undeliverable/ {
+  failed[$2, $3, $4] = 1
+  if (failed[$2, $3, 3 - $4]) print $2 ": failed, final"
+}' receipts | LC_ALL=C sort -u > run_out
+"$PROGRAM" merge rejecting backward --final --max-attempts 2 > limited 2> warnings
+grep ', final$' limited | LC_ALL=C sort | cmp - run_out
+
+"$PROGRAM" simulate rejecting forward --final --max-attempts 2 --loss 50 --crashes 40 \
+  --partitions 200 > histories 2> warnings
+grep -E '^(m|final)|^  (part|no receipt)' histories | cmp - limited
+[ "$(grep -cE '^    r. +[0-9]+ ms  failed$' histories)" = $((3 * $(wc -l < run_out))) ]
+
 # 500 statuses, none of which supersedes another, with one more above them all.
 awk 'BEGIN {
   print "statuses: failed delivered\ndelivered supersedes failed"
