@@ -17,6 +17,7 @@ shows regions merging receipts by that order, across a simulated network that fa
   and `--repeats` (in percent), `--crashes` and `--partitions`. In a history line such as
   `eu  640 ms  part 2 attempt 1  failed  -> failed`, the arrow points to the whole message's outcome.
 - With `--final`, `merge` and `simulate` also say which outcomes are safe to tell a customer.
+- With `--max-attempts N`, they refuse any attempt above N, and a failure can be final with no closing.
 
 It exits with 1 if the definition is refused, 2 for a bad file or option, and 3 if output was lost.
 
@@ -59,13 +60,38 @@ closed any number of times, and needn't have a receipt. Without `--final`, closi
 joined on.**
 
 An outcome is **final** if the message is closed, or if each of its parts has an attempt whose merged
-status is a *lasting* delivery: every status that covers it means delivered. Otherwise it's **open**.
-With `--final`:
+status is a *lasting* delivery: every status that covers it means delivered. It's also final if the
+message has run out of attempts, as below. Otherwise it's **open**. With `--final`:
 - Each message's first line says which, as in `offer: failed, open`, and a last line counts them.
 - An open, delivered message says why it's open, as in `part 2 can be taken back by disputed`.
 - A closed id with no receipt is listed too, as pending and final.
 - `simulate` prints, under `final:`, when each region first called the outcome final, and the outcome
   that it had then. Statuses may still rise afterward, as from `delivered` to `read`.
+
+### Running out of attempts
+`--max-attempts N` says that senders give up on a part after N attempts. N is a whole number from 1
+up. A receipt for an attempt above N is a mistake on its line, with or without `--final`, and nothing
+is merged.
+
+With `--final`, a message is then `failed, final` once one of its parts has run out of attempts,
+whatever the others have. That means that attempt N has failed, no attempt is delivered, and **no
+late receipt could change either**:
+- Every status that covers attempt N's merged status means failed.
+- No status that covers an earlier attempt's means delivered. An attempt with no receipt could still
+  get any status, so the part waits to hear of it, unless nothing means delivered.
+
+Other failures stay open until they're closed. **So the option only makes a failure final if your
+definition has one that nothing takes back.** examples/statuses.txt has none, since `delivered`
+supersedes every failure there. This one does, at the cost that its deliveries don't last:
+
+    statuses: sent delivered failed rejected
+    delivered supersedes sent
+    failed supersedes sent
+    rejected supersedes delivered failed
+    rejected means failed
+
+In `simulate --final`, each region decides this from what it has saved, as soon as it can. The
+packets and histories are the same as without the option.
 
 ## How the regions work
 A region (src/region.stet) saves a receipt to its journal before it reports or acknowledges it, and
@@ -76,8 +102,8 @@ and each save is all or nothing.
 With `--final`, a region's carriers send it a message's closing once the last receipt has been sent
 and that region has acknowledged its own. The closing goes in the journal after those receipts, so
 no peer has it without them. A region calls a closed message final once it has saved every region's
-closing. Lasting deliveries wait for none. So a region that's down can hold up a final failure
-elsewhere, but not a lasting delivery that has already arrived.
+closing. Lasting deliveries wait for none, and nor do failures that have run out of attempts. So a
+region that's down can hold up other final outcomes elsewhere, but not those, once they've arrived.
 
 ## What's proved
 **Definitions**
@@ -96,7 +122,8 @@ elsewhere, but not a lasting delivery that has already arrived.
   words, and printing them, are only tested.
 
 **Merging**
-- A receipts file is only accepted if it ends with a line ending.
+- A receipts file is only accepted if it ends with a line ending, and has no attempt above the
+  limit. Reading the option, and that it changes nothing else about a file, are only tested.
 - Once a file is accepted, all of a message's receipts give it the same number of parts, and none is
   for a part beyond that.
 - The same receipts give each attempt the same status, and each message the same outcome, in any
@@ -107,9 +134,13 @@ elsewhere, but not a lasting delivery that has already arrived.
   receipt that itself means delivered.
 
 **Final outcomes**
-- An outcome is final exactly when the message is closed or each part has a lasting delivery.
-  Reading the `closed:` lines, and printing and counting the answers, are only tested.
-- No further receipts can change an outcome that's final without being closed.
+- An outcome is final exactly when the message is closed, each part has a lasting delivery, or one
+  part has run out of attempts. Reading the `closed:` lines, and printing and counting the answers,
+  are only tested.
+- A message that has run out of attempts has failed. A limit makes nothing open that's final without
+  it, and changes no final outcome.
+- No further receipts, within the limit if there is one, can change an outcome that's final without
+  being closed.
 - An open, delivered message always has a reason: its lowest part with no lasting delivery, and the
   first-declared non-delivery that covers a delivered attempt at it.
 
@@ -134,9 +165,12 @@ elsewhere, but not a lasting delivery that has already arrived.
 - Histories are tested with generated definitions, receipts and faults. Each status rises and is a
   combination of receipts that were sent, and each arrow is right for the statuses so far. The
   printed time of agreement is the first at which every region has its final statuses.
-- The times under `final:` are tested in the same way. A lasting delivery is called at the moment
+- The times under `final:` are tested in the same way. What needs no closing is called at the moment
   when the region's history shows it, and anything else no sooner than the history's last line. That
   closings are sent promptly, and their packets counted, is tested on examples.
+- Generated runs have the same statuses, packets and histories with a limit as without. Running out
+  of attempts is compared with a model that tries every late receipt, so a part whose last attempt
+  has failed only stays open if one of those would undo the failure.
 - That each line of the receipts file becomes the receipt or closing that it describes is tested on
   generated files, as is that two files join in either order. Mistakes in either file, line endings,
   the message for a cut at each byte, the other printing, and that the simulated faults really happen
@@ -155,3 +189,6 @@ With `--final` and every message closed, a million receipts in three regions tak
 to simulate, at ten receipts to a message. If each is a message of its own, they take 21 s and
 3.5 GB, against 8 s and 2 GB without `--final`. A million closed ids with no receipts take 40 s.
 1,000 closed messages take 12 s in 100 regions, and two minutes and 5 GB in 300.
+
+With `--final --max-attempts 3`, a million receipts still take about 4 s to simulate. One open
+message of 10,000 parts takes 5 s, or 14 s at `--loss 90`.
