@@ -112,20 +112,24 @@ region that's down can hold up other final outcomes elsewhere, but not those, on
   accepted at all is only tested, as is splitting it into lines.
 - In an accepted order, every pair combines into its single least cover.
 - A pair that's refused has no least cover, and is the first such pair. Its reason is true: nothing
-  covers both, or else the two rivals each do, with nothing below either that does. A step that's
-  refused is the first to close a circle. These proofs start from the list of steps and stop at the
-  statuses' positions, so the names in a refusal are only tested.
+  covers both, or else two other statuses do, and nothing below either of those does. A "supersedes"
+  that's refused is the first to close a circle. That a refusal prints the right names is only tested.
 - A definition gets a warning if nothing means delivered, one for each pair of non-deliveries that
   combine into a delivery, and one for each status that takes a delivery back, or else turns a
   failure pending. It gets each once, in order, and no others. So whenever a receipt takes back an
   attempt's delivery, or turns its failure pending, a warning names the new status. The warnings'
   words, and printing them, are only tested.
 
+**Reading receipts**
+- A receipts file is only accepted if it ends with a line ending.
+- No receipt that's merged is for an attempt above the limit. A message's receipts all give it the
+  same number of parts, and none is for a part beyond that.
+
+These proofs, and all those below, are about the receipts and closings that were read. It's only
+tested that a good file is accepted with no line missed or misread, that a bad line stops the merge
+and isn't just skipped, and that the options are read rightly.
+
 **Merging**
-- A receipts file is only accepted if it ends with a line ending, and has no attempt above the
-  limit. Reading the option, and that it changes nothing else about a file, are only tested.
-- Once a file is accepted, all of a message's receipts give it the same number of parts, and none is
-  for a part beyond that.
 - The same receipts give each attempt the same status, and each message the same outcome, in any
   order and with any repeats.
 - A message is delivered exactly when each of its parts has an attempt whose merged status means
@@ -135,8 +139,7 @@ region that's down can hold up other final outcomes elsewhere, but not those, on
 
 **Final outcomes**
 - An outcome is final exactly when the message is closed, each part has a lasting delivery, or one
-  part has run out of attempts. Reading the `closed:` lines, and printing and counting the answers,
-  are only tested.
+  part has run out of attempts. Printing and counting the answers are only tested.
 - A message that has run out of attempts has failed. A limit makes nothing open that's final without
   it, and changes no final outcome.
 - No further receipts, within the limit if there is one, can change an outcome that's final without
@@ -148,12 +151,13 @@ region that's down can hold up other final outcomes elsewhere, but not those, on
 - A region's statuses are always the merge of its journal, whose receipts are all from the input.
   A save loses nothing, and adds nothing but what's in its batch. A crash changes no status.
 - A region offers a peer the next piece of its journal exactly when some of it is unacknowledged.
-- Every acknowledgment is true, and stays true: its sender's statuses cover the carrier's receipt,
-  or the peer's whole journal up to the end that it names, and it has saved any closing in those.
+- A region never loses what it has acknowledged, to a carrier or a peer: its statuses always cover
+  those receipts, and it keeps those closings.
 - If a run ends, every region has the merge of all the receipts (src/agreement.stet says why).
   That it does end, and without a panic, is only tested.
-- No region has a closing of a message that isn't closed, or has one before its statuses cover all
-  the receipts that the closing's region gets for that message (src/closure.stet says why).
+- Regions only have closings of messages that are closed. A closing never overtakes its receipts:
+  whoever has saved eu's closing of a message has statuses that cover all of eu's receipts for it
+  (src/closure.stet says why).
 - Once a region calls an outcome final, it stays final and unchanged there, even after a crash, and
   it's the outcome of merging all the receipts.
 - If a run with `--final` ends, every region has called final exactly the messages that a merge does
