@@ -53,3 +53,55 @@ These are gaps that README.md or NOTES.md names. I tried each, and each could hu
    give `failed, final`. Joining on `eu a 1/1 2 delivered` gives `delivered, final`.
 5. **A mistyped closing gets no warning.** `closed: a` with a no-break space after it leaves
    `a: failed, open`, and lists a look-alike id as `pending, final`.
+
+## 2027-01-08, of 7817190
+One more bug in speed, which needs no `--max-attempts`. I found no wrong answer. The code hasn't
+changed since the review above, so its bug and its five gaps still stand.
+
+### What I tried
+- 2,500 random runs in 1 to 9 regions, with up to 600 receipts, `--repeats 100`, and 200 crashes and
+  partitions. No region changed or called anything final while it was down, heard from a peer while
+  cut off, or had a receipt before it was sent. The times of agreement were right.
+- Those runs against 9ed8baf, from before `--max-attempts`. Without the option, the output is the
+  same, byte for byte, and a million receipts take the same time.
+- The edges of `--seed` and the faults' options, and options that are repeated or misplaced.
+- Swapped files, folders, UTF-16, Latin-1, two byte-order marks, closed or full output streams, a
+  5 MB id, a million ids on one `closed:` line, and a file that's replaced while it's read.
+- `--final` with no limit at `--loss 90` and `--loss 99`, on many parts, attempts, closings and
+  regions. Definitions with up to 3,000 error codes side by side, which `check` takes 25 s for.
+
+### Bug: `simulate --final` takes minutes at `--loss 99`, where the same run takes seconds without it
+The input is one open message of 10,000 parts, all delivered but the last, with no closing:
+
+    awk 'BEGIN {
+      print "regions: r0 r1 r2"
+      for (i = 1; i <= 10000; i++)
+        print "r" i % 3, "m", i "/10000", 1, (i < 10000 ? "delivered" : "failed")
+    }' > parts.txt
+    tmp/main simulate examples/statuses.txt parts.txt --final --loss 99
+
+It should take seconds. README.md gives 4 s for 10,000 parts, and 6 s for 10,000 receipts at
+`--loss 99`. Nothing is closed, so `--final` sends no more packets. At `--loss 90`, where I compared
+the outputs, it adds just `, open` and the line of counts.
+
+| | With `--final` | Without |
+|-|-|-|
+| default loss | 7 s | 5 s |
+| `--loss 90` | 26 s | 3 s |
+| `--loss 99` | 216 to 288 s | 10 to 13 s |
+
+If the last part is delivered too, `--final --loss 99` takes 13 s. One part with 10,000 failed
+attempts takes 47 s, against 8 s without `--final`. 9ed8baf is as slow at `--loss 90`, so this is
+older than the limit, and a cure for the bug above has to be tried on these inputs as well.
+
+### For the owner to decide
+6. **README.md's times don't say how much heavy loss costs with many regions or with closings.**
+   30,000 receipts for 10,000 closed messages, in 30 regions, take 13 s with `--final`. At
+   `--loss 90` they take 6 minutes, or 92 s without `--final`. I don't count it as a bug, since far
+   more packets are sent.
+7. **Warnings can be lost with exit code 0.** With standard error closed or on a full disk, `check`
+   accepts README.md's `rejected` definition and exits with 0, though its warning went nowhere.
+   README.md gives 3 "if output was lost", which holds only for standard output.
+8. **A file that's overwritten in place while it's read can be merged as a mixture.** With a writer
+   that kept swapping two files of the same length, 1 merge in 100 had lines of both, and exited
+   with 0. Replacing the file by a rename was safe in all 100.
