@@ -817,3 +817,54 @@ test "a reader that goes away ends the tool with 141" with scenarios {
     expect process.wait_for_exit(1m) == 141
   })
 }
+
+fn rejected(message: Str) -> CommandResult {
+  CommandResult { exit_code: 2, stderr: "receipts: {message}\n" }
+}
+
+const unusual = "a word has an unusual space in it"
+
+test "an unseen space doesn't turn a comment's words into closed ids" with scenarios {
+  receipts =
+    "regions: eu\neu a 1/1 1 failed\neu b 1/1 1 failed\nclosed: a\u{a0}# still waiting for b\n"
+  with_tool(() => {
+    expect run_on("merge", chain, receipts, "--final") == rejected("r.txt:4: {unusual}: U+00A0")
+  })
+}
+
+test "either file's first unusual space is named, unless the line has a control character"
+    with scenarios {
+  with_tool(() => {
+    receipts = "regions: eu\neu a 1/1 1 failed\neu a\u{200b} 1/1\u{a0}2 delivered\n"
+    expect run_on("simulate", chain, receipts) == rejected("r.txt:3: {unusual}: U+200B")
+    expect run_on("merge", chain, "regions: eu\nclosed: a\u{a0} b\u{7}\n")
+      == rejected("r.txt:2: a word has a control character in it")
+
+    write_file("s.txt", "statuses: sent delivered\u{202f}\ndelivered\u{202f} supersedes sent\n")
+    expect run_command("check s.txt") == rejected("s.txt:1: {unusual}: U+202F")
+  })
+}
+
+test "a comment may have unusual spaces, and a file may begin with a byte-order mark"
+    with scenarios {
+  receipts = """
+    \u{feff}regions: eu
+    eu café#1 1/1 1 failed
+    eu b 1/1 1 failed
+    closed: café#1 #\u{a0}still waiting\u{200b} for b
+
+    """
+  with_tool(() => {
+    statuses = "\u{feff}{chain}\n# by\u{3000}hand\n"
+    expect run_on("merge", statuses, receipts, "--final") == CommandResult {
+      stdout: """
+        b: failed, open
+          part 1/1: attempt 1 failed
+        café#1: failed, final
+          part 1/1: attempt 1 failed
+        final: 0 delivered, 1 failed, 0 pending; open: 0 delivered, 1 failed, 0 pending
+
+        """,
+    }
+  })
+}
