@@ -259,6 +259,11 @@ fn parse_lines(file: [Str]) -> Definition {
     }
   }
 
+  // None of its words has an unusual space.
+  claim if succeeds {
+    every source in file { lines.is_plainly_spaced(source) }
+  }
+
   draft = Draft.of(file)
   names = draft.names.all
   if names.is_empty() {

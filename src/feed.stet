@@ -115,6 +115,11 @@ pub fn parse(statuses: Definition, file: [u8], max_attempts: Number? = none) -> 
     every arrival in result.arrivals { arrival.receipt.slot.attempt <= limit }
   }
 
+  // Nor is one that has an unusual space in a word.
+  claim if succeeds and file.utf8() is some(whole) {
+    every source in lines.split(whole) { lines.is_plainly_spaced(source) }
+  }
+
   // A ledger would take one id with two counts for two messages, and could deliver the shorter.
   claim if succeeds {
     every a in result.arrivals, b in result.arrivals {

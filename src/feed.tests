@@ -146,6 +146,21 @@ test "a cut takes the place of any mistake on its own line, but not of an earlie
   expect mistake("# no regions") == "1: {cut_short}"
 }
 
+test "an unusual space comes after a cut, a stray break or a control character, and before the rest" {
+  unusual = "a word has an unusual space in it: U+3000"
+  for (rest, message) in [
+    ("closed: a\u{3000}", cut_short),
+    ("closed: a\u{3000} # b\rc\n", "a line has to end with LF or CR LF"),
+    ("closed: a\u{3000} b\u{1b}\n", "a word has a control character in it"),
+    ("closed: a\u{3000}\u{a0} # \u{1b}\n\u{1b}\n", unusual),
+    ("regions: us us ap\u{3000}\n", unusual),
+    ("us m 3/2 4 sent\u{3000}\n", unusual),
+    ("nonsense \u{3000}\n", unusual),
+  ] {
+    expect mistake("regions: eu\n{rest}", max_attempts: 3) == "2: {message}"
+  }
+}
+
 test "an attempt above the limit is a mistake, but any other on its line comes first" {
   for (rest, message) in [
     ("eu m 1/2 4 sent\nnonsense\n", "attempt 4 is beyond the limit of 3"),

@@ -32,8 +32,24 @@ fn has_stray_break(source: Str) -> Bool {
   false
 }
 
+// True for a character that looks like a space, or like nothing, but doesn't end a word.
+fn is_unusual_space(c: Char) -> Bool {
+  c is '\u{a0}' | '\u{1680}' | '\u{2000}'..='\u{200b}' | '\u{202f}' | '\u{205f}' | '\u{2060}'
+    | '\u{3000}' | '\u{feff}'
+}
+
+// True if none of the line's words has an unusual space. Its comment may.
+pub spec fn is_plainly_spaced(source: Str) -> Bool {
+  every word: Text {
+    if words_of(source).has(word.bytes) {
+      every c in word.chars.remaining() { not is_unusual_space(c) }
+    }
+  }
+}
+
 pub fn Line.of(number: Int, source: Str) -> Line {
   claim if succeeds { spell(result.words, words_of(source)) }
+  claim if succeeds { is_plainly_spaced(source) }
 
   var line = Line { number, words: [] }
 
