@@ -33,6 +33,7 @@ the option makes nothing final. To have it otherwise, those three rules would ha
     receipt is among the further ones of rule 12.
 14. On a file that it accepts, `--max-attempts` changes no status, outcome, packet or history, and
     makes nothing open that's final without it.
+15. No accepted file has an unusual space in a word. README.md lists them.
 
 ## Other rules
 - Statuses that supersede each other, or one that supersedes itself, are refused too.
@@ -50,9 +51,13 @@ the option makes nothing final. To have it otherwise, those three rules would ha
   the first status named, and then of the second. All three commands give them.
 - Any delivered attempt delivers its part. Otherwise the highest-numbered attempt with a receipt
   decides, even while an earlier one is pending.
-- A name is any word with no control characters, and its case matters. It has to be declared before
-  it's used. A word that begins with # starts a comment. A status can't be called `statuses:`, nor a
-  region `regions:` or `closed:`, since its lines would be read as declarations or closings.
+- A name is any word with no control characters or unusual spaces, and its case matters. It has to
+  be declared before it's used. A word that begins with # starts a comment. A status can't be called
+  `statuses:`, nor a region `regions:` or `closed:`, since its lines would be read as declarations
+  or closings.
+- A line's mistakes come in this order: a missing last line ending, a stray line break, a control
+  character in any word, an unusual space in any word, and then the rest.
+- A file may begin with one byte-order mark. A second is an unusual space in its first word.
 - A status that's declared twice is a mistake, and so is a region twice on one line.
 - A line ends with LF or CR LF. Any other line break inside one, such as a bare CR, is a mistake,
   even in a comment.

@@ -40,6 +40,11 @@ says otherwise. A receipts file declares its regions, and then has a line for ea
     eu        invoice  1/2         1        delivered
     us        invoice  2/2         1        failed
 
+Words are separated by plain spaces or tabs. In either file, a word that holds an *unusual space* is
+a mistake, and the line's first one is named. They are U+00A0, U+1680, U+2000 to U+200B, U+202F,
+U+205F, U+2060, U+3000 and U+FEFF. A comment may hold them, and a file may begin with a byte-order
+mark. **Other ids that look alike are still different messages,** such as a Latin and a Cyrillic `a`.
+
 Every line of a receipts file needs a line ending, even a comment. If the last has none, the file may
 be cut short, and nothing is merged. A cut exactly between lines, or in a file that then had another
 joined on to it, can go unnoticed. A definition needs no last line ending.
@@ -110,6 +115,7 @@ region that's down can hold up other final outcomes elsewhere, but not those, on
 - An accepted definition has the names and the meanings that its lines give. Its order has each
   "supersedes" that you wrote, and only what follows from them. That a well-formed, usable file is
   accepted at all is only tested, as is splitting it into lines.
+- No word of an accepted definition has an unusual space.
 - In an accepted order, every pair combines into its single least cover.
 - A pair that's refused has no least cover, and is the first such pair. Its reason is true: nothing
   covers both, or else two other statuses do, and nothing below either of those does. A "supersedes"
@@ -121,7 +127,9 @@ region that's down can hold up other final outcomes elsewhere, but not those, on
   words, and printing them, are only tested.
 
 **Reading receipts**
-- A receipts file is only accepted if it ends with a line ending.
+- A receipts file is only accepted if it ends with a line ending, and none of its words has an
+  unusual space. For both files, it's only tested that those spaces are the ones listed above, and
+  that just one byte-order mark is dropped.
 - No receipt that's merged is for an attempt above the limit. A message's receipts all give it the
   same number of parts, and none is for a part beyond that.
 

@@ -154,6 +154,7 @@ fn Draft.add_meaning(edit self, line: Line, name: Str, word: Str) {
 
 // Adds all that the line says, and nothing else.
 fn Draft.read(edit self, number: Int, source: Str) {
+  claim if succeeds { lines.is_plainly_spaced(source) }
   claim if succeeds {
     (old @names.all).is_prefix_of(@names.all)
       and lines.spell(@names.all[old @names.all.size..], wording.declared_by(source))
@@ -195,6 +196,9 @@ spec fn Draft.is_read_from(self, file: [Str]) -> Bool {
 
 fn Draft.of(file: [Str]) -> Draft {
   claim if succeeds { result.is_read_from(file) }
+  claim if succeeds {
+    every source in file { lines.is_plainly_spaced(source) }
+  }
 
   var draft = Draft { names: Names.new("status") }
   for index, source in file {

@@ -21,7 +21,8 @@ pub spec fn spell(texts: [Text], words: [List<u8>]) -> Bool {
 
 pub const byte_order_mark = "\u{feff}"
 
-pub fn split(text: Str) -> List<Str> { text.trim_prefix(byte_order_mark).lines() }
+// This drops one byte-order mark from the start. A second is left in the first word.
+pub fn split(text: Str) -> List<Str> { text.lines() }
 
 // True if an editor could show the text as several lines, though `split` took it for one.
 fn has_stray_break(source: Str) -> Bool {
@@ -38,12 +39,14 @@ fn is_unusual_space(c: Char) -> Bool {
     | '\u{3000}' | '\u{feff}'
 }
 
+spec fn has_unusual_space(word: Str) -> Bool {
+  any c in word.chars.remaining() { is_unusual_space(c) }
+}
+
 // True if none of the line's words has an unusual space. Its comment may.
 pub spec fn is_plainly_spaced(source: Str) -> Bool {
   every word: Text {
-    if words_of(source).has(word.bytes) {
-      every c in word.chars.remaining() { not is_unusual_space(c) }
-    }
+    if words_of(source).has(word.bytes) { not has_unusual_space(word) }
   }
 }
 
@@ -56,6 +59,7 @@ pub fn Line.of(number: Int, source: Str) -> Line {
   // What follows such a break would be lost in a comment, or taken for more of a declaration.
   if has_stray_break(source) { fail line.mistake("a line has to end with LF or CR LF") }
 
+  var first_space: Char? = none
   spec all = source.bytes.word_list()
   for word in source.words() {
     invariant line.words.size <= all.size and _rest.remaining() == all[line.words.size..]
@@ -63,14 +67,25 @@ pub fn Line.of(number: Int, source: Str) -> Line {
       line.words[at].bytes == all[at] and not all[at].starts_with("#")
     }
 
+    invariant if first_space is none {
+      every done in line.words { not has_unusual_space(done) }
+    }
+
     if word.starts_with("#") { break }
 
     // Names are printed as they are, so none may be able to control a terminal.
-    if word.char_list().any(c => c.is_unsafe_to_print()) {
+    chars = word.char_list()
+    if chars.any(c => c.is_unsafe_to_print()) {
       fail line.mistake("a word has a control character in it")
     }
 
+    if first_space is none { first_space = chars.first_where(is_unusual_space) }
     line.words.push(word)
+  }
+
+  // It would make a name look like another, or a comment's words into more of the line.
+  if first_space is some(space) {
+    fail line.mistake("a word has an unusual space in it: U+{Int(space).hex(4).upper_ascii()}")
   }
 
   line
