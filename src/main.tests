@@ -868,3 +868,12 @@ test "a comment may have unusual spaces, and a file may begin with a byte-order 
     }
   })
 }
+
+test "the hint for a mistyped closing shows how to write one" with scenarios {
+  with_tool(() => {
+    expect run_on("merge", chain, "regions: eu\neu a 1/1 1 failed\nclosed:a\n", "--final")
+      == rejected(
+        "r.txt:3: expected `regions: A B ...`, `closed: MESSAGE ...` or `REGION MESSAGE PART/PARTS ATTEMPT STATUS`"
+      )
+  })
+}
