@@ -135,6 +135,21 @@ test "a mistake names its line" {
   }
 }
 
+// A form is a keyword and a list, or else a fixed number of words.
+fn has_form(words: [Str], form: Str) -> Bool {
+  shown = form.words().list()
+  if shown.last() == "..." { words[0] == shown[0] } else { words.size == shown.size }
+}
+
+test "the hint shows the form of every good line, and is given for a line of any other form" {
+  hint = mistake("regions: eu\nnonsense\n") else panic("that's a mistake")
+  forms = hint.split('`').list().chunks(2).filter_map(pair => pair.get(1))
+  first = each("regions:", "closed:", "eu", "regions", "closed", "closed:a", "Closed:")
+  words = [first, "m", "1/2", "1", "sent", "more"][..each(1..=6)]
+  found = mistake("regions: eu\n{words.join(" ")}\n")
+  expect forms.any(form => has_form(words, form)) or found == hint
+}
+
 const cut_short = "the last line has no line ending, so the file may be cut short"
 
 test "a cut takes the place of any mistake on its own line, but not of an earlier one" {
