@@ -98,8 +98,9 @@ fn Feed.read(edit self, statuses: Definition, line: Line) {
 
       @arrivals.push(Arrival { region, receipt: Receipt { slot, status } })
     }
-    else =>
-      fail line.mistake("expected `regions: A B ...` or `REGION MESSAGE PART/PARTS ATTEMPT STATUS`")
+    else => fail line.mistake(
+      "expected `regions: A B ...`, `closed: MESSAGE ...` or `REGION MESSAGE PART/PARTS ATTEMPT STATUS`"
+    )
   }
 }
 

@@ -129,7 +129,10 @@ test "a mistake names its line" {
     ("eu m 3/2 1 sent", "there's no part 3 in a message of 2"),
     ("eu m 1/1 1 delivered", "an earlier line gives m 2 parts"),
     ("eu m 1/3 1 delivered", "an earlier line gives m 2 parts"),
-    ("eu m 1/2 sent", "expected `regions: A B ...` or `REGION MESSAGE PART/PARTS ATTEMPT STATUS`"),
+    (
+      "eu m 1/2 sent",
+      "expected `regions: A B ...`, `closed: MESSAGE ...` or `REGION MESSAGE PART/PARTS ATTEMPT STATUS`",
+    ),
   ] {
     expect mistake("regions: eu\neu m 1/2 1 sent\n{line}\n") == "3: {message}"
   }
