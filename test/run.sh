@@ -45,5 +45,33 @@ expect_text err 'no such file or folder'
 expect_exit 3 sh -c '"$0" check "$1" > /dev/full' "$PROGRAM" "$examples/statuses.txt"
 expect_text err 'the output is incomplete'
 
+cat > rejecting <<END
+statuses: sent delivered rejected
+delivered supersedes sent
+rejected supersedes delivered
+END
+printf 'regions: eu\neu a 1/1 1 delivered\n' > receipts
+
+# Standard error is closed, on a full disk, or a pipe whose reader has gone.
+mkfifo pipe
+closed() { "$@" 2>&-; }
+full() { "$@" 2> /dev/full; }
+unread() { "$@" 3<> pipe 2> pipe 3<&-; }
+
+for broken in closed full unread; do
+  for command in 'check rejecting' 'merge rejecting receipts' 'simulate rejecting receipts'; do
+    expect_exit 0 "$PROGRAM" $command
+    expect_text err 'warning: rejected supersedes delivered'
+    mv out usual
+    expect_exit 3 $broken "$PROGRAM" $command
+    cmp usual out
+  done
+
+  expect_exit 0 $broken "$PROGRAM" merge "$examples/statuses.txt" receipts
+  expect_exit 1 $broken "$PROGRAM" check "$examples/ambiguous.txt"
+  expect_exit 2 $broken "$PROGRAM" merge rejecting missing
+  expect_exit 2 $broken "$PROGRAM" simulate rejecting receipts --loss 100
+done
+
 expect_exit 0 "$PROGRAM" --help
 expect_text out usage
