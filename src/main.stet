@@ -108,6 +108,15 @@ fn run(command: Command) {
 }
 
 fn main() -> u8 {
+  // No run exits with 0 if any of its output or warnings couldn't be written.
+  claim if result == 0 { io.with_stdout returned _ and io.with_stdout never failed }
+  claim if result == 0 {
+    every Stderr.write(_) returned answer { answer is :done }
+  }
+
+  // The log doesn't say whether a line was written.
+  claim if result == 0 { Log.line never called }
+
   options = cli.read<Options>("receipts") catch e { return cli.report(e) }
   run(options.command) catch failure {
     return io.report(failure.trouble.exit_code, "receipts: {system.unquoted_line(failure.message)}")
