@@ -34,11 +34,15 @@ the option makes nothing final. To have it otherwise, those three rules would ha
 14. On a file that it accepts, `--max-attempts` changes no status, outcome, packet or history, and
     makes nothing open that's final without it.
 15. No accepted file has an unusual space in a word. README.md lists them.
+16. No run exits with 0 if any of its output or warnings couldn't be written.
 
 ## Other rules
 - Statuses that supersede each other, or one that supersedes itself, are refused too.
 - A refusal names one pair: the step that closes the first circle, or else the first bad pair in the
   order of declaration. Refusals and warnings go to standard error, and a warning doesn't stop a run.
+- A refusal, or a bad file or option, keeps its own exit code, even if a warning or its own message
+  was lost. If the reader of standard output goes away, the code is 141, and if the text of `--help`
+  is lost in any other way, it's 101.
 - A definition in which no status means delivered is accepted, with a warning.
 - Two non-deliveries may combine into a delivery, and a delivery may be taken back, each with its
   warning. Every such pair is named once, with the earlier-declared status first. Every non-delivery

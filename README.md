@@ -19,7 +19,8 @@ shows regions merging receipts by that order, across a simulated network that fa
 - With `--final`, `merge` and `simulate` also say which outcomes are safe to tell a customer.
 - With `--max-attempts N`, they refuse any attempt above N, and a failure can be final with no closing.
 
-It exits with 1 if the definition is refused, 2 for a bad file or option, and 3 if output was lost.
+It exits with 1 if the definition is refused, 2 for a bad file or option, and 3 if output or a
+warning couldn't be written. After a lost warning, it still prints its usual output.
 
 ## The files
 A definition declares its statuses, and then says which supersede which. A status *covers* itself
@@ -170,6 +171,11 @@ and isn't just skipped, and that the options are read rightly.
   it's the outcome of merging all the receipts.
 - If a run with `--final` ends, every region has called final exactly the messages that a merge does
   (src/verdicts.stet says why).
+
+**Exit codes**
+- `check`, `merge` and `simulate` only exit with 0 if writing the output succeeded, and so did every
+  write to standard error. It's only tested that the code is 3 otherwise, and that the output is
+  still printed after a lost warning.
 
 ## What's only tested, or checked at run time
 - Generated definitions of up to 16 statuses (src/sketches.tests) are compared with a model, for

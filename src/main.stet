@@ -60,18 +60,27 @@ fn mistake_in(path: Path, mistake: Mistake) -> Failure {
 
 fn read_definition(path: Path) -> Definition {
   text = io.read_text(path) catch e { fail unreadable(e) }
-  statuses = definition.parse(text) catch e {
+  definition.parse(text) catch e {
     fail match e {
       Mistake(mistake) => mistake_in(path, mistake)
       Refused(refused) => Failure { trouble: :refused, message: "refused: {refused.message}" }
     }
   }
+}
 
-  for warning in warnings.of(statuses) {
-    io.print_error("receipts: warning: {warning.message(statuses)}")
+// Returns true if they were all written.
+fn print_warnings(statuses: Definition) -> Bool {
+  claim if result {
+    every Stderr.write(_) returned answer { answer is :done }
   }
 
-  statuses
+  var are_written = true
+  for warning in warnings.of(statuses) {
+    line = "receipts: warning: {warning.message(statuses)}\n"
+    if Stderr.write(line) is not :done { are_written = false }
+  }
+
+  are_written
 }
 
 fn read_feed(statuses: Definition, path: Path, limit: Limit?) -> Feed {
@@ -85,17 +94,20 @@ fn Detail.closed(self, input: Feed) -> Set<Message>? {
 }
 
 fn run(command: Command) {
+  statuses = match command {
+    :check(file) | :merge(file, _, _) | :simulate(file, _, _, _) => read_definition(file.path())
+  }
+
+  are_warnings_written = print_warnings(statuses)
   output = match command {
-    :check(file) => report.combinations(read_definition(file.path()))
-    :merge(statuses_file, receipts_file, detail) => {
-      statuses = read_definition(statuses_file.path())
+    :check(_) => report.combinations(statuses)
+    :merge(_, receipts_file, detail) => {
       input = read_feed(statuses, receipts_file.path(), detail.max_attempts)
       closed = detail.closed(input)
       merged = Ledger.of(statuses.order, input.receipts())
       report.outcomes(statuses, merged, closed, input.max_attempts)
     }
-    :simulate(statuses_file, receipts_file, faults, detail) => {
-      statuses = read_definition(statuses_file.path())
+    :simulate(_, receipts_file, faults, detail) => {
       input = read_feed(statuses, receipts_file.path(), detail.max_attempts)
       closed = detail.closed(input)
       report.histories(statuses, input, cluster.run(statuses, input, faults, closed), closed)
@@ -104,6 +116,10 @@ fn run(command: Command) {
 
   io.with_stdout(add => add(output)) catch e {
     fail Failure { trouble: :lost_output, message: "the output is incomplete: {e.text()}" }
+  }
+
+  if not are_warnings_written {
+    fail Failure { trouble: :lost_output, message: "a warning couldn't be written" }
   }
 }
 

@@ -1,4 +1,6 @@
 // These tests run the real main on a simulated machine.
+import system { FakeDisk, FakeEnv, FakeLog, FakeStdout }
+import unix { FakeStderr }
 import server/scenarios { CommandResult, run_command, start_command, write_file }
 import ./samples
 
@@ -876,4 +878,26 @@ test "the hint for a mistyped closing shows how to write one" with scenarios {
         "r.txt:3: expected `regions: A B ...`, `closed: MESSAGE ...` or `REGION MESSAGE PART/PARTS ATTEMPT STATUS`"
       )
   })
+}
+
+const two_risks = """
+  statuses: delivered disputed refunded
+  disputed supersedes delivered
+  refunded supersedes disputed
+  """
+
+test "losing any one warning exits with 3, and all else is still printed"
+    with Fs, Disk, FileInfo, FileControl = FakeDisk.new(),
+      Env = FakeEnv { arguments: ["check", "s.txt"] },
+      Stdout, Console = FakeStdout.new(),
+      Stderr = FakeStderr.new(),
+      Log = FakeLog.new() {
+  Fs.files["s.txt"] = copy two_risks.bytes
+  is_first_lost = each(true, false)
+  if not is_first_lost { Stderr.write.answer_next(:done) }
+  Stderr.write.answer_next(:failed(:full))
+
+  expect main() == 3
+  expect Stderr.write.calls.size == 2
+  expect Stdout.out == report.combinations(definition.parse(two_risks)).bytes
 }
