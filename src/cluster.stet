@@ -244,6 +244,7 @@ fn Cluster.save(edit self, statuses: Definition, max_attempts: Number?, id: Regi
 
   loop {
     spec before = @regions
+    journal_size = @regions[id].journal.size
     saved = @regions[id].save_next((receipt, merged) => {
       slot = receipt.slot
       status = merged.status(slot) else panic("a saved receipt has a status")
@@ -259,7 +260,9 @@ fn Cluster.save(edit self, statuses: Definition, max_attempts: Number?, id: Regi
     proof closure.backing_lasts(@given, before, @regions)
     if @wants_verdicts {
       spec earlier = @verdicts[id]
-      verdicts.record(edit @verdicts[id], statuses, max_attempts, @regions[id], saved.entries, @now)
+      own = @regions[id]
+      added = own.journal[journal_size..]
+      verdicts.record(edit @verdicts[id], statuses, max_attempts, own, saved.entries, added, @now)
       proof verdicts.are_true_after_saving(
         @given,
         before[id],

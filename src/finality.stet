@@ -147,6 +147,35 @@ pub fn final_outcome(
   if is_final { outcome.of(statuses, merged, message) } else { none }
 }
 
+// True if the slot's part has a lasting delivery, or has run out of attempts.
+pub spec fn part_settled(
+  statuses: Definition,
+  merged: Ledger,
+  slot: Slot,
+  max_attempts: Number?,
+) -> Bool {
+  part_lasts(statuses, merged, slot.message, slot.part)
+    or (max_attempts is some(limit)
+      and merged.messages.get(slot.message) is some(parts)
+      and parts.get(slot.part) is some(attempts)
+      and are_spent(statuses, attempts, limit))
+}
+
+// A receipt can only settle its message if it leaves its own part settled, which is quicker to see.
+pub fn is_part_settled(
+  statuses: Definition,
+  merged: Ledger,
+  slot: Slot,
+  max_attempts: Number?,
+) -> Bool {
+  claim result == part_settled(statuses, merged, slot, max_attempts)
+
+  parts = merged.messages.get(slot.message) else return false
+  attempts = parts.get(slot.part) else return false
+  has_lasting(statuses, attempts)
+    or (max_attempts is some(limit) and has_part_run_out(statuses, attempts, limit))
+}
+
 // A part whose delivery can be taken back, and a status that would do it.
 pub data Risk { part: Number, status: Status }
 
@@ -287,6 +316,45 @@ pub proof fn others_are_ignored(
 
   // Each ledger covers the other, so it stays spent in the other direction too.
   spent_stays(statuses, b, a, message, max_attempts)
+}
+
+// A message doesn't become settled unless a status changes at a part that's then settled.
+pub proof fn open_parts_settle_nothing(
+  statuses: Definition,
+  before: Ledger,
+  after: Ledger,
+  message: Message,
+  max_attempts: Number?,
+) {
+  require every slot: Slot {
+    if slot.message == message and part_settled(statuses, after, slot, max_attempts) {
+      before.status(slot) == after.status(slot)
+    }
+  }
+
+  claim if is_settled(statuses, after, message, max_attempts) {
+    is_settled(statuses, before, message, max_attempts)
+  }
+
+  prove every part: Number {
+    if part_lasts(statuses, after, message, part) { part_lasts(statuses, before, message, part) }
+  }
+
+  if max_attempts is some(limit) and after.messages.get(message) is some(parts) {
+    prove every part, attempts in parts {
+      if are_spent(statuses, attempts, limit) {
+        before.messages.get(message) is some(earlier)
+          and earlier.get(part) is some(held)
+          and are_spent(statuses, held, limit)
+      }
+    } by {
+      if are_spent(statuses, attempts, limit) {
+        prove every attempt: Number {
+          before.status(Slot { message, part, attempt }) == attempts.get(attempt)
+        }
+      }
+    }
+  }
 }
 
 // A limit makes nothing open that's final without it, and changes no final outcome.

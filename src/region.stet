@@ -133,7 +133,9 @@ spec fn Region.has_only_added(self, before: Region, added: [Entry]) -> Bool {
     })
     and every slot: ledger.Slot {
       @merged.status(slot) == before.merged.status(slot)
-        or any entry in added { entry.message() == slot.message }
+        or any at in before.journal.size..@journal.size {
+          @journal[at] is :receipt(receipt) and receipt.slot == slot
+        }
     }
 }
 
@@ -199,7 +201,7 @@ pub spec fn Region.is_final(
   @is_closed(message) or finality.is_settled(statuses, @merged, message, max_attempts)
 }
 
-fn Region.has_every_closing(self, message: Message) -> Bool {
+pub fn Region.has_every_closing(self, message: Message) -> Bool {
   require @id < @confirmed.size
   claim result == @is_closed(message)
 

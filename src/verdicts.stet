@@ -33,43 +33,85 @@ pub spec fn are_kept(before: Verdicts, after: Verdicts) -> Bool {
   }
 }
 
-// True if `after` adds the region's verdicts on the entries' messages, and no others.
-spec fn is_recorded(
+// True if `after` adds nothing but the region's own verdicts.
+spec fn only_adds_finals(
   before: Verdicts,
   after: Verdicts,
   statuses: Definition,
   max_attempts: Number?,
   own: Region,
-  saved: [Entry],
 ) -> Bool {
-  are_kept(before, after)
-    and (every entry in saved {
-      if own.is_final(statuses, entry.message(), max_attempts) { after.has(entry.message()) }
-    })
-    and every message: Message {
-      if after.get(message) is some(verdict) and not before.has(message) {
-        own.is_final(statuses, message, max_attempts)
-          and is_outcome(statuses, own.merged, message, verdict.outcome)
-      }
+  are_kept(before, after) and every message: Message {
+    if after.get(message) is some(verdict) and not before.has(message) {
+      own.is_final(statuses, message, max_attempts)
+        and is_outcome(statuses, own.merged, message, verdict.outcome)
     }
+  }
 }
 
-// Asks the region about each message that it has just saved something for.
+// True if there's a verdict on each closed message that has a closing among the entries.
+spec fn has_closed(called: Verdicts, own: Region, saved: [Entry]) -> Bool {
+  every entry in saved {
+    if entry is :closing(closing) and own.is_closed(closing.message) { called.has(closing.message) }
+  }
+}
+
+// True if there's a verdict on each final message that has an entry for a settled part.
+spec fn has_settled(
+  called: Verdicts,
+  statuses: Definition,
+  max_attempts: Number?,
+  own: Region,
+  added: [Entry],
+) -> Bool {
+  every entry in added {
+    if entry is :receipt(receipt)
+        and finality.part_settled(statuses, own.merged, receipt.slot, max_attempts)
+        and own.is_final(statuses, receipt.slot.message, max_attempts) {
+      called.has(receipt.slot.message)
+    }
+  }
+}
+
+// Asks the region about each message that a save could have made final. `saved` is the batch, and
+// `added` is what that put in the journal.
+//
+// An answer can take a look at every part, and a lossy network brings each receipt many times. So
+// only a new receipt, for a part that's now settled, is a reason to ask.
 pub fn record(
   edit called: Verdicts,
   statuses: Definition,
   max_attempts: Number?,
   own: Region,
   saved: [Entry],
+  added: [Entry],
   time: Int,
 ) {
-  claim is_recorded(old called, called, statuses, max_attempts, own, saved)
+  claim only_adds_finals(old called, called, statuses, max_attempts, own)
+  claim has_closed(called, own, saved) and has_settled(called, statuses, max_attempts, own, added)
 
   for at, entry in saved {
-    invariant is_recorded(old called, called, statuses, max_attempts, own, saved[..at])
+    invariant only_adds_finals(old called, called, statuses, max_attempts, own)
+    invariant has_closed(called, own, saved[..at])
 
     message = entry.message()
-    if not called.has(message)
+    if entry is :closing(_)
+        and not called.has(message)
+        and own.has_every_closing(message)
+        and own.final_outcome(statuses, message, max_attempts) is some(final) {
+      called[message] = Verdict { time, outcome: final }
+    }
+  }
+
+  for at, entry in added {
+    invariant only_adds_finals(old called, called, statuses, max_attempts, own)
+    invariant has_closed(called, own, saved)
+    invariant has_settled(called, statuses, max_attempts, own, added[..at])
+
+    message = entry.message()
+    if entry is :receipt(receipt)
+        and not called.has(message)
+        and finality.is_part_settled(statuses, own.merged, receipt.slot, max_attempts)
         and own.final_outcome(statuses, message, max_attempts) is some(final) {
       called[message] = Verdict { time, outcome: final }
     }
@@ -139,6 +181,28 @@ proof fn stays_final(
   finality.spent_stays(statuses, before.merged, after.merged, message, max_attempts)
 }
 
+// `record` asks about every message that a save makes final.
+proof fn none_is_missed(
+  statuses: Definition,
+  max_attempts: Number?,
+  before: Region,
+  after: Region,
+  saved: Batch,
+  called: Verdicts,
+  message: Message,
+) {
+  require after.has_saved(before, saved) and has_closed(called, after, saved.entries)
+  require has_settled(called, statuses, max_attempts, after, after.journal[before.journal.size..])
+  require after.is_final(statuses, message, max_attempts) and not called.has(message)
+  claim before.is_final(statuses, message, max_attempts)
+
+  if after.is_closed(message) {
+    prove before.is_closed(message)
+  } else {
+    finality.open_parts_settle_nothing(statuses, before.merged, after.merged, message, max_attempts)
+  }
+}
+
 pub proof fn are_true_after_saving(
   given: Given,
   before: Region,
@@ -148,7 +212,15 @@ pub proof fn are_true_after_saving(
   called: Verdicts,
 ) {
   require after.has_saved(before, saved) and are_true(given, before, earlier)
-  require is_recorded(earlier, called, given.statuses, given.max_attempts, after, saved.entries)
+  require only_adds_finals(earlier, called, given.statuses, given.max_attempts, after)
+  require has_closed(called, after, saved.entries)
+  require has_settled(
+    called,
+    given.statuses,
+    given.max_attempts,
+    after,
+    after.journal[before.journal.size..],
+  )
   require after.order.value == given.statuses.order and given.is_backed(after)
   require agreement.were_sent(given.arrivals, after.journal)
   require every arrival in given.arrivals { arrival.region < after.confirmed.size }
@@ -159,8 +231,8 @@ pub proof fn are_true_after_saving(
     called.has(message) == after.is_final(given.statuses, message, given.max_attempts)
   } by {
     stays_final(given.statuses, given.max_attempts, before, after, saved, message)
-    if every entry in saved.entries { entry.message() != message } {
-      is_unaffected(given.statuses, given.max_attempts, before, after, message)
+    if after.is_final(given.statuses, message, given.max_attempts) and not called.has(message) {
+      none_is_missed(given.statuses, given.max_attempts, before, after, saved, called, message)
     }
   }
 
