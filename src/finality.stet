@@ -51,6 +51,27 @@ fn first_open_part(statuses: Definition, merged: Ledger, message: Message) -> Nu
   none
 }
 
+// A map that has each number from 1 to `last` has at least that many entries.
+proof fn counting<V>(numbered: Map<Number, V>, last: Number) {
+  claim if every number in 1..=last { numbered.has(number) } { numbered.size >= last }
+
+  if every number in 1..=last { numbered.has(number) } {
+    keys = numbered.keys().map(key => Int(key))
+    prove every number in 1..=last { numbered.keys().has(number) }
+    prove every number in 1..=last { keys.has(number) }
+    pigeonhole(range_list(1, last + 1), number => number, keys)
+  }
+}
+
+// Counting spares a scan while any part has yet to be heard of.
+fn does_last(statuses: Definition, merged: Ledger, message: Message) -> Bool {
+  claim result == lasts(statuses, merged, message)
+
+  parts = merged.messages.get(message) else return false
+  proof counting(parts, message.parts)
+  parts.size >= message.parts and first_open_part(statuses, merged, message) is none
+}
+
 // True if the status means failed, and so does every status that covers it.
 spec fn is_lasting_failure(statuses: Definition, status: Status) -> Bool {
   statuses.means(status, :failed) and every high: Status {
@@ -100,8 +121,11 @@ fn has_part_run_out(statuses: Definition, attempts: Attempts, limit: Number) -> 
   last = attempts.get(limit) else return false
   if statuses.could_mean(last, :pending) { return false }
 
-  // If anything does mean delivered, the loop stops at the first gap, however high the limit is.
+  // If anything does mean delivered, an attempt that has yet to be heard of could get it.
   if not statuses.can_deliver() { return true }
+  proof counting(attempts, limit)
+  if attempts.size < limit { return false }
+
   for attempt in 1..=limit {
     if statuses.could_mean(attempts.get(attempt), :delivered) { return false }
   }
@@ -142,7 +166,7 @@ pub fn final_outcome(
   claim if merged.is_within(max_attempts) { is_closed or result != :pending }
 
   is_final = is_closed
-    or first_open_part(statuses, merged, message) is none
+    or does_last(statuses, merged, message)
     or has_run_out(statuses, merged, message, max_attempts)
   if is_final { outcome.of(statuses, merged, message) } else { none }
 }
