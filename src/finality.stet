@@ -57,7 +57,6 @@ proof fn counting<V>(numbered: Map<Number, V>, last: Number) {
 
   if every number in 1..=last { numbered.has(number) } {
     keys = numbered.keys().map(key => Int(key))
-    prove every number in 1..=last { numbered.keys().has(number) }
     prove every number in 1..=last { keys.has(number) }
     pigeonhole(range_list(1, last + 1), number => number, keys)
   }
@@ -360,6 +359,7 @@ pub proof fn open_parts_settle_nothing(
     is_settled(statuses, before, message, max_attempts)
   }
 
+  // A part with a lasting delivery is settled, so it hasn't changed. Nor has one that has run out.
   prove every part: Number {
     if part_lasts(statuses, after, message, part) { part_lasts(statuses, before, message, part) }
   }

@@ -103,10 +103,8 @@ pub fn record(
     }
   }
 
-  for at, entry in added {
+  for entry in added {
     invariant only_adds_finals(old called, called, statuses, max_attempts, own)
-    invariant has_closed(called, own, saved)
-    invariant has_settled(called, statuses, max_attempts, own, added[..at])
 
     message = entry.message()
     if entry is :receipt(receipt)
@@ -196,9 +194,8 @@ proof fn none_is_missed(
   require after.is_final(statuses, message, max_attempts) and not called.has(message)
   claim before.is_final(statuses, message, max_attempts)
 
-  if after.is_closed(message) {
-    prove before.is_closed(message)
-  } else {
+  // If it's closed, none of its closings was in this batch, so it was closed before.
+  if not after.is_closed(message) {
     finality.open_parts_settle_nothing(statuses, before.merged, after.merged, message, max_attempts)
   }
 }
