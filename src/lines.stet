@@ -73,13 +73,14 @@ pub fn Line.of(number: Int, source: Str) -> Line {
 
     if word.starts_with("#") { break }
 
-    // Names are printed as they are, so none may be able to control a terminal.
-    chars = word.char_list()
-    if chars.any(c => c.is_unsafe_to_print()) {
-      fail line.mistake("a word has a control character in it")
+    for c in word.chars {
+      invariant if first_space is none and has_unusual_space(word) { has_unusual_space(_rest) }
+
+      // Names are printed as they are, so none may be able to control a terminal.
+      if c.is_unsafe_to_print() { fail line.mistake("a word has a control character in it") }
+      if is_unusual_space(c) and first_space is none { first_space = c }
     }
 
-    if first_space is none { first_space = chars.first_where(is_unusual_space) }
     line.words.push(word)
   }
 
