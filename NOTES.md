@@ -1,13 +1,7 @@
 # Notes
 
 ## Open questions about the spec
-**Should a failure that has run out of attempts be final even if a late receipt could undo it?**
-The ticket for `--max-attempts N` calls a message final once, at one part, attempt N has failed and
-no attempt is delivered. But `delivered` may supersede that failure, or an earlier attempt may yet
-be reported delivered. A region could then call `failed` final for a message that `merge` delivers.
-That breaks rules 10 to 12, which the ticket doesn't name, so just those messages stay open until
-they're closed. The cost is that where a delivery covers every failure, as in examples/statuses.txt,
-the option makes nothing final. To have it otherwise, those three rules would have to be loosened.
+There are none.
 
 ## Rules that must always hold
 1. A definition is refused if any pair of statuses lacks a single least status covering both, and
@@ -79,7 +73,8 @@ the option makes nothing final. To have it otherwise, those three rules would ha
   non-delivery that covers the merged status of any delivered attempt at that part.
 - With `--max-attempts N`, a part has run out of attempts if every status that covers attempt N's
   means failed, and none that covers an earlier attempt's means delivered. An attempt with no
-  receipt could still get any status. One such part makes the message failed and final.
+  receipt could still get any status. One such part makes the message failed and final. A failure
+  that a late receipt could undo stays open until it's closed.
 - N is written as an attempt is, in digits alone, so `03` is 3 and `+3` is a bad option.
 - An attempt above the limit is reported only if its line has no other mistake, counting a number of
   parts that disagrees with an earlier line's.
