@@ -193,20 +193,35 @@ and isn't just skipped, and that the options are read rightly.
   generated files, as is that two files join in either order. Mistakes in either file, line endings,
   the message for a cut at each byte, the other printing, and that the simulated faults really happen
   are tested on examples.
+- That `--final` and `--max-attempts` add little time is tested on open messages of several shapes
+  (test/speed.sh), and by hand on larger ones (slow/long_messages.sh).
 - `simulate` also checks on every run that the regions agree, and panics if not.
 
+## How long it takes
 A million receipts in three regions take about 4 s and 1 GB to simulate. These take longer:
 - The time grows with the square of one message's parts, and of one part's attempts. 10,000 parts
   take about 4 s.
-- It grows faster than that with the regions. 1,000 receipts take 1 s in 100 regions, and 24 s in 300.
-- Each crash replays a journal. A million receipts with `--crashes 1000` take a minute, and 100,000
-  with `--crashes 65535` take over five.
-- At `--loss 99`, each receipt is sent about 10,000 times, and 10,000 receipts take 6 s.
+- It grows faster than that with the regions. 1,000 receipts take 2 s in 100 regions, and 26 s in 300.
+- Each crash replays a journal. A million receipts with `--crashes 1000` take up to two minutes,
+  and 100,000 with `--crashes 65535` can take over five.
+- At `--loss 99`, each receipt is sent about 10,000 times, and 10,000 receipts take 6 s. They take
+  10 to 17 s if they're all for one message.
 
-With `--final` and every message closed, a million receipts in three regions take about 6 s and 1 GB
-to simulate, at ten receipts to a message. If each is a message of its own, they take 21 s and
-3.5 GB, against 8 s and 2 GB without `--final`. A million closed ids with no receipts take 40 s.
+With `--final` and every message closed, a million receipts in three regions take about 5 s and 1 GB
+to simulate, at ten receipts to a message. If each is a message of its own, they take 18 s and
+3.5 GB, against 8 s and 2 GB without `--final`. A million closed ids with no receipts take 35 s.
 1,000 closed messages take 12 s in 100 regions, and two minutes and 5 GB in 300.
 
-With `--final --max-attempts 3`, a million receipts still take about 4 s to simulate. One open
-message of 10,000 parts takes 5 s, or 14 s at `--loss 90`.
+Closings are packets too, and **runs that send more packets are slower.** 30,000 receipts for 10,000
+closed messages in 30 regions take 14 s with `--final`, and six minutes at `--loss 90`.
+
+If nothing is closed, a run takes about as long with `--final` and `--max-attempts` as without. With
+examples/statuses.txt, in three regions:
+
+| Receipts | Options | Time |
+|-|-|-|
+| a million, ten to a message | `--final --max-attempts 3` | 4 s |
+| one message of 10,000 parts, each failed three times | the same, even at `--loss 90` | under 1 s |
+| 400 such messages of 255 parts | the same, at `--loss 90` | 7 s |
+| one message of 10,000 parts, all delivered but the last | `--final --loss 99` | 14 s |
+| one part with 10,000 failed attempts | `--final --loss 99` | 10 s |
