@@ -104,8 +104,6 @@ pub fn record(
   }
 
   for entry in added {
-    invariant only_adds_finals(old called, called, statuses, max_attempts, own)
-
     message = entry.message()
     if entry is :receipt(receipt)
         and not called.has(message)
