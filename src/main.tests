@@ -10,13 +10,34 @@ const chain = """
   delivered supersedes failed
   """
 
-fn with_tool(scene: fn()) {
-  scenarios.run(main, autostart: false, files: [("chain", chain)], scene)
+fn with_tool(scene: fn()) { scenarios.run(main, autostart: false, scene) }
+
+// Runs `check` on the file s.txt.
+fn run_check(statuses: Str) -> CommandResult {
+  write_file("s.txt", statuses)
+  run_command("check s.txt")
 }
+
+// Runs a command on the files s.txt and r.txt.
+fn run_on(command: Str, statuses: Str, receipts: [u8], options: Str = "") -> CommandResult {
+  write_file("s.txt", statuses)
+  write_file("r.txt", receipts)
+  run_command("{command} s.txt r.txt {options}")
+}
+
+fn refusal(reason: Str) -> CommandResult {
+  CommandResult { exit_code: 1, stderr: "receipts: refused: {reason}\n" }
+}
+
+fn bad_input(message: Str) -> CommandResult {
+  CommandResult { exit_code: 2, stderr: "receipts: {message}\n" }
+}
+
+fn warned(texts: [Text]) -> Text { texts.map(text => "receipts: warning: {text}\n").join("") }
 
 test "check prints each pair's combination" with scenarios {
   with_tool(() => {
-    expect run_command("check chain") == CommandResult {
+    expect run_check(chain) == CommandResult {
       stdout: """
         Every pair of statuses has one combination.
 
@@ -32,42 +53,31 @@ test "check prints each pair's combination" with scenarios {
 
 test "an unusable definition exits with 1, and names the pair" with scenarios {
   with_tool(() => {
-    write_file(
-      "fork",
-      "statuses: sent failed delivered\nfailed supersedes sent\ndelivered supersedes sent",
-    )
-    expect run_command("check fork") == CommandResult {
-      exit_code: 1,
-      stderr: "receipts: refused: failed and delivered have no single combination: no status covers both\n",
-    }
+    fork = "statuses: sent failed delivered\nfailed supersedes sent\ndelivered supersedes sent"
+    expect run_check(fork)
+      == refusal("failed and delivered have no single combination: no status covers both")
   })
 }
 
 test "a warning goes to standard error, and doesn't stop the command" with scenarios {
   with_tool(() => {
-    write_file("lone", "statuses: sent")
-    ran = run_command("check lone")
+    ran = run_check("statuses: sent")
     expect ran.exit_code == 0 and ran.stdout.starts_with("Every pair")
     expect ran.stderr
       == "receipts: warning: no status means delivered, so no message ever will be\n"
   })
 }
 
-fn warned(texts: [Text]) -> Text { texts.map(text => "receipts: warning: {text}\n").join("") }
-
 test "a delivery that's meant to be taken back doesn't hide one that isn't" with scenarios {
+  statuses = """
+    statuses: sent delivered disputed read
+    delivered supersedes sent
+    read supersedes delivered
+    disputed supersedes read
+    """
+  receipts = "regions: eu\neu a 1/1 1 delivered\neu a 1/1 1 read\n"
   with_tool(() => {
-    write_file(
-      "statuses",
-      """
-        statuses: sent delivered disputed read
-        delivered supersedes sent
-        read supersedes delivered
-        disputed supersedes read
-        """,
-    )
-    write_file("in", "regions: eu\neu a 1/1 1 delivered\neu a 1/1 1 read\n")
-    expect run_command("merge statuses in") == CommandResult {
+    expect run_on("merge", statuses, receipts) == CommandResult {
       stdout: "a: pending\n  part 1/1: attempt 1 read\n",
       stderr: warned([
         "disputed supersedes delivered, so a delivered message can stop being delivered",
@@ -78,18 +88,15 @@ test "a delivery that's meant to be taken back doesn't hide one that isn't" with
 }
 
 test "one pair that combines into a delivery doesn't hide another" with scenarios {
+  statuses = """
+    statuses: net_ack phone_ack bounced delivered
+    delivered supersedes net_ack phone_ack bounced
+    bounced means failed
+    """
+  receipts = "regions: eu\neu a 1/1 1 net_ack\neu a 1/1 1 bounced\n"
   with_tool(() => {
-    write_file(
-      "statuses",
-      """
-        statuses: net_ack phone_ack bounced delivered
-        delivered supersedes net_ack phone_ack bounced
-        bounced means failed
-        """,
-    )
-    write_file("in", "regions: eu\neu a 1/1 1 net_ack\neu a 1/1 1 bounced\n")
     risk = "combine into delivered, so a part can be delivered with no receipt that says so"
-    expect run_command("merge statuses in") == CommandResult {
+    expect run_on("merge", statuses, receipts) == CommandResult {
       stdout: "a: delivered\n  part 1/1: attempt 1 delivered\n",
       stderr: warned([
         "net_ack and phone_ack {risk}",
@@ -110,14 +117,12 @@ test "every command warns that failures can combine into a pending status" with 
     expired means failed
     """
   with_tool(() => {
-    write_file("statuses", forgetful)
-    write_file("in", "regions: eu\neu a 1/1 1 failed\neu a 1/1 1 expired\n")
+    receipts = "regions: eu\neu a 1/1 1 failed\neu a 1/1 1 expired\n"
     stderr = warned(["undeliverable supersedes failed, so a failed message can go back to pending"])
-    expect run_command("merge statuses in")
+    expect run_on("merge", forgetful, receipts)
       == CommandResult { stdout: "a: pending\n  part 1/1: attempt 1 undeliverable\n", stderr }
 
-    for command in ["check statuses", "simulate statuses in"] {
-      ran = run_command(command)
+    for ran in [run_check(forgetful), run_on("simulate", forgetful, receipts)] {
       expect ran.exit_code == 0 and ran.stderr == stderr
     }
   })
@@ -125,14 +130,9 @@ test "every command warns that failures can combine into a pending status" with 
 
 test "a file that's missing or has a mistake exits with 2" with scenarios {
   with_tool(() => {
-    write_file("typo", "statuses: sent\nsent supersedes queued")
-    expect run_command("check typo") == CommandResult {
-      exit_code: 2,
-      stderr: "receipts: typo:2: the status queued hasn't been declared\n",
-    }
-
-    expect run_command("check x")
-      == CommandResult { exit_code: 2, stderr: "receipts: x: no such file or folder\n" }
+    expect run_check("statuses: sent\nsent supersedes queued")
+      == bad_input("s.txt:2: the status queued hasn't been declared")
+    expect run_command("check x") == bad_input("x: no such file or folder")
   })
 }
 
@@ -155,39 +155,31 @@ test "merge prints the same text for the receipts backward and repeated" with sc
 
       """
     for listed in [receipts, receipts.reversed() + receipts] {
-      write_file("in", "regions: eu\n" + listed.join("\n") + "\n")
-      expect run_command("merge chain in") == CommandResult { stdout: expected }
+      file = "regions: eu\n" + listed.join("\n") + "\n"
+      expect run_on("merge", chain, file) == CommandResult { stdout: expected }
     }
   })
 }
 
 test "a mistake among the receipts exits with 2, and nothing is merged" with scenarios {
   with_tool(() => {
-    write_file("in", "regions: eu\neu a 1/1 1 sent\neu a 1/1 1 lost\n")
-    expect run_command("merge chain in") == CommandResult {
-      exit_code: 2,
-      stderr: "receipts: in:3: the status lost hasn't been declared\n",
-    }
+    expect run_on("merge", chain, "regions: eu\neu a 1/1 1 sent\neu a 1/1 1 lost\n")
+      == bad_input("r.txt:3: the status lost hasn't been declared")
   })
 }
 
 test "receipts after a stray line break aren't lost in a comment" with scenarios {
   with_tool(() => {
-    write_file("in", "regions: eu\neu a 1/1 1 failed  # at first\reu a 1/1 1 delivered\n")
-    expect run_command("merge chain in") == CommandResult {
-      exit_code: 2,
-      stderr: "receipts: in:2: a line has to end with LF or CR LF\n",
-    }
+    receipts = "regions: eu\neu a 1/1 1 failed  # at first\reu a 1/1 1 delivered\n"
+    expect run_on("merge", chain, receipts)
+      == bad_input("r.txt:2: a line has to end with LF or CR LF")
   })
 }
 
 test "a definition isn't accepted because a stray line break hides its circle" with scenarios {
   with_tool(() => {
-    write_file("circle", "{chain}  # late\rsent supersedes delivered\n")
-    expect run_command("check circle") == CommandResult {
-      exit_code: 2,
-      stderr: "receipts: circle:3: a line has to end with LF or CR LF\n",
-    }
+    expect run_check("{chain}  # late\rsent supersedes delivered\n")
+      == bad_input("s.txt:3: a line has to end with LF or CR LF")
   })
 }
 
@@ -199,17 +191,15 @@ const via_carrier = """
 
 fn cut_short(line_number: Int) -> CommandResult {
   why = "the last line has no line ending, so the file may be cut short"
-  CommandResult { exit_code: 2, stderr: "receipts: in:{line_number}: {why}\n" }
+  bad_input("r.txt:{line_number}: {why}")
 }
 
 test "a receipts file that's cut short delivers nothing" with scenarios {
   with_tool(() => {
-    write_file("statuses", "{via_carrier}\n")
-    write_file("in", "regions: eu\neu a 1/1 1 delivered")
-    expect run_command("merge statuses in") == cut_short(2)
-
-    write_file("in", "regions: eu us\neu a 1/1 1 sent\n# second bat")
-    expect run_command("simulate statuses in") == cut_short(3)
+    statuses = "{via_carrier}\n"
+    expect run_on("merge", statuses, "regions: eu\neu a 1/1 1 delivered") == cut_short(2)
+    expect run_on("simulate", statuses, "regions: eu us\neu a 1/1 1 sent\n# second bat")
+      == cut_short(3)
   })
 }
 
@@ -218,12 +208,10 @@ test "a receipts file is only merged if it's cut between lines, whichever byte i
   whole =
     "\u{feff}regions: eu é\r\n\n# 📨\n  é 請 1/12 10 delivered_to_carrier  # a\neu b 1/1 1 sent\n"
   with_tool(() => {
-    write_file("statuses", via_carrier)
     for size in "\u{feff}r".size..=whole.size {
       kept = whole.bytes[..size]
-      write_file("in", kept)
       for command in ["merge", "simulate"] {
-        ran = run_command("{command} statuses in")
+        ran = run_on(command, via_carrier, kept)
         if kept.last() == '\n' {
           expect ran.exit_code == 0
         } else {
@@ -236,20 +224,17 @@ test "a receipts file is only merged if it's cut between lines, whichever byte i
 
 test "a definition needs no last line ending, and receipts may end with CR LF" with scenarios {
   with_tool(() => {
-    write_file("statuses", via_carrier)
-    write_file("in", "regions: eu\r\neu a 1/1 1 delivered_to_carrier\r\n")
-    expect run_command("merge statuses in")
+    expect run_on("merge", via_carrier, "regions: eu\r\neu a 1/1 1 delivered_to_carrier\r\n")
       == CommandResult { stdout: "a: pending\n  part 1/1: attempt 1 delivered_to_carrier\n" }
   })
 }
 
 test "joined logs may repeat a region, but one line may not" with scenarios {
   with_tool(() => {
-    write_file("statuses", "{via_carrier}\n")
+    statuses = "{via_carrier}\n"
     monday = "regions: eu us\neu a 1/2 1 delivered\nus a 2/2 1 sent\n"
     tuesday = "regions: us ap eu\nap a 2/2 1 delivered\neu b 1/1 1 sent\n"
-    write_file("in", monday + tuesday)
-    expect run_command("merge statuses in") == CommandResult {
+    expect run_on("merge", statuses, monday + tuesday) == CommandResult {
       stdout: """
         a: delivered
           part 1/2: attempt 1 delivered
@@ -260,9 +245,8 @@ test "joined logs may repeat a region, but one line may not" with scenarios {
         """,
     }
 
-    write_file("in", "regions: eu us\neu a 1/1 1 sent\nregions: us us\n")
-    expect run_command("merge statuses in")
-      == CommandResult { exit_code: 2, stderr: "receipts: in:3: the region us is declared twice\n" }
+    expect run_on("merge", statuses, "regions: eu us\neu a 1/1 1 sent\nregions: us us\n")
+      == bad_input("r.txt:3: the region us is declared twice")
   })
 }
 
@@ -276,8 +260,7 @@ const two_parts = """
 
 test "simulate prints the faults, and each region's history" with scenarios {
   with_tool(() => {
-    write_file("in", two_parts)
-    expect run_command("simulate chain in --crashes 1") == CommandResult {
+    expect run_on("simulate", chain, two_parts, "--crashes 1") == CommandResult {
       stdout: """
         packets: 23 sent, 1 lost at random, 3 repeated
         us is cut off from 26 to 346 ms
@@ -304,28 +287,25 @@ test "simulate prints the faults, and each region's history" with scenarios {
 test "regions that agree early are said to, however long their senders go on retrying"
     with scenarios {
   with_tool(() => {
-    write_file("in", two_parts)
-    printed = run_command("simulate chain in --loss 90").stdout
+    printed = run_on("simulate", chain, two_parts, "--loss 90").stdout
     expect printed.contains("8640 ms  part") and printed.contains("All regions agree after 8640 ms")
   })
 }
 
 test "simulate ends with what merge prints, whatever the seed" (seed: Int) with scenarios {
   with_tool(() => {
-    write_file("in", two_parts)
-    ran = run_command("simulate chain in --loss 50 --crashes 5 --seed {seed}")
-    expect ran.exit_code == 0 and ran.stdout.contains(run_command("merge chain in").stdout)
+    ran = run_on("simulate", chain, two_parts, "--loss 50 --crashes 5 --seed {seed}")
+    expect ran.exit_code == 0 and ran.stdout.contains(run_on("merge", chain, two_parts).stdout)
   })
 }
 
 test "simulate runs nothing by a refused definition, or on a network that loses everything"
     with scenarios {
   with_tool(() => {
-    write_file("in", two_parts)
-    write_file("fork", "statuses: failed delivered")
-    expect run_command("simulate fork in") == run_command("check fork")
-    expect run_command("simulate chain in --loss 100")
-      == CommandResult { exit_code: 2, stderr: "receipts: --loss must be 0 to 99 (see --help)\n" }
+    fork = "statuses: failed delivered"
+    expect run_on("simulate", fork, two_parts) == run_check(fork)
+    expect run_on("simulate", chain, two_parts, "--loss 100")
+      == bad_input("--loss must be 0 to 99 (see --help)")
   })
 }
 
@@ -336,13 +316,6 @@ const with_read = """
   read supersedes delivered
   read means delivered
   """
-
-// Runs a command on the files s.txt and r.txt.
-fn run_on(command: Str, statuses: Str, receipts: Str, options: Str = "") -> CommandResult {
-  write_file("s.txt", statuses)
-  write_file("r.txt", receipts)
-  run_command("{command} s.txt r.txt {options}")
-}
 
 const scattered_closings = """
   closed: late Ghost late zed
@@ -379,10 +352,8 @@ test "without --final, closings change no output" with scenarios {
 
 test "a region can't be called closed:" with scenarios {
   with_tool(() => {
-    expect run_on("merge", with_read, "regions: eu closed:\neu a 1/1 1 failed\n") == CommandResult {
-      exit_code: 2,
-      stderr: "receipts: r.txt:1: a region can't be called closed:\n",
-    }
+    expect run_on("merge", with_read, "regions: eu closed:\neu a 1/1 1 failed\n")
+      == bad_input("r.txt:1: a region can't be called closed:")
   })
 }
 
@@ -540,10 +511,8 @@ test "--final counts the messages even if there are none" with scenarios {
 test "a closing needs an id" with scenarios {
   with_tool(() => {
     receipts = "regions: eu\neu a 1/1 1 failed\nclosed: # a\n"
-    expect run_on("merge", with_read, receipts, "--final") == CommandResult {
-      exit_code: 2,
-      stderr: "receipts: r.txt:3: expected a message after `closed:`\n",
-    }
+    expect run_on("merge", with_read, receipts, "--final")
+      == bad_input("r.txt:3: expected a message after `closed:`")
   })
 }
 
@@ -660,10 +629,7 @@ test "a limit that couldn't be an attempt is a bad option" with scenarios {
     command = each("merge", "simulate")
     for limit in ["0", "-1", "+3", "1.5", "three", "9223372036854775808"] {
       expect run_on(command, with_rejected, "regions: eu us\n", "--final --max-attempts {limit}")
-        == CommandResult {
-          exit_code: 2,
-          stderr: "receipts: --max-attempts has to be a whole number, from 1 up (see --help)\n",
-        }
+        == bad_input("--max-attempts has to be a whole number, from 1 up (see --help)")
     }
   })
 }
@@ -814,14 +780,11 @@ test "each region calls a failure final as soon as its attempts have run out" wi
 
 test "a reader that goes away ends the tool with 141" with scenarios {
   with_tool(() => {
-    process = start_command("check chain")
+    write_file("s.txt", chain)
+    process = start_command("check s.txt")
     process.close_output()
     expect process.wait_for_exit(1m) == 141
   })
-}
-
-fn rejected(message: Str) -> CommandResult {
-  CommandResult { exit_code: 2, stderr: "receipts: {message}\n" }
 }
 
 const unusual = "a word has an unusual space in it"
@@ -830,7 +793,7 @@ test "an unseen space doesn't turn a comment's words into closed ids" with scena
   receipts =
     "regions: eu\neu a 1/1 1 failed\neu b 1/1 1 failed\nclosed: a\u{a0}# still waiting for b\n"
   with_tool(() => {
-    expect run_on("merge", chain, receipts, "--final") == rejected("r.txt:4: {unusual}: U+00A0")
+    expect run_on("merge", chain, receipts, "--final") == bad_input("r.txt:4: {unusual}: U+00A0")
   })
 }
 
@@ -838,12 +801,12 @@ test "either file's first unusual space is named, unless the line has a control 
     with scenarios {
   with_tool(() => {
     receipts = "regions: eu\neu a 1/1 1 failed\neu a\u{200b} 1/1\u{a0}2 delivered\n"
-    expect run_on("simulate", chain, receipts) == rejected("r.txt:3: {unusual}: U+200B")
+    expect run_on("simulate", chain, receipts) == bad_input("r.txt:3: {unusual}: U+200B")
     expect run_on("merge", chain, "regions: eu\nclosed: a\u{a0} b\u{7}\n")
-      == rejected("r.txt:2: a word has a control character in it")
+      == bad_input("r.txt:2: a word has a control character in it")
 
-    write_file("s.txt", "statuses: sent delivered\u{202f}\ndelivered\u{202f} supersedes sent\n")
-    expect run_command("check s.txt") == rejected("s.txt:1: {unusual}: U+202F")
+    statuses = "statuses: sent delivered\u{202f}\ndelivered\u{202f} supersedes sent\n"
+    expect run_check(statuses) == bad_input("s.txt:1: {unusual}: U+202F")
   })
 }
 
@@ -874,7 +837,7 @@ test "a comment may have unusual spaces, and a file may begin with a byte-order 
 test "the hint for a mistyped closing shows how to write one" with scenarios {
   with_tool(() => {
     expect run_on("merge", chain, "regions: eu\neu a 1/1 1 failed\nclosed:a\n", "--final")
-      == rejected(
+      == bad_input(
         "r.txt:3: expected `regions: A B ...`, `closed: MESSAGE ...` or `REGION MESSAGE PART/PARTS ATTEMPT STATUS`"
       )
   })
