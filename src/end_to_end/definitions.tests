@@ -26,12 +26,86 @@ test "an unusable definition exits with 1, and names the pair" with scenarios {
   })
 }
 
+test "a refusal names the first pair that nothing covers" with scenarios {
+  statuses = """
+    statuses: sent failed expired delivered
+    failed supersedes sent
+    expired supersedes sent
+    delivered supersedes failed
+
+    """
+  with_tool(() => {
+    expect run_check(statuses)
+      == refusal("failed and expired have no single combination: no status covers both")
+  })
+}
+
+test "a refusal names two covers of a pair, if neither is the least" with scenarios {
+  statuses = """
+    statuses: sent failed delivered disputed refunded settled
+    failed supersedes sent
+    delivered supersedes sent
+    disputed supersedes failed delivered
+    refunded supersedes failed delivered
+    settled supersedes disputed refunded
+
+    """
+  why = "disputed and refunded cover both, and neither is below the other"
+  with_tool(() => {
+    expect run_on("merge", statuses, "regions: eu\neu a 1/1 1 sent\n")
+      == refusal("failed and delivered have no single combination: {why}")
+  })
+}
+
+test "a refusal names the step that closes the first circle" with scenarios {
+  statuses = """
+    statuses: sent failed delivered
+    failed supersedes sent
+    delivered supersedes failed
+    sent supersedes delivered
+    failed supersedes failed
+
+    """
+  with_tool(() => {
+    expect run_on("simulate", statuses, "regions: eu\neu a 1/1 1 sent\n")
+      == refusal("sent and delivered supersede each other")
+  })
+}
+
 test "a warning goes to standard error, and doesn't stop the command" with scenarios {
   with_tool(() => {
     ran = run_check("statuses: sent")
     expect ran.exit_code == 0 and ran.stdout.starts_with("Every pair")
     expect ran.stderr
       == "receipts: warning: no status means delivered, so no message ever will be\n"
+  })
+}
+
+test "a definition that can deliver nothing still gets its whole table" with scenarios {
+  statuses = """
+    statuses: sent failed expired lost
+    failed supersedes sent
+    expired supersedes sent
+    lost supersedes failed
+    lost supersedes expired
+    expired means failed
+    lost means failed
+
+    """
+  with_tool(() => {
+    expect run_check(statuses) == CommandResult {
+      stdout: """
+        Every pair of statuses has one combination.
+
+        status   means    with:  sent     failed  expired  lost
+        sent     pending         sent     failed  expired  lost
+        failed   failed          failed   failed  lost     lost
+        expired  failed          expired  lost    expired  lost
+        lost     failed          lost     lost    lost     lost
+
+        """,
+      stderr: warned(["no status means delivered, so no message ever will be"]),
+    }
   })
 }
 

@@ -1,6 +1,6 @@
 // Closings, and what `--final` adds to `merge` and `simulate`.
 import server/scenarios { CommandResult }
-import ./tool { run_on, warned, with_read, with_tool }
+import ./tool { chain, run_on, three_regions, warned, with_read, with_tool }
 
 test "an outcome is final if it's closed, or every part has a lasting delivery" with scenarios {
   receipts = """
@@ -247,6 +247,66 @@ test "simulate --final prints when each region first called an outcome final" wi
       stderr: warned([
         "disputed supersedes delivered, so a delivered message can stop being delivered",
       ]),
+    }
+  })
+}
+
+test "a seed and the faults decide every packet and time, with closings too" with scenarios {
+  receipts = "{three_regions}closed: offer ghost\n"
+  options = "--final --seed 7 --loss 60 --repeats 30 --crashes 3 --partitions 2"
+  with_tool(() => {
+    expect run_on("simulate", "{chain}\n", receipts, options) == CommandResult {
+      stdout: """
+        packets: 258 sent, 155 lost at random, 33 repeated
+        ap is down from 74 to 427 ms
+        ap is cut off from 149 to 730 ms
+        us is down from 209 to 593 ms
+        us is down from 261 to 614 ms
+        ap is cut off from 282 to 545 ms
+
+        ghost: pending, final
+          no receipts
+          final:
+            eu  1340 ms  pending
+            us  1460 ms  pending
+            ap  1440 ms  pending
+
+        invoice: delivered, final
+          part 1/2: attempt 1 delivered
+          part 2/2: attempt 1 failed, attempt 2 delivered
+          history:
+            eu   440 ms  part 1 attempt 1  delivered  -> pending
+            eu   760 ms  part 2 attempt 2  delivered  -> delivered
+            eu  1120 ms  part 2 attempt 1  failed     -> delivered
+            us   680 ms  part 2 attempt 1  failed     -> failed
+            us   740 ms  part 1 attempt 1  delivered  -> failed
+            us  1020 ms  part 2 attempt 2  delivered  -> delivered
+            ap    60 ms  part 2 attempt 2  delivered  -> pending
+            ap  1040 ms  part 1 attempt 1  delivered  -> delivered
+            ap  1240 ms  part 2 attempt 1  failed     -> delivered
+          final:
+            eu   760 ms  delivered
+            us  1020 ms  delivered
+            ap  1040 ms  delivered
+
+        offer: failed, final
+          part 1/1: attempt 1 failed
+          history:
+            eu   700 ms  part 1 attempt 1  sent    -> pending
+            eu  1340 ms  part 1 attempt 1  failed  -> failed
+            us   740 ms  part 1 attempt 1  sent    -> pending
+            us  1260 ms  part 1 attempt 1  failed  -> failed
+            ap  1040 ms  part 1 attempt 1  sent    -> pending
+            ap  1440 ms  part 1 attempt 1  failed  -> failed
+          final:
+            eu  2320 ms  failed
+            us  2020 ms  failed
+            ap  2120 ms  failed
+
+        All regions agree after 1440 ms. The run ends after 3360 ms.
+        final: 1 delivered, 1 failed, 1 pending; open: 0 delivered, 0 failed, 0 pending
+
+        """,
     }
   })
 }

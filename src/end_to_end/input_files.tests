@@ -17,6 +17,21 @@ test "a mistake among the receipts exits with 2, and nothing is merged" with sce
   })
 }
 
+test "a status has to be written in the case that it was declared in" with scenarios {
+  with_tool(() => {
+    expect run_on("merge", "{chain}\n", "regions: eu\neu a 1/1 1 sent\neu a 1/1 1 Delivered\n")
+      == bad_input("r.txt:3: the status Delivered hasn't been declared")
+  })
+}
+
+test "a message's lines have to agree on its number of parts" with scenarios {
+  receipts = "regions: eu us\neu a 1/2 1 delivered\nus a 1/1 1 delivered\n"
+  with_tool(() => {
+    expect run_on("merge", "{chain}\n", receipts)
+      == bad_input("r.txt:3: an earlier line gives a 2 parts")
+  })
+}
+
 test "a region can't be called closed:" with scenarios {
   with_tool(() => {
     expect run_on("merge", with_read, "regions: eu closed:\neu a 1/1 1 failed\n")

@@ -1,6 +1,6 @@
 // What `merge` and `simulate` print without `--final`.
 import server/scenarios { CommandResult }
-import ./tool { bad_input, chain, run_check, run_on, with_tool }
+import ./tool { bad_input, chain, run_check, run_on, three_regions, with_tool }
 
 test "merge prints the same text for the receipts backward and repeated" with scenarios {
   with_tool(() => {
@@ -55,6 +55,49 @@ test "simulate prints the faults, and each region's history" with scenarios {
             us  660 ms  part 1 attempt 1  delivered  -> delivered
 
         All regions agree after 660 ms. The run ends after 771 ms.
+
+        """,
+    }
+  })
+}
+
+test "simulate runs three regions with its default faults, from files with CR LF" with scenarios {
+  statuses = "{chain}\n".replace("\n", "\r\n")
+  with_tool(() => {
+    expect run_on("simulate", statuses, three_regions.replace("\n", "\r\n")) == CommandResult {
+      stdout: """
+        packets: 79 sent, 8 lost at random, 8 repeated
+        ap is down from 28 to 348 ms
+        eu is cut off from 33 to 525 ms
+        ap is down from 97 to 591 ms
+
+        invoice: delivered
+          part 1/2: attempt 1 delivered
+          part 2/2: attempt 1 failed, attempt 2 delivered
+          history:
+            eu   40 ms  part 1 attempt 1  delivered  -> pending
+            eu  640 ms  part 2 attempt 1  failed     -> failed
+            eu  740 ms  part 2 attempt 2  sent       -> pending
+            eu  740 ms  part 2 attempt 2  delivered  -> delivered
+            us   40 ms  part 2 attempt 1  failed     -> failed
+            us  640 ms  part 1 attempt 1  delivered  -> failed
+            us  720 ms  part 2 attempt 2  sent       -> pending
+            us  720 ms  part 2 attempt 2  delivered  -> delivered
+            ap  600 ms  part 1 attempt 1  delivered  -> pending
+            ap  600 ms  part 2 attempt 1  failed     -> failed
+            ap  640 ms  part 2 attempt 2  sent       -> pending
+            ap  660 ms  part 2 attempt 2  delivered  -> delivered
+
+        offer: failed
+          part 1/1: attempt 1 failed
+          history:
+            eu   60 ms  part 1 attempt 1  sent    -> pending
+            eu  640 ms  part 1 attempt 1  failed  -> failed
+            us  260 ms  part 1 attempt 1  failed  -> failed
+            ap  600 ms  part 1 attempt 1  sent    -> pending
+            ap  600 ms  part 1 attempt 1  failed  -> failed
+
+        All regions agree after 740 ms. The run ends after 1035 ms.
 
         """,
     }

@@ -40,3 +40,14 @@ pub const with_read = """
   read supersedes delivered
   read means delivered
   """
+
+pub const three_regions = """
+  regions: eu us ap
+  eu invoice 1/2 1 delivered
+  us invoice 2/2 1 failed
+  ap invoice 2/2 2 sent
+  ap invoice 2/2 2 delivered
+  us offer 1/1 1 failed
+  eu offer 1/1 1 sent
+
+  """
