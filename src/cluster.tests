@@ -1,23 +1,8 @@
-import ./feed { Arrival }
 import ./ledger { Message, Receipt }
-import ./samples { Few, Sample }
+import ./samples { Few, Loss, OutageCount, Sample, feed_of }
 import ./sketches { Drawn, Model, Sketch }
 
 type RegionCount = Int where 1 <= it <= 4
-type OutageCount = u16 where it <= 12
-
-// Higher losses only make a run longer. A plain test has the highest.
-type Loss = Int where 0 <= it <= 80
-
-fn feed_of(region_count: RegionCount, receipts: [(u8, Receipt)]) -> Feed {
-  names = List.filled_by(region_count, id => "r{id}").join(" ")
-  var input = feed.parse(samples.statuses(), "regions: {names}\n")
-  for (to, receipt) in receipts {
-    input.arrivals.push(Arrival { region: Int(to) % region_count, receipt })
-  }
-
-  input
-}
 
 // A message's outcome, from the statuses that a history has shown so far.
 fn model_outcome(meanings: [Outcome], shown: Map<Slot, Status>, message: Message) -> Outcome {

@@ -1,5 +1,4 @@
 import ./cluster { Faults }
-import ./feed { Arrival }
 import ./ledger { Receipt, Slot }
 import ./samples { Few, Sample }
 import ./sketches { Sketch }
@@ -59,11 +58,7 @@ test "a run's report has its histories, and the first time at which the regions 
   seed: Int,
 ) {
   statuses = samples.statuses()
-  var input = feed.parse(statuses, "regions: r0 r1 r2\n")
-  for (to, sample) in drawn {
-    input.arrivals.push(Arrival { region: to - 1, receipt: sample.receipt() })
-  }
-
+  input = samples.feed_of(3, drawn.map(((to, sample)) => (u8(to - 1), sample.receipt())))
   faults = Faults { seed, loss: 40, repeats: 30, crashes: 3, partitions: 2 }
   ran = cluster.run(statuses, input, faults)
   printed = histories(statuses, input, ran)

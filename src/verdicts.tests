@@ -1,12 +1,12 @@
 import ./cluster { Faults, Run }
-import ./feed { Arrival, Feed }
+import ./feed { Feed }
 import ./ledger { Receipt }
 import ./network { Percent }
-import ./samples { Few }
+import ./samples { Few, Loss, OutageCount, feed_of }
 import ./sketches { Drawn, Sketch }
 
 // When the region's history first shows an outcome that's final with no closing.
-fn time_of_lasting(
+fn time_of_settling(
   statuses: Definition,
   input: Feed,
   ran: Run,
@@ -42,7 +42,7 @@ fn expect_true_verdicts(statuses: Definition, input: Feed, faults: Faults) -> ig
 
     // What needs no closing is called at once. Otherwise the region has had its last change.
     for message, verdict in called {
-      if time_of_lasting(statuses, input, ran, id, message) is some(time) {
+      if time_of_settling(statuses, input, ran, id, message) is some(time) {
         expect verdict.time == time
       } else {
         own = ran.changes.filter(change => change.region == id and change.slot.message == message)
@@ -53,11 +53,6 @@ fn expect_true_verdicts(statuses: Definition, input: Feed, faults: Faults) -> ig
 
   ran
 }
-
-type OutageCount = u16 where it <= 12
-
-// Higher losses only make a run longer. A plain test has the highest.
-type Loss = Int where 0 <= it <= 80
 
 test "whatever goes wrong, each region calls final just what a merge does, and never too soon" (
   sketch: Sketch,
@@ -72,14 +67,7 @@ test "whatever goes wrong, each region calls final just what a merge does, and n
 ) {
   model = sketch.usable()
   statuses = definition.parse(model.text)
-  names = List.filled_by(region_count, id => "r{id}").join(" ")
-  var input = feed.parse(statuses, "regions: {names}\n")
-  for each in drawn {
-    receipt = each.receipt(model)
-    input.messages[receipt.slot.message.id] = receipt.slot.message
-    input.arrivals.push(Arrival { region: Int(each.region) % region_count, receipt })
-  }
-
+  var input = feed_of(region_count, drawn.map(each => (each.region, each.receipt(model))))
   for parts in 1..=3 {
     if is_closed[parts - 1] { input.closed.add(samples.message(parts).id) }
   }
