@@ -113,30 +113,6 @@ pub fn of(statuses: Definition, merged: Ledger, message: Message) -> Outcome {
   if has_any_failed(statuses, merged, message) { :failed } else { :pending }
 }
 
-// The same receipts give each message the same outcome, in any order and with any repeats.
-pub proof fn order_and_repeats_are_ignored(
-  statuses: Definition,
-  a: Ledger,
-  xs: [Receipt],
-  b: Ledger,
-  ys: [Receipt],
-  message: Message,
-) {
-  require a.is_merge_of(statuses.order, xs) and b.is_merge_of(statuses.order, ys)
-  require ledger.are_same_receipts(xs, ys)
-  claim of(statuses, a, message) == of(statuses, b, message)
-
-  ledger.order_and_repeats_are_ignored(statuses.order, a, xs, b, ys)
-  prove every part: Number {
-    part_delivered(statuses, a, message, part) == part_delivered(statuses, b, message, part)
-  }
-
-  // Failed parts are all else that an outcome depends on.
-  prove every part: Number {
-    part_failed(statuses, a, message, part) == part_failed(statuses, b, message, part)
-  }
-}
-
 // A message's outcome depends on no other message's statuses.
 pub proof fn others_are_ignored(statuses: Definition, a: Ledger, b: Ledger, message: Message) {
   require every slot: Slot { slot.message != message or a.status(slot) == b.status(slot) }
@@ -153,6 +129,23 @@ pub proof fn others_are_ignored(statuses: Definition, a: Ledger, b: Ledger, mess
   prove every part: Number {
     part_failed(statuses, a, message, part) == part_failed(statuses, b, message, part)
   }
+}
+
+// The same receipts give each message the same outcome, in any order and with any repeats.
+pub proof fn order_and_repeats_are_ignored(
+  statuses: Definition,
+  a: Ledger,
+  xs: [Receipt],
+  b: Ledger,
+  ys: [Receipt],
+  message: Message,
+) {
+  require a.is_merge_of(statuses.order, xs) and b.is_merge_of(statuses.order, ys)
+  require ledger.are_same_receipts(xs, ys)
+  claim of(statuses, a, message) == of(statuses, b, message)
+
+  ledger.order_and_repeats_are_ignored(statuses.order, a, xs, b, ys)
+  others_are_ignored(statuses, a, b, message)
 }
 
 // However the statuses are defined, a message isn't delivered while a part has had no receipt.

@@ -108,7 +108,8 @@ fn Region.save_closing(edit self, closing: Closing) {
   if is_new and closing.region == @id { @journal.push(:closing(closing)) }
 }
 
-// True if this is what `before` becomes by saving the first batch in its inbox.
+// True if this is what `before` becomes by saving the first batch in its inbox. All of that
+// batch is held, nothing that was held is lost, and nothing is made up.
 pub spec fn Region.has_saved(self, before: Region, saved: Batch) -> Bool {
   @id == before.id
     and @order.value == before.order.value
@@ -142,28 +143,14 @@ spec fn Region.has_only_added(self, before: Region, added: [Entry]) -> Bool {
 // Saves the batch that has waited longest, and returns it to be acknowledged. `on_change` is told
 // of each receipt that adds something, along with the ledger just after it.
 pub fn Region.save_next(edit self, on_change: fn(Receipt, Ledger)) -> Batch? {
-  // A batch is only acknowledged once all of it is held, and nothing that was held is lost.
   claim (result is none) == (old @inbox).is_empty()
-  claim if result is some(saved) {
-    saved == (old @inbox)[0] and every entry in saved.entries { @holds(entry) }
-  }
-
-  claim every earlier: Entry {
-    if (old self).holds(earlier) { @holds(earlier) }
-  }
-
-  // Nothing is made up. The journal only grows, and only by entries from that batch, so each
-  // status is the least that covers what the region had and what it was sent.
-  claim (old @journal).is_prefix_of(@journal)
   claim if result is none { identical(self, old self) }
-  claim if (old @inbox).first() is some(saved) {
-    @inbox.items() == (old @inbox).items()[1..]
-      and (every entry in @journal { (old @journal).has(entry) or saved.entries.has(entry) })
-      and @merged.is_merge_of(@order.value, receipts_in(old @journal + saved.entries))
-  }
-
-  // This is the form that the lemmas about several regions take.
   claim if result is some(saved) { @has_saved(old self, saved) }
+
+  // Each status is the least that covers what the region had and what it was sent.
+  claim if (old @inbox).first() is some(first) {
+    @merged.is_merge_of(@order.value, receipts_in(old @journal + first.entries))
+  }
 
   batch = try @inbox.pop_front()
   spec before = @journal
