@@ -7,6 +7,7 @@ import ./definition { Definition, Outcome }
 import ./entries { Closing, Entry, receipts_in }
 import ./feed { Arrival, RegionId }
 import ./finality
+import ./finality_lemmas
 import ./ledger { Ledger, Message, Number, Slot }
 import ./order { Order }
 import ./outcome
@@ -195,7 +196,7 @@ pub proof fn finals_are_right(given: Given, own: Region, message: Message, whole
   order = given.statuses.order
   all = given.arrivals.map(arrival => arrival.receipt)
   prove every receipt in receipts_in(own.journal) { all.has(receipt) }
-  prove finality.has_risen(order, own.merged, whole, message)
+  prove finality_lemmas.has_risen(order, own.merged, whole, message)
   if own.is_closed(message) {
     prove every arrival in given.arrivals {
       if arrival.receipt.slot.message == message { own.merged.covers(order, arrival.receipt) }
@@ -215,9 +216,9 @@ pub proof fn finals_are_right(given: Given, own: Region, message: Message, whole
 
     outcome.others_are_ignored(given.statuses, own.merged, whole, message)
   } else {
-    finality.lasting_stays(given.statuses, own.merged, whole, message)
-    finality.spent_stays(given.statuses, own.merged, whole, message, given.max_attempts)
-    finality.spent_is_failed(given.statuses, own.merged, message, given.max_attempts)
-    finality.spent_is_failed(given.statuses, whole, message, given.max_attempts)
+    finality_lemmas.lasting_stays(given.statuses, own.merged, whole, message)
+    finality_lemmas.spent_stays(given.statuses, own.merged, whole, message, given.max_attempts)
+    finality_lemmas.spent_is_failed(given.statuses, own.merged, message, given.max_attempts)
+    finality_lemmas.spent_is_failed(given.statuses, whole, message, given.max_attempts)
   }
 }

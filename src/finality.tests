@@ -1,5 +1,6 @@
 import random
 import ./ledger { Receipt }
+import ./risks
 import ./samples { Few }
 import ./sketches { Drawn, Model, ModelStatus, Sketch }
 
@@ -43,7 +44,7 @@ test "what's final, and what can be taken back, agree with a model" (
   expect final_outcome(statuses, merged, message, is_closed: false)
     == if open is none { some(Outcome.delivered) } else { none }
 
-  found = risk(statuses, merged, message)
+  found = risks.find(statuses, merged, message)
   if derived == :delivered and open is some(at) {
     expect found?.part == at + 1
     expect found.map(each => model.statuses[each.status])
@@ -59,7 +60,7 @@ test "a message with a huge number of parts is found to be open at once" {
   receipt = Receipt { slot: Slot { message, part: 1, attempt: 1 }, status: 0 }
   merged = Ledger.of(statuses.order, [receipt])
   expect final_outcome(statuses, merged, message, is_closed: false) is none
-  expect risk(statuses, merged, message) is none
+  expect risks.find(statuses, merged, message) is none
 }
 
 // True if the last attempt that's allowed has failed, and no attempt is delivered.

@@ -6,6 +6,7 @@ import ./feed { Feed }
 import ./finality
 import ./ledger { Attempts, Ledger, Message, Number }
 import ./outcome
+import ./risks
 
 // A table of each status's meaning, and of its combination with every other.
 pub fn combinations(statuses: Definition) -> Text {
@@ -69,7 +70,7 @@ fn describe_message(
     text.add("  no receipt for {unheard.with_noun("part", "parts")}\n")
   }
 
-  if heading.standing == :open and finality.risk(statuses, merged, message) is some(risk) {
+  if heading.standing == :open and risks.find(statuses, merged, message) is some(risk) {
     text.add("  part {risk.part} can be taken back by {statuses.name(risk.status)}\n")
   }
 

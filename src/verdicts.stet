@@ -4,6 +4,7 @@ import ./closure { Given }
 import ./definition { Definition, Outcome }
 import ./entries { Closing, Entry }
 import ./finality
+import ./finality_lemmas
 import ./ledger { Ledger, Message, Number, Slot }
 import ./outcome { is_outcome }
 import ./region { Batch, Region }
@@ -135,7 +136,7 @@ proof fn is_unaffected(
   claim after.is_final(statuses, message, max_attempts)
     == before.is_final(statuses, message, max_attempts)
 
-  finality.others_are_ignored(statuses, before.merged, after.merged, message, max_attempts)
+  finality_lemmas.others_are_ignored(statuses, before.merged, after.merged, message, max_attempts)
 }
 
 // A crash rebuilds the same statuses and keeps the closings, so it changes nothing that's final.
@@ -174,7 +175,7 @@ proof fn stays_final(
     }
   }
 
-  finality.spent_stays(statuses, before.merged, after.merged, message, max_attempts)
+  finality_lemmas.spent_stays(statuses, before.merged, after.merged, message, max_attempts)
 }
 
 // `record` asks about every message that a save makes final.
@@ -194,7 +195,9 @@ proof fn none_is_missed(
 
   // If it's closed, none of its closings was in this batch, so it was closed before.
   if not after.is_closed(message) {
-    finality.open_parts_settle_nothing(statuses, before.merged, after.merged, message, max_attempts)
+    finality_lemmas.open_parts_settle_nothing(
+      statuses, before.merged, after.merged, message, max_attempts,
+    )
   }
 }
 
@@ -284,6 +287,8 @@ pub proof fn quiet_regions_match(given: Given, regions: [Region], id: Size, call
         == finality.is_settled(given.statuses, whole, message, given.max_attempts)
     }
   } by {
-    finality.others_are_ignored(given.statuses, own.merged, whole, message, given.max_attempts)
+    finality_lemmas.others_are_ignored(
+      given.statuses, own.merged, whole, message, given.max_attempts,
+    )
   }
 }
