@@ -217,8 +217,8 @@ pub proof fn finals_are_right(given: Given, own: Region, message: Message, whole
     outcome.others_are_ignored(given.statuses, own.merged, whole, message)
   } else {
     finality_lemmas.lasting_stays(given.statuses, own.merged, whole, message)
-    finality_lemmas.spent_stays(given.statuses, own.merged, whole, message, given.max_attempts)
-    finality_lemmas.spent_is_failed(given.statuses, own.merged, message, given.max_attempts)
-    finality_lemmas.spent_is_failed(given.statuses, whole, message, given.max_attempts)
+    finality_lemmas.run_out_stays(given.statuses, own.merged, whole, message, given.max_attempts)
+    finality_lemmas.run_out_is_failed(given.statuses, own.merged, message, given.max_attempts)
+    finality_lemmas.run_out_is_failed(given.statuses, whole, message, given.max_attempts)
   }
 }

@@ -1,13 +1,15 @@
 // Why a settled message stays settled, with the same outcome, and the other lemmas about
 // finality.stet. None of this runs.
 import ./definition { Definition }
-import ./finality { are_spent, is_settled, is_spent, lasts, part_lasts, part_settled }
+import ./finality {
+  message_lasting, message_run_out, message_settled, part_lasting, part_run_out, part_settled,
+}
 import ./ledger { Ledger, Message, Number, Receipt, Slot }
 import ./order { Order }
 import ./outcome
 
 // A map that has each number from 1 to `last` has at least that many entries.
-pub proof fn counting<V>(numbered: Map<Number, V>, last: Number) {
+pub proof fn size_if_none_is_missing<V>(numbered: Map<Number, V>, last: Number) {
   claim if every number in 1..=last { numbered.has(number) } { numbered.size >= last }
 
   if every number in 1..=last { numbered.has(number) } {
@@ -28,31 +30,31 @@ pub spec fn has_risen(order: Order, low: Ledger, high: Ledger, message: Message)
 
 pub proof fn lasting_stays(statuses: Definition, low: Ledger, high: Ledger, message: Message) {
   require has_risen(statuses.order, low, high, message)
-  claim if lasts(statuses, low, message) { lasts(statuses, high, message) }
+  claim if message_lasting(statuses, low, message) { message_lasting(statuses, high, message) }
 }
 
 // A message that has run out of attempts has failed, whatever its other parts have.
-pub proof fn spent_is_failed(
+pub proof fn run_out_is_failed(
   statuses: Definition,
   merged: Ledger,
   message: Message,
   max_attempts: Number?,
 ) {
   require merged.is_within(max_attempts)
-  claim if is_spent(statuses, merged, message, max_attempts) {
+  claim if message_run_out(statuses, merged, message, max_attempts) {
     outcome.is_outcome(statuses, merged, message, :failed)
   }
 
   if max_attempts is some(limit) and merged.messages.get(message) is some(parts) {
     prove every part, attempts in parts {
-      if are_spent(statuses, attempts, limit) {
+      if part_run_out(statuses, attempts, limit) {
         outcome.part_failed(statuses, merged, message, part)
       }
     }
   }
 }
 
-pub proof fn spent_stays(
+pub proof fn run_out_stays(
   statuses: Definition,
   low: Ledger,
   high: Ledger,
@@ -60,16 +62,16 @@ pub proof fn spent_stays(
   max_attempts: Number?,
 ) {
   require has_risen(statuses.order, low, high, message)
-  claim if is_spent(statuses, low, message, max_attempts) {
-    is_spent(statuses, high, message, max_attempts)
+  claim if message_run_out(statuses, low, message, max_attempts) {
+    message_run_out(statuses, high, message, max_attempts)
   }
 
   if max_attempts is some(limit) and low.messages.get(message) is some(parts) {
     prove every part, attempts in parts {
-      if are_spent(statuses, attempts, limit) {
+      if part_run_out(statuses, attempts, limit) {
         high.messages.get(message) is some(later)
           and later.get(part) is some(risen)
-          and are_spent(statuses, risen, limit)
+          and part_run_out(statuses, risen, limit)
       }
     } by {
       prove every attempt: Number {
@@ -90,17 +92,17 @@ pub proof fn others_are_ignored(
   max_attempts: Number?,
 ) {
   require has_risen(statuses.order, a, b, message) and has_risen(statuses.order, b, a, message)
-  claim is_settled(statuses, a, message, max_attempts)
-    == is_settled(statuses, b, message, max_attempts)
+  claim message_settled(statuses, a, message, max_attempts)
+    == message_settled(statuses, b, message, max_attempts)
 
-  spent_stays(statuses, a, b, message, max_attempts)
+  run_out_stays(statuses, a, b, message, max_attempts)
 
-  // Each ledger covers the other, so it stays spent in the other direction too.
-  spent_stays(statuses, b, a, message, max_attempts)
+  // Each ledger covers the other, so the same holds in the other direction.
+  run_out_stays(statuses, b, a, message, max_attempts)
 }
 
 // A message doesn't become settled unless a status changes at a part that's then settled.
-pub proof fn open_parts_settle_nothing(
+pub proof fn unsettled_parts_settle_nothing(
   statuses: Definition,
   before: Ledger,
   after: Ledger,
@@ -113,24 +115,26 @@ pub proof fn open_parts_settle_nothing(
     }
   }
 
-  claim if is_settled(statuses, after, message, max_attempts) {
-    is_settled(statuses, before, message, max_attempts)
+  claim if message_settled(statuses, after, message, max_attempts) {
+    message_settled(statuses, before, message, max_attempts)
   }
 
   // A part with a lasting delivery is settled, so it hasn't changed. Nor has one that has run out.
   prove every part: Number {
-    if part_lasts(statuses, after, message, part) { part_lasts(statuses, before, message, part) }
+    if part_lasting(statuses, after, message, part) {
+      part_lasting(statuses, before, message, part)
+    }
   }
 
   if max_attempts is some(limit) and after.messages.get(message) is some(parts) {
     prove every part, attempts in parts {
-      if are_spent(statuses, attempts, limit) {
+      if part_run_out(statuses, attempts, limit) {
         before.messages.get(message) is some(earlier)
           and earlier.get(part) is some(held)
-          and are_spent(statuses, held, limit)
+          and part_run_out(statuses, held, limit)
       }
     } by {
-      if are_spent(statuses, attempts, limit) {
+      if part_run_out(statuses, attempts, limit) {
         prove every attempt: Number {
           before.status(Slot { message, part, attempt }) == attempts.get(attempt)
         }
@@ -167,11 +171,11 @@ pub proof fn further_receipts_change_nothing(
   require every receipt in more { receipt.slot.is_within(max_attempts) }
   claim if finality.final_outcome(statuses, earlier, message, false, max_attempts) is some(final) {
     outcome.of(statuses, later, message) == final
-      and is_settled(statuses, later, message, max_attempts)
+      and message_settled(statuses, later, message, max_attempts)
   }
 
   lasting_stays(statuses, earlier, later, message)
-  spent_stays(statuses, earlier, later, message, max_attempts)
-  spent_is_failed(statuses, earlier, message, max_attempts)
-  spent_is_failed(statuses, later, message, max_attempts)
+  run_out_stays(statuses, earlier, later, message, max_attempts)
+  run_out_is_failed(statuses, earlier, message, max_attempts)
+  run_out_is_failed(statuses, later, message, max_attempts)
 }

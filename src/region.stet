@@ -185,7 +185,7 @@ pub spec fn Region.is_final(
   message: Message,
   max_attempts: Number?,
 ) -> Bool {
-  @is_closed(message) or finality.is_settled(statuses, @merged, message, max_attempts)
+  @is_closed(message) or finality.message_settled(statuses, @merged, message, max_attempts)
 }
 
 pub fn Region.has_every_closing(self, message: Message) -> Bool {

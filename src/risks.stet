@@ -1,6 +1,6 @@
 // Explains what could take back a delivery that isn't final.
 import ./definition { Definition }
-import ./finality { lasts, part_lasts }
+import ./finality { message_lasting, part_lasting }
 import ./ledger { Ledger, Message, Number, Slot }
 import ./outcome
 import ./ranking { Status }
@@ -47,13 +47,13 @@ fn first_to_take_back(
 pub fn find(statuses: Definition, merged: Ledger, message: Message) -> Risk? {
   claim (result is not none)
     == (outcome.of(statuses, merged, message) == :delivered
-      and not lasts(statuses, merged, message))
+      and not message_lasting(statuses, merged, message))
 
   // It names the lowest part with no lasting delivery, and the first status to take that back.
   claim if result is some(found) {
     found.part <= message.parts
-      and not part_lasts(statuses, merged, message, found.part)
-      and (every part in 1..found.part { part_lasts(statuses, merged, message, part) })
+      and not part_lasting(statuses, merged, message, found.part)
+      and (every part in 1..found.part { part_lasting(statuses, merged, message, part) })
       and takes_back(statuses, merged, message, found.part, found.status)
       and every high in 0..found.status {
         not takes_back(statuses, merged, message, found.part, high)
@@ -61,6 +61,6 @@ pub fn find(statuses: Definition, merged: Ledger, message: Message) -> Risk? {
   }
 
   if outcome.of(statuses, merged, message) != :delivered { return none }
-  part = try finality.first_open_part(statuses, merged, message)
+  part = try finality.first_part_not_lasting(statuses, merged, message)
   Risk { part, status: try first_to_take_back(statuses, merged, message, part) }
 }

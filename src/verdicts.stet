@@ -175,7 +175,7 @@ proof fn stays_final(
     }
   }
 
-  finality_lemmas.spent_stays(statuses, before.merged, after.merged, message, max_attempts)
+  finality_lemmas.run_out_stays(statuses, before.merged, after.merged, message, max_attempts)
 }
 
 // `record` asks about every message that a save makes final.
@@ -195,7 +195,7 @@ proof fn none_is_missed(
 
   // If it's closed, none of its closings was in this batch, so it was closed before.
   if not after.is_closed(message) {
-    finality_lemmas.open_parts_settle_nothing(
+    finality_lemmas.unsettled_parts_settle_nothing(
       statuses, before.merged, after.merged, message, max_attempts,
     )
   }
@@ -249,7 +249,7 @@ pub spec fn match_merge(given: Given, called: Verdicts) -> Bool {
     if given.merges_to(whole) {
       called.has(message)
         == (given.closed.has(message)
-          or finality.is_settled(given.statuses, whole, message, given.max_attempts))
+          or finality.message_settled(given.statuses, whole, message, given.max_attempts))
     }
   }
 }
@@ -283,8 +283,8 @@ pub proof fn quiet_regions_match(given: Given, regions: [Region], id: Size, call
 
   prove every message: Message, whole: Ledger {
     if given.merges_to(whole) {
-      finality.is_settled(given.statuses, own.merged, message, given.max_attempts)
-        == finality.is_settled(given.statuses, whole, message, given.max_attempts)
+      finality.message_settled(given.statuses, own.merged, message, given.max_attempts)
+        == finality.message_settled(given.statuses, whole, message, given.max_attempts)
     }
   } by {
     finality_lemmas.others_are_ignored(
