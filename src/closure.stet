@@ -6,7 +6,7 @@ import ./agreement { are_sound, only_changed, only_grew }
 import ./definition { Definition, Outcome }
 import ./entries { Closing, Entry, receipts_in }
 import ./feed { Arrival, RegionId }
-import ./finality
+import ./finality { Policy }
 import ./finality_lemmas
 import ./ledger { Ledger, Message, Number, Slot }
 import ./order { Order }
@@ -14,26 +14,21 @@ import ./outcome
 import ./region { Batch, Region }
 
 // What a run was given.
-pub spec data Given {
-  statuses: Definition,
-  arrivals: List<Arrival>,
-  closed: Set<Message>,
-  max_attempts: Number?,
-}
+pub spec data Given { policy: Policy, arrivals: List<Arrival>, closed: Set<Message> }
 
 pub spec fn Given.is_within_limit(self) -> Bool {
-  every arrival in @arrivals { arrival.receipt.slot.is_within(@max_attempts) }
+  every arrival in @arrivals { arrival.receipt.slot.is_within(@policy.max_attempts) }
 }
 
 pub spec fn Given.merges_to(self, whole: Ledger) -> Bool {
-  whole.is_merge_of(@statuses.order, @arrivals.map(arrival => arrival.receipt))
+  whole.is_merge_of(@policy.statuses.order, @arrivals.map(arrival => arrival.receipt))
 }
 
 // True if the message is closed, and the ledger covers all that the closing's region gets for it.
 pub spec fn Given.backs(self, merged: Ledger, closing: Closing) -> Bool {
   @closed.has(closing.message) and every arrival in @arrivals {
     if arrival.region == closing.region and arrival.receipt.slot.message == closing.message {
-      merged.covers(@statuses.order, arrival.receipt)
+      merged.covers(@policy.statuses.order, arrival.receipt)
     }
   }
 }
@@ -49,7 +44,7 @@ spec fn Given.is_in_order(self, journal: [Entry]) -> Bool {
   every at in 0..journal.size {
     if journal[at] is :closing(closing) {
       every merged: Ledger {
-        if covers_start(@statuses.order, merged, journal, at) { @backs(merged, closing) }
+        if covers_start(@policy.statuses.order, merged, journal, at) { @backs(merged, closing) }
       }
     }
   }
@@ -88,7 +83,8 @@ pub spec fn Given.are_timely(self, regions: [Region]) -> Bool {
 pub proof fn backing_lasts(given: Given, before: [Region], after: [Region]) {
   require only_grew(before, after)
   require every id in 0..before.size {
-    before[id].order.value == given.statuses.order and after[id].order.value == given.statuses.order
+    before[id].order.value == given.policy.statuses.order
+      and after[id].order.value == given.policy.statuses.order
   }
 
   claim every id in 0..before.size {
@@ -115,7 +111,7 @@ pub proof fn offers_are_timely(given: Given, regions: [Region], id: RegionId, pe
 
 // A region's own closing goes in its journal after all the receipts that back it.
 proof fn saving_keeps_order(given: Given, before: Region, after: Region, saved: Batch) {
-  require after.has_saved(before, saved) and before.order.value == given.statuses.order
+  require after.has_saved(before, saved) and before.order.value == given.policy.statuses.order
   require given.is_in_order(before.journal)
   require every entry in saved.entries {
     if entry is :closing(closing) and closing.region == before.id {
@@ -127,7 +123,7 @@ proof fn saving_keeps_order(given: Given, before: Region, after: Region, saved: 
 
   prove every at in 0..after.journal.size, merged: Ledger {
     if after.journal[at] is :closing(closing)
-        and covers_start(given.statuses.order, merged, after.journal, at) {
+        and covers_start(given.policy.statuses.order, merged, after.journal, at) {
       given.backs(merged, closing)
     }
   } by {
@@ -157,11 +153,12 @@ pub proof fn saving_is_timely(
   id: RegionId,
   saved: Batch,
 ) {
-  require are_sound(given.statuses.order, given.arrivals, before) and given.are_timely(before)
+  require are_sound(given.policy.statuses.order, given.arrivals, before)
+    and given.are_timely(before)
   require only_changed(before, after, id) and after[id].has_saved(before[id], saved)
   claim given.are_timely(after)
 
-  agreement.saving_is_sound(given.statuses.order, given.arrivals, before, after, id, saved)
+  agreement.saving_is_sound(given.policy.statuses.order, given.arrivals, before, after, id, saved)
   backing_lasts(given, before, after)
   prove given.is_timely_batch(before, id, saved)
   saving_keeps_order(given, before[id], after[id], saved)
@@ -170,7 +167,7 @@ pub proof fn saving_is_timely(
   if saved.ack is :to_peer(peer, end) {
     prove every at in 0..end { after[id].holds(before[peer].journal[at]) }
     prove every at in 0..end {
-      covers_start(given.statuses.order, after[id].merged, before[peer].journal, at)
+      covers_start(given.policy.statuses.order, after[id].merged, before[peer].journal, at)
     }
   }
 
@@ -183,17 +180,17 @@ pub proof fn saving_is_timely(
 
 // Whenever a region calls an outcome final, it's the outcome of merging all the receipts.
 pub proof fn finals_are_right(given: Given, own: Region, message: Message, whole: Ledger) {
-  require own.order.value == given.statuses.order
+  require own.order.value == given.policy.statuses.order
     and agreement.were_sent(given.arrivals, own.journal)
   require every arrival in given.arrivals { arrival.region < own.confirmed.size }
   require given.is_backed(own) and given.merges_to(whole) and given.is_within_limit()
-  require own.is_final(given.statuses, message, given.max_attempts)
+  require own.is_final(given.policy, message)
   claim every derived: Outcome {
-    outcome.is_outcome(given.statuses, own.merged, message, derived)
-      == outcome.is_outcome(given.statuses, whole, message, derived)
+    outcome.is_outcome(given.policy.statuses, own.merged, message, derived)
+      == outcome.is_outcome(given.policy.statuses, whole, message, derived)
   }
 
-  order = given.statuses.order
+  order = given.policy.statuses.order
   all = given.arrivals.map(arrival => arrival.receipt)
   prove every receipt in receipts_in(own.journal) { all.has(receipt) }
   prove finality_lemmas.has_risen(order, own.merged, whole, message)
@@ -214,11 +211,11 @@ pub proof fn finals_are_right(given: Given, own: Region, message: Message, whole
       }
     }
 
-    outcome.others_are_ignored(given.statuses, own.merged, whole, message)
+    outcome.others_are_ignored(given.policy.statuses, own.merged, whole, message)
   } else {
-    finality_lemmas.lasting_stays(given.statuses, own.merged, whole, message)
-    finality_lemmas.run_out_stays(given.statuses, own.merged, whole, message, given.max_attempts)
-    finality_lemmas.run_out_is_failed(given.statuses, own.merged, message, given.max_attempts)
-    finality_lemmas.run_out_is_failed(given.statuses, whole, message, given.max_attempts)
+    finality_lemmas.lasting_stays(given.policy.statuses, own.merged, whole, message)
+    finality_lemmas.run_out_stays(given.policy, own.merged, whole, message)
+    finality_lemmas.run_out_is_failed(given.policy, own.merged, message)
+    finality_lemmas.run_out_is_failed(given.policy, whole, message)
   }
 }

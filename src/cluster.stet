@@ -7,6 +7,7 @@ import ./closure { Given }
 import ./definition { Definition, Outcome }
 import ./entries { Closing }
 import ./feed { Arrival, Feed, RegionId }
+import ./finality { Policy }
 import ./ledger { Ledger, Message, Number, Slot }
 import ./network { LossPercent, Network, Percent, Traffic }
 import ./outages { Kind, Outage, Schedule }
@@ -71,7 +72,7 @@ type Cluster {
 }
   claim every arrival in @given.arrivals { arrival.region < @regions.size }
   claim @given.is_within_limit()
-  claim agreement.are_sound(@given.statuses.order, @given.arrivals, @regions)
+  claim agreement.are_sound(@given.policy.statuses.order, @given.arrivals, @regions)
   claim @given.are_timely(@regions)
   claim every packet: Packet {
     if @network.carries(packet) { packet.is_sound(@given, @regions) }
@@ -239,8 +240,8 @@ fn Cluster.deliver(edit self, input: Feed, take packet: Packet) {
   }
 }
 
-fn Cluster.save(edit self, statuses: Definition, max_attempts: Number?, id: RegionId) {
-  proved require identical(statuses, @given.statuses) and max_attempts == @given.max_attempts
+fn Cluster.save(edit self, policy: Policy, id: RegionId) {
+  proved require identical(policy, @given.policy)
 
   loop {
     spec before = @regions
@@ -248,12 +249,12 @@ fn Cluster.save(edit self, statuses: Definition, max_attempts: Number?, id: Regi
     saved = @regions[id].save_next((receipt, merged) => {
       slot = receipt.slot
       status = merged.status(slot) else panic("a saved receipt has a status")
-      derived = outcome.of(statuses, merged, slot.message)
+      derived = outcome.of(policy.statuses, merged, slot.message)
       @changes.push(Change { time: @now, region: id, slot, status, outcome: derived })
     }) else return
 
     proof agreement.saving_is_sound(
-      @given.statuses.order, @given.arrivals, before, @regions, id, saved,
+      @given.policy.statuses.order, @given.arrivals, before, @regions, id, saved,
     )
     proof agreement.vouching_lasts(@given.arrivals, before, @regions)
     proof closure.saving_is_timely(@given, before, @regions, id, saved)
@@ -262,7 +263,7 @@ fn Cluster.save(edit self, statuses: Definition, max_attempts: Number?, id: Regi
       spec earlier = @verdicts[id]
       own = @regions[id]
       added = own.journal[journal_size..]
-      verdicts.record(edit @verdicts[id], statuses, max_attempts, own, saved.entries, added, @now)
+      verdicts.record(edit @verdicts[id], policy, own, saved.entries, added, @now)
       proof verdicts.are_true_after_saving(
         @given,
         before[id],
@@ -280,7 +281,9 @@ fn Cluster.save(edit self, statuses: Definition, max_attempts: Number?, id: Regi
 fn Cluster.offer(edit self, id: RegionId) {
   for peer in 0..@regions.size {
     batch = @regions[id].offer(peer) else continue
-    proof agreement.offers_are_sound(@given.statuses.order, @given.arrivals, @regions, id, peer)
+    proof agreement.offers_are_sound(
+      @given.policy.statuses.order, @given.arrivals, @regions, id, peer,
+    )
     proof closure.offers_are_timely(@given, @regions, id, peer)
     @network.send(@now, :batch(peer, batch))
   }
@@ -295,9 +298,8 @@ fn Cluster.is_quiet(self, input: Feed) -> Bool {
     and @schedule.is_over(@now)
 }
 
-fn Cluster.tick(edit self, statuses: Definition, input: Feed) {
-  proved require identical(statuses, @given.statuses) and input.arrivals == @given.arrivals
-  proved require input.max_attempts == @given.max_attempts
+fn Cluster.tick(edit self, policy: Policy, input: Feed) {
+  proved require identical(policy, @given.policy) and input.arrivals == @given.arrivals
 
   while @schedule.start_next(@now) is some(outage) {
     if outage.kind is :crash { @crash(outage.region) }
@@ -307,7 +309,7 @@ fn Cluster.tick(edit self, statuses: Definition, input: Feed) {
   while @network.next_due(@now) is some(packet) { @deliver(input, packet) }
   for id in 0..@regions.size {
     if @schedule.is_down(id, @now) { continue }
-    if @now % save_interval == 0 { @save(statuses, input.max_attempts, id) }
+    if @now % save_interval == 0 { @save(policy, id) }
     if @now % offer_interval == 0 { @offer(id) }
   }
 
@@ -339,12 +341,17 @@ pub fn run(statuses: Definition, input: Feed, faults: Faults, closed: Set<Messag
   claim if closed is some(all) {
     every called in result.verdicts {
       verdicts.match_merge(
-        Given { statuses, arrivals: input.arrivals, closed: all, max_attempts: input.max_attempts },
+        Given {
+          policy: Policy { statuses, max_attempts: input.max_attempts },
+          arrivals: input.arrivals,
+          closed: all,
+        },
         called,
       )
     }
   }
 
+  policy = Policy { statuses, max_attempts: input.max_attempts }
   order = Frozen.of(statuses.order)
   count = input.regions.all.size
   to_close = closed else Set()
@@ -355,19 +362,12 @@ pub fn run(statuses: Definition, input: Feed, faults: Faults, closed: Set<Messag
     wants_verdicts: closed is not none,
     verdicts: List.filled(count, Verdicts()),
     closings: Closings.new(input, to_close),
-    given: proof_only(
-      Given {
-        statuses,
-        arrivals: input.arrivals,
-        closed: to_close,
-        max_attempts: input.max_attempts,
-      }
-    ),
+    given: proof_only(Given { policy, arrivals: input.arrivals, closed: to_close }),
   }
 
   // A message with no receipts has nothing to wait for.
   for message in to_close { cluster.close_wherever_due(input, message) }
-  while not cluster.is_quiet(input) { cluster.tick(statuses, input) }
+  while not cluster.is_quiet(input) { cluster.tick(policy, input) }
 
   proof agreement.quiet_regions_agree(statuses.order, input.arrivals, cluster.regions)
   prove every id in 0..count {

@@ -238,7 +238,7 @@ fn cluster_in(kind: Kind) -> Cluster {
     verdicts: List.filled(2, Verdicts()),
     closings: Closings.new(input, Set()),
     given: proof_only(
-      Given { statuses, arrivals: input.arrivals, closed: Set(), max_attempts: none }
+      Given { policy: Policy { statuses }, arrivals: input.arrivals, closed: Set() }
     ),
   }
 
@@ -247,7 +247,7 @@ fn cluster_in(kind: Kind) -> Cluster {
     ack: :to_carrier(0),
   }))
 
-  cluster.tick(statuses, input)
+  cluster.tick(Policy { statuses }, input)
   cluster
 }
 

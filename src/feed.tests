@@ -1,3 +1,4 @@
+import ./finality { Policy }
 import ./ledger { Ledger }
 import ./report
 import ./samples { Few, Sample, Word, receipt }
@@ -97,7 +98,8 @@ fn merge_joined(first: Batches, second: Batches, start: Str) -> Text {
     == Set.of(batches.flat_map(batch => batch.closed.map(parts => samples.message(parts).id)))
 
   merged = Ledger.of(statuses.order, feed.receipts())
-  report.outcomes(statuses, merged) + report.outcomes(statuses, merged, feed.closed_messages())
+  policy = Policy { statuses }
+  report.outcomes(policy, merged) + report.outcomes(policy, merged, feed.closed_messages())
 }
 
 test "any two files merge to the same result, joined in either order" (a: Batches, b: Batches) {

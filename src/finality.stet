@@ -11,6 +11,9 @@ import ./ledger { Attempts, Ledger, Message, Number, Slot }
 import ./outcome
 import ./ranking { Status }
 
+// What the user has said that decides whether a message is settled.
+pub data Policy { statuses: Definition, max_attempts: Number? = none }
+
 // True if the status means delivered, and so does every status that covers it.
 pub spec fn lasting_delivery(statuses: Definition, status: Status) -> Bool {
   statuses.means(status, :delivered) and every high: Status {
@@ -105,94 +108,66 @@ fn has_part_run_out(statuses: Definition, attempts: Attempts, limit: Number) -> 
   true
 }
 
-pub spec fn message_run_out(
-  statuses: Definition,
-  merged: Ledger,
-  message: Message,
-  max_attempts: Number?,
-) -> Bool {
-  max_attempts is some(limit)
+pub spec fn message_run_out(policy: Policy, merged: Ledger, message: Message) -> Bool {
+  policy.max_attempts is some(limit)
     and merged.messages.get(message) is some(parts)
     and any part, attempts in parts {
-      part <= message.parts and part_run_out(statuses, attempts, limit)
+      part <= message.parts and part_run_out(policy.statuses, attempts, limit)
     }
 }
 
-fn has_message_run_out(
-  statuses: Definition,
-  merged: Ledger,
-  message: Message,
-  max_attempts: Number?,
-) -> Bool {
-  claim result == message_run_out(statuses, merged, message, max_attempts)
+fn has_message_run_out(policy: Policy, merged: Ledger, message: Message) -> Bool {
+  claim result == message_run_out(policy, merged, message)
 
-  limit = max_attempts else return false
+  limit = policy.max_attempts else return false
   parts = merged.messages.get(message) else return false
   parts.any(
-    (part, attempts) => part <= message.parts and has_part_run_out(statuses, attempts, limit)
+    (part, attempts) => part <= message.parts and has_part_run_out(policy.statuses, attempts, limit)
   )
 }
 
 // True if the slot's part has a lasting delivery, or has run out of attempts.
-pub spec fn part_settled(
-  statuses: Definition,
-  merged: Ledger,
-  slot: Slot,
-  max_attempts: Number?,
-) -> Bool {
-  part_lasting(statuses, merged, slot.message, slot.part)
-    or (max_attempts is some(limit)
+pub spec fn part_settled(policy: Policy, merged: Ledger, slot: Slot) -> Bool {
+  part_lasting(policy.statuses, merged, slot.message, slot.part)
+    or (policy.max_attempts is some(limit)
       and merged.messages.get(slot.message) is some(parts)
       and parts.get(slot.part) is some(attempts)
-      and part_run_out(statuses, attempts, limit))
+      and part_run_out(policy.statuses, attempts, limit))
 }
 
 // A receipt can only settle its message if it leaves its own part settled, which is quicker to see.
-pub fn is_part_settled(
-  statuses: Definition,
-  merged: Ledger,
-  slot: Slot,
-  max_attempts: Number?,
-) -> Bool {
-  claim result == part_settled(statuses, merged, slot, max_attempts)
+pub fn is_part_settled(policy: Policy, merged: Ledger, slot: Slot) -> Bool {
+  claim result == part_settled(policy, merged, slot)
 
   parts = merged.messages.get(slot.message) else return false
   attempts = parts.get(slot.part) else return false
-  has_lasting_delivery(statuses, attempts)
-    or (max_attempts is some(limit) and has_part_run_out(statuses, attempts, limit))
+  has_lasting_delivery(policy.statuses, attempts)
+    or (policy.max_attempts is some(limit) and has_part_run_out(policy.statuses, attempts, limit))
 }
 
 // True if the outcome is final with no closing.
-pub spec fn message_settled(
-  statuses: Definition,
-  merged: Ledger,
-  message: Message,
-  max_attempts: Number?,
-) -> Bool {
-  message_lasting(statuses, merged, message)
-    or message_run_out(statuses, merged, message, max_attempts)
+pub spec fn message_settled(policy: Policy, merged: Ledger, message: Message) -> Bool {
+  message_lasting(policy.statuses, merged, message) or message_run_out(policy, merged, message)
 }
 
 // Returns the message's outcome if it's final, and none while it's open.
 pub fn final_outcome(
-  statuses: Definition,
+  policy: Policy,
   merged: Ledger,
   message: Message,
   is_closed: Bool,
-  max_attempts: Number? = none,
 ) -> Outcome? {
-  claim (result is not none)
-    == (is_closed or message_settled(statuses, merged, message, max_attempts))
-  claim if result is some(final) { final == outcome.of(statuses, merged, message) }
+  claim (result is not none) == (is_closed or message_settled(policy, merged, message))
+  claim if result is some(final) { final == outcome.of(policy.statuses, merged, message) }
 
   // Without a limit, only a closing makes a failed or pending message final.
-  claim if max_attempts is none { is_closed or result is none or result == :delivered }
+  claim if policy.max_attempts is none { is_closed or result is none or result == :delivered }
 
   // With one, a pending message still needs its closing.
-  claim if merged.is_within(max_attempts) { is_closed or result != :pending }
+  claim if merged.is_within(policy.max_attempts) { is_closed or result != :pending }
 
   is_final = is_closed
-    or is_message_lasting(statuses, merged, message)
-    or has_message_run_out(statuses, merged, message, max_attempts)
-  if is_final { outcome.of(statuses, merged, message) } else { none }
+    or is_message_lasting(policy.statuses, merged, message)
+    or has_message_run_out(policy, merged, message)
+  if is_final { outcome.of(policy.statuses, merged, message) } else { none }
 }

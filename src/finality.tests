@@ -36,12 +36,12 @@ test "what's final, and what can be taken back, agree with a model" (
   receipts = drawn.map(each => Drawn { ..each, parts }.receipt(model))
   merged = Ledger.of(statuses.order, receipts)
   derived = outcome.of(statuses, merged, message)
-  expect final_outcome(statuses, merged, message, is_closed: true) == derived
+  expect final_outcome(Policy { statuses }, merged, message, is_closed: true) == derived
 
   others = model.statuses.filter(status => status.meaning() != :delivered)
   by_part = List.filled_by(parts, at => model_deliveries(model, receipts, message, at + 1))
   open = by_part.find_where(part => part.all(held => others.any(high => high.covers(held))))
-  expect final_outcome(statuses, merged, message, is_closed: false)
+  expect final_outcome(Policy { statuses }, merged, message, is_closed: false)
     == if open is none { some(Outcome.delivered) } else { none }
 
   found = risks.find(statuses, merged, message)
@@ -59,7 +59,7 @@ test "a message with a huge number of parts is found to be open at once" {
   message = samples.message(Int.max_value())
   receipt = Receipt { slot: Slot { message, part: 1, attempt: 1 }, status: 0 }
   merged = Ledger.of(statuses.order, [receipt])
-  expect final_outcome(statuses, merged, message, is_closed: false) is none
+  expect final_outcome(Policy { statuses }, merged, message, is_closed: false) is none
   expect risks.find(statuses, merged, message) is none
 }
 
@@ -102,8 +102,8 @@ test "a limit makes final just the failures that are out of attempts, whatever c
     by_part = List.filled_by(parts, at => model_attempts(model, receipts, message, at + 1))
     is_out = by_part.any(held => stays_out_of_attempts(model, held, limit))
     for is_closed in [false, true] {
-      without = final_outcome(statuses, merged, message, is_closed)
-      expect final_outcome(statuses, merged, message, is_closed, limit)
+      without = final_outcome(Policy { statuses }, merged, message, is_closed)
+      expect final_outcome(Policy { statuses, max_attempts: limit }, merged, message, is_closed)
         == if is_out { some(Outcome.failed) } else { without }
     }
   }
@@ -119,5 +119,6 @@ test "a huge limit is decided at once, whether or not the unheard attempts could
   )
   statuses = definition.parse(text)
   merged = Ledger.of(statuses.order, [receipt])
-  expect final_outcome(statuses, merged, message, is_closed: false, max_attempts: huge) == expected
+  policy = Policy { statuses, max_attempts: huge }
+  expect final_outcome(policy, merged, message, is_closed: false) == expected
 }

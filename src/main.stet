@@ -5,6 +5,7 @@ import system
 import ./cluster { Faults }
 import ./definition { Definition, Refused }
 import ./feed { Feed }
+import ./finality { Policy }
 import ./ledger { Ledger, Message, Number }
 import ./lines { Mistake }
 import ./report
@@ -105,7 +106,7 @@ fn run(command: Command) {
       input = read_feed(statuses, receipts_file.path(), detail.max_attempts)
       closed = detail.closed(input)
       merged = Ledger.of(statuses.order, input.receipts())
-      report.outcomes(statuses, merged, closed, input.max_attempts)
+      report.outcomes(Policy { statuses, max_attempts: input.max_attempts }, merged, closed)
     }
     :simulate(_, receipts_file, faults, detail) => {
       input = read_feed(statuses, receipts_file.path(), detail.max_attempts)

@@ -10,7 +10,7 @@
 import ./definition { Definition, Outcome }
 import ./entries { Closing, Entry, receipts_in }
 import ./feed { RegionId }
-import ./finality
+import ./finality { Policy }
 import ./ledger { Ledger, Message, Number, Receipt }
 import ./order { Order }
 import ./outcome
@@ -179,13 +179,8 @@ pub spec fn Region.is_closed(self, message: Message) -> Bool {
   every region in 0..@confirmed.size { @holds(:closing(Closing { region, message })) }
 }
 
-pub spec fn Region.is_final(
-  self,
-  statuses: Definition,
-  message: Message,
-  max_attempts: Number?,
-) -> Bool {
-  @is_closed(message) or finality.message_settled(statuses, @merged, message, max_attempts)
+pub spec fn Region.is_final(self, policy: Policy, message: Message) -> Bool {
+  @is_closed(message) or finality.message_settled(policy, @merged, message)
 }
 
 pub fn Region.has_every_closing(self, message: Message) -> Bool {
@@ -201,16 +196,11 @@ pub fn Region.has_every_closing(self, message: Message) -> Bool {
 }
 
 // Returns the message's outcome, if what this region has saved makes it final.
-pub fn Region.final_outcome(
-  self,
-  statuses: Definition,
-  message: Message,
-  max_attempts: Number? = none,
-) -> Outcome? {
-  claim (result is not none) == @is_final(statuses, message, max_attempts)
-  claim if result is some(final) { outcome.is_outcome(statuses, @merged, message, final) }
+pub fn Region.final_outcome(self, policy: Policy, message: Message) -> Outcome? {
+  claim (result is not none) == @is_final(policy, message)
+  claim if result is some(final) { outcome.is_outcome(policy.statuses, @merged, message, final) }
 
-  finality.final_outcome(statuses, @merged, message, @has_every_closing(message), max_attempts)
+  finality.final_outcome(policy, @merged, message, @has_every_closing(message))
 }
 
 // Closings don't count toward a piece's size, or a lasting delivery could wait behind them.

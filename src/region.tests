@@ -101,7 +101,7 @@ test "closings take none of a piece's room for receipts" {
 }
 
 test "a failure is final once every region's closing is saved, and still is after a crash" {
-  statuses = samples.statuses()
+  policy = Policy { statuses: samples.statuses() }
   message = samples.message(1)
   var eu = region(0), us = region(1)
   _ = us.save(from_carrier([receipt(1, 1, 1, :failed)]))
@@ -112,10 +112,10 @@ test "a failure is final once every region's closing is saved, and still is afte
   // Neither a repeat, nor another message's closing, nor one that isn't saved will do.
   for batch in [first, first, closing_for(0, 2)] { _ = eu.save(batch) }
   eu.receive(second)
-  expect eu.final_outcome(statuses, message) is none
+  expect eu.final_outcome(policy, message) is none
 
   _ = eu.save_next((_, _) => {})
-  expect eu.final_outcome(statuses, message) == :failed
+  expect eu.final_outcome(policy, message) == :failed
   eu.crash()
-  expect eu.final_outcome(statuses, message) == :failed
+  expect eu.final_outcome(policy, message) == :failed
 }

@@ -3,7 +3,7 @@ import unicode
 import ./cluster { Change, Run }
 import ./definition { Definition, Outcome }
 import ./feed { Feed }
-import ./finality
+import ./finality { Policy }
 import ./ledger { Attempts, Ledger, Message, Number }
 import ./outcome
 import ./risks
@@ -34,19 +34,13 @@ type Standing = final | open
 // What a message's first line says of it. It only has a standing with `--final`.
 data Heading { outcome: Outcome, standing: Standing? }
 
-fn Heading.of(
-  statuses: Definition,
-  merged: Ledger,
-  message: Message,
-  closed: Set<Message>?,
-  max_attempts: Number?,
-) -> Heading {
+fn Heading.of(policy: Policy, merged: Ledger, message: Message, closed: Set<Message>?) -> Heading {
   standing = closed.map(all => {
-    final = finality.final_outcome(statuses, merged, message, all.has(message), max_attempts)
+    final = finality.final_outcome(policy, merged, message, all.has(message))
     if final is none { Standing.open } else { Standing.final }
   })
 
-  Heading { outcome: outcome.of(statuses, merged, message), standing }
+  Heading { outcome: outcome.of(policy.statuses, merged, message), standing }
 }
 
 // A message's outcome, and the merged status of each attempt at each of its parts.
@@ -104,17 +98,12 @@ fn describe_counts(counts: Map<Heading, Int>) -> Text {
 }
 
 // If it's told which messages are closed, it also says which outcomes are final.
-pub fn outcomes(
-  statuses: Definition,
-  merged: Ledger,
-  closed: Set<Message>? = none,
-  max_attempts: Number? = none,
-) -> Text {
+pub fn outcomes(policy: Policy, merged: Ledger, closed: Set<Message>? = none) -> Text {
   var text = "", counts = Map<Heading, Int>()
   for message in sorted_messages(merged, closed) {
-    heading = Heading.of(statuses, merged, message, closed, max_attempts)
+    heading = Heading.of(policy, merged, message, closed)
     counts.increment(heading)
-    text.add(describe_message(statuses, merged, message, heading))
+    text.add(describe_message(policy.statuses, merged, message, heading))
   }
 
   if closed is not none { text.add(describe_counts(counts)) }
@@ -178,11 +167,12 @@ pub fn histories(
     panic("a region differs from the merge of all receipts")
   }
 
+  policy = Policy { statuses, max_attempts: input.max_attempts }
   regions = input.regions.all
   by_message = ran.changes.group_by(change => change.slot.message)
   var text = describe_faults(regions, ran), counts = Map<Heading, Int>()
   for message in sorted_messages(merged, closed) {
-    heading = Heading.of(statuses, merged, message, closed, input.max_attempts)
+    heading = Heading.of(policy, merged, message, closed)
     counts.increment(heading)
     text.add("\n{describe_message(statuses, merged, message, heading)}")
     if by_message.get(message) is some(changes) {

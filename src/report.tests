@@ -24,7 +24,7 @@ test "messages are printed in the byte order of their ids" {
     receipts.push(Receipt { slot, status: 0 })
   }
 
-  printed = outcomes(statuses, Ledger.of(statuses.order, receipts))
+  printed = outcomes(Policy { statuses }, Ledger.of(statuses.order, receipts))
   expect printed.lines().filter(line => not line.starts_with(" "))
     == ["Z: pending", "a: pending", "m10: pending", "m9: pending", "é: pending"]
 }

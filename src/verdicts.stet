@@ -3,7 +3,7 @@ import ./agreement
 import ./closure { Given }
 import ./definition { Definition, Outcome }
 import ./entries { Closing, Entry }
-import ./finality
+import ./finality { Policy }
 import ./finality_lemmas
 import ./ledger { Ledger, Message, Number, Slot }
 import ./outcome { is_outcome }
@@ -15,15 +15,14 @@ pub type Verdicts = Map<Message, Verdict>
 
 // True if there's a verdict on just what the region now calls final, with the true outcome.
 pub spec fn are_true(given: Given, own: Region, called: Verdicts) -> Bool {
-  (every message: Message {
-    called.has(message) == own.is_final(given.statuses, message, given.max_attempts)
-  }) and are_right(given, called)
+  (every message: Message { called.has(message) == own.is_final(given.policy, message) })
+    and are_right(given, called)
 }
 
 spec fn are_right(given: Given, called: Verdicts) -> Bool {
   every message: Message, whole: Ledger {
     if called.get(message) is some(verdict) and given.merges_to(whole) {
-      is_outcome(given.statuses, whole, message, verdict.outcome)
+      is_outcome(given.policy.statuses, whole, message, verdict.outcome)
     }
   }
 }
@@ -35,17 +34,11 @@ pub spec fn are_kept(before: Verdicts, after: Verdicts) -> Bool {
 }
 
 // True if `after` adds nothing but the region's own verdicts.
-spec fn only_adds_finals(
-  before: Verdicts,
-  after: Verdicts,
-  statuses: Definition,
-  max_attempts: Number?,
-  own: Region,
-) -> Bool {
+spec fn only_adds_finals(before: Verdicts, after: Verdicts, policy: Policy, own: Region) -> Bool {
   are_kept(before, after) and every message: Message {
     if after.get(message) is some(verdict) and not before.has(message) {
-      own.is_final(statuses, message, max_attempts)
-        and is_outcome(statuses, own.merged, message, verdict.outcome)
+      own.is_final(policy, message)
+        and is_outcome(policy.statuses, own.merged, message, verdict.outcome)
     }
   }
 }
@@ -58,17 +51,11 @@ spec fn has_closed(called: Verdicts, own: Region, saved: [Entry]) -> Bool {
 }
 
 // True if there's a verdict on each final message that has an entry for a settled part.
-spec fn has_settled(
-  called: Verdicts,
-  statuses: Definition,
-  max_attempts: Number?,
-  own: Region,
-  added: [Entry],
-) -> Bool {
+spec fn has_settled(called: Verdicts, policy: Policy, own: Region, added: [Entry]) -> Bool {
   every entry in added {
     if entry is :receipt(receipt)
-        and finality.part_settled(statuses, own.merged, receipt.slot, max_attempts)
-        and own.is_final(statuses, receipt.slot.message, max_attempts) {
+        and finality.part_settled(policy, own.merged, receipt.slot)
+        and own.is_final(policy, receipt.slot.message) {
       called.has(receipt.slot.message)
     }
   }
@@ -81,25 +68,24 @@ spec fn has_settled(
 // only a new receipt, for a part that's now settled, is a reason to ask.
 pub fn record(
   edit called: Verdicts,
-  statuses: Definition,
-  max_attempts: Number?,
+  policy: Policy,
   own: Region,
   saved: [Entry],
   added: [Entry],
   time: Int,
 ) {
-  claim only_adds_finals(old called, called, statuses, max_attempts, own)
-  claim has_closed(called, own, saved) and has_settled(called, statuses, max_attempts, own, added)
+  claim only_adds_finals(old called, called, policy, own)
+  claim has_closed(called, own, saved) and has_settled(called, policy, own, added)
 
   for at, entry in saved {
-    invariant only_adds_finals(old called, called, statuses, max_attempts, own)
+    invariant only_adds_finals(old called, called, policy, own)
     invariant has_closed(called, own, saved[..at])
 
     message = entry.message()
     if entry is :closing(_)
         and not called.has(message)
         and own.has_every_closing(message)
-        and own.final_outcome(statuses, message, max_attempts) is some(final) {
+        and own.final_outcome(policy, message) is some(final) {
       called[message] = Verdict { time, outcome: final }
     }
   }
@@ -108,22 +94,17 @@ pub fn record(
     message = entry.message()
     if entry is :receipt(receipt)
         and not called.has(message)
-        and finality.is_part_settled(statuses, own.merged, receipt.slot, max_attempts)
-        and own.final_outcome(statuses, message, max_attempts) is some(final) {
+        and finality.is_part_settled(policy, own.merged, receipt.slot)
+        and own.final_outcome(policy, message) is some(final) {
       called[message] = Verdict { time, outcome: final }
     }
   }
 }
 
 // Only a message's own statuses and closings decide whether it's final.
-proof fn is_unaffected(
-  statuses: Definition,
-  max_attempts: Number?,
-  before: Region,
-  after: Region,
-  message: Message,
-) {
-  require after.confirmed.size == before.confirmed.size and before.order.value == statuses.order
+proof fn is_unaffected(policy: Policy, before: Region, after: Region, message: Message) {
+  require after.confirmed.size == before.confirmed.size
+    and before.order.value == policy.statuses.order
   require every slot: Slot {
     slot.message != message or after.merged.status(slot) == before.merged.status(slot)
   }
@@ -133,41 +114,36 @@ proof fn is_unaffected(
       == before.holds(:closing(Closing { region, message }))
   }
 
-  claim after.is_final(statuses, message, max_attempts)
-    == before.is_final(statuses, message, max_attempts)
+  claim after.is_final(policy, message) == before.is_final(policy, message)
 
-  finality_lemmas.others_are_ignored(statuses, before.merged, after.merged, message, max_attempts)
+  finality_lemmas.others_are_ignored(policy, before.merged, after.merged, message)
 }
 
 // A crash rebuilds the same statuses and keeps the closings, so it changes nothing that's final.
 pub proof fn stay_true(given: Given, before: Region, after: Region, called: Verdicts) {
   require after.confirmed.size == before.confirmed.size
-    and before.order.value == given.statuses.order
+    and before.order.value == given.policy.statuses.order
     and identical(after.closed_by, before.closed_by)
   require every slot: Slot { after.merged.status(slot) == before.merged.status(slot) }
   claim if are_true(given, before, called) { are_true(given, after, called) }
 
   prove every message: Message {
-    after.is_final(given.statuses, message, given.max_attempts)
-      == before.is_final(given.statuses, message, given.max_attempts)
+    after.is_final(given.policy, message) == before.is_final(given.policy, message)
   } by {
-    is_unaffected(given.statuses, given.max_attempts, before, after, message)
+    is_unaffected(given.policy, before, after, message)
   }
 }
 
 // No save makes a final outcome open again.
 proof fn stays_final(
-  statuses: Definition,
-  max_attempts: Number?,
+  policy: Policy,
   before: Region,
   after: Region,
   saved: Batch,
   message: Message,
 ) {
-  require after.has_saved(before, saved) and before.order.value == statuses.order
-  claim if before.is_final(statuses, message, max_attempts) {
-    after.is_final(statuses, message, max_attempts)
-  }
+  require after.has_saved(before, saved) and before.order.value == policy.statuses.order
+  claim if before.is_final(policy, message) { after.is_final(policy, message) }
 
   prove every slot: Slot {
     if before.merged.status(slot) is some(status) {
@@ -175,13 +151,12 @@ proof fn stays_final(
     }
   }
 
-  finality_lemmas.run_out_stays(statuses, before.merged, after.merged, message, max_attempts)
+  finality_lemmas.run_out_stays(policy, before.merged, after.merged, message)
 }
 
 // `record` asks about every message that a save makes final.
 proof fn none_is_missed(
-  statuses: Definition,
-  max_attempts: Number?,
+  policy: Policy,
   before: Region,
   after: Region,
   saved: Batch,
@@ -189,15 +164,13 @@ proof fn none_is_missed(
   message: Message,
 ) {
   require after.has_saved(before, saved) and has_closed(called, after, saved.entries)
-  require has_settled(called, statuses, max_attempts, after, after.journal[before.journal.size..])
-  require after.is_final(statuses, message, max_attempts) and not called.has(message)
-  claim before.is_final(statuses, message, max_attempts)
+  require has_settled(called, policy, after, after.journal[before.journal.size..])
+  require after.is_final(policy, message) and not called.has(message)
+  claim before.is_final(policy, message)
 
   // If it's closed, none of its closings was in this batch, so it was closed before.
   if not after.is_closed(message) {
-    finality_lemmas.unsettled_parts_settle_nothing(
-      statuses, before.merged, after.merged, message, max_attempts,
-    )
+    finality_lemmas.unsettled_parts_settle_nothing(policy, before.merged, after.merged, message)
   }
 }
 
@@ -210,33 +183,25 @@ pub proof fn are_true_after_saving(
   called: Verdicts,
 ) {
   require after.has_saved(before, saved) and are_true(given, before, earlier)
-  require only_adds_finals(earlier, called, given.statuses, given.max_attempts, after)
+  require only_adds_finals(earlier, called, given.policy, after)
   require has_closed(called, after, saved.entries)
-  require has_settled(
-    called,
-    given.statuses,
-    given.max_attempts,
-    after,
-    after.journal[before.journal.size..],
-  )
-  require after.order.value == given.statuses.order and given.is_backed(after)
+  require has_settled(called, given.policy, after, after.journal[before.journal.size..])
+  require after.order.value == given.policy.statuses.order and given.is_backed(after)
   require agreement.were_sent(given.arrivals, after.journal)
   require every arrival in given.arrivals { arrival.region < after.confirmed.size }
   require given.is_within_limit()
   claim are_true(given, after, called)
 
-  prove every message: Message {
-    called.has(message) == after.is_final(given.statuses, message, given.max_attempts)
-  } by {
-    stays_final(given.statuses, given.max_attempts, before, after, saved, message)
-    if after.is_final(given.statuses, message, given.max_attempts) and not called.has(message) {
-      none_is_missed(given.statuses, given.max_attempts, before, after, saved, called, message)
+  prove every message: Message { called.has(message) == after.is_final(given.policy, message) } by {
+    stays_final(given.policy, before, after, saved, message)
+    if after.is_final(given.policy, message) and not called.has(message) {
+      none_is_missed(given.policy, before, after, saved, called, message)
     }
   }
 
   prove every message: Message, whole: Ledger {
     if called.get(message) is some(verdict) and given.merges_to(whole) {
-      is_outcome(given.statuses, whole, message, verdict.outcome)
+      is_outcome(given.policy.statuses, whole, message, verdict.outcome)
     }
   } by {
     closure.finals_are_right(given, after, message, whole)
@@ -248,15 +213,15 @@ pub spec fn match_merge(given: Given, called: Verdicts) -> Bool {
   are_right(given, called) and every message: Message, whole: Ledger {
     if given.merges_to(whole) {
       called.has(message)
-        == (given.closed.has(message)
-          or finality.message_settled(given.statuses, whole, message, given.max_attempts))
+        == (given.closed.has(message) or finality.message_settled(given.policy, whole, message))
     }
   }
 }
 
 // Once every closing and every journal is acknowledged, each region has every closing.
 pub proof fn quiet_regions_match(given: Given, regions: [Region], id: Size, called: Verdicts) {
-  require id < regions.size and agreement.are_sound(given.statuses.order, given.arrivals, regions)
+  require id < regions.size
+    and agreement.are_sound(given.policy.statuses.order, given.arrivals, regions)
   require given.is_backed(regions[id]) and given.merges_to(regions[id].merged)
   require every own in regions { own.is_passed_on() }
   require every message in given.closed {
@@ -283,12 +248,10 @@ pub proof fn quiet_regions_match(given: Given, regions: [Region], id: Size, call
 
   prove every message: Message, whole: Ledger {
     if given.merges_to(whole) {
-      finality.message_settled(given.statuses, own.merged, message, given.max_attempts)
-        == finality.message_settled(given.statuses, whole, message, given.max_attempts)
+      finality.message_settled(given.policy, own.merged, message)
+        == finality.message_settled(given.policy, whole, message)
     }
   } by {
-    finality_lemmas.others_are_ignored(
-      given.statuses, own.merged, whole, message, given.max_attempts,
-    )
+    finality_lemmas.others_are_ignored(given.policy, own.merged, whole, message)
   }
 }

@@ -6,43 +6,31 @@ import ./samples { Few, Loss, OutageCount, feed_of }
 import ./sketches { Drawn, Sketch }
 
 // When the region's history first shows an outcome that's final with no closing.
-fn time_of_settling(
-  statuses: Definition,
-  input: Feed,
-  ran: Run,
-  id: Size,
-  message: Message,
-) -> Int? {
+fn time_of_settling(policy: Policy, ran: Run, id: Size, message: Message) -> Int? {
   var shown = Ledger.new()
   for change in ran.changes.filter(change => change.region == id) {
-    shown.add(statuses.order, Receipt { slot: change.slot, status: change.status })
-    if finality.final_outcome(statuses, shown, message, false, input.max_attempts) is not none {
-      return change.time
-    }
+    shown.add(policy.statuses.order, Receipt { slot: change.slot, status: change.status })
+    if finality.final_outcome(policy, shown, message, false) is not none { return change.time }
   }
 
   none
 }
 
 fn expect_true_verdicts(statuses: Definition, input: Feed, faults: Faults) -> ignorable Run {
+  policy = Policy { statuses, max_attempts: input.max_attempts }
   closed = input.closed_messages()
   ran = cluster.run(statuses, input, faults, closed)
   merged = Ledger.of(statuses.order, input.receipts())
   expect ran.verdicts.size == input.regions.all.size
   for id, called in ran.verdicts {
     for message in merged.messages.keys() + closed.keys() + called.keys() {
-      expect called.get(message)?.outcome == finality.final_outcome(
-        statuses,
-        merged,
-        message,
-        closed.has(message),
-        input.max_attempts,
-      )
+      expect called.get(message)?.outcome
+        == finality.final_outcome(policy, merged, message, closed.has(message))
     }
 
     // What needs no closing is called at once. Otherwise the region has had its last change.
     for message, verdict in called {
-      if time_of_settling(statuses, input, ran, id, message) is some(time) {
+      if time_of_settling(policy, ran, id, message) is some(time) {
         expect verdict.time == time
       } else {
         own = ran.changes.filter(change => change.region == id and change.slot.message == message)
