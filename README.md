@@ -166,7 +166,7 @@ and isn't just skipped, and that the options are read rightly.
   That it does end, and without a panic, is only tested.
 - Regions only have closings of messages that are closed. A closing never overtakes its receipts:
   whoever has saved eu's closing of a message has statuses that cover all of eu's receipts for it
-  (src/closure.stet says why).
+  (src/timeliness.stet says why).
 - Once a region calls an outcome final, it stays final and unchanged there, even after a crash, and
   it's the outcome of merging all the receipts.
 - If a run with `--final` ends, every region has called final exactly the messages that a merge does

@@ -3,7 +3,6 @@ import cli
 import random
 import ./agreement
 import ./closings { Closings }
-import ./closure { Given }
 import ./definition { Definition, Outcome }
 import ./entries { Closing }
 import ./feed { Arrival, Feed, RegionId }
@@ -14,6 +13,7 @@ import ./outages { Kind, Outage, Schedule }
 import ./outcome
 import ./ranking { Status }
 import ./region { Ack, Batch, Region }
+import ./timeliness { Given }
 import ./verdicts { Verdicts }
 
 // In milliseconds. Carriers send their receipts one after another, in the file's order.
@@ -104,7 +104,7 @@ type Cluster {
   // A region calls final just what it has a verdict on, and no step takes a verdict back.
   claim @verdicts.size == @regions.size
   claim if @wants_verdicts {
-    every id, own in @regions { verdicts.are_true(@given, own, @verdicts[id]) }
+    every id, own in @regions { verdicts.are_up_to_date(@given, own, @verdicts[id]) }
   }
 
   claim every method {
@@ -212,7 +212,7 @@ fn Cluster.receive(edit self, to: RegionId, take batch: Batch) {
   spec before = @regions
   @regions[to].receive(batch)
   proof agreement.vouching_lasts(@given.arrivals, before, @regions)
-  proof closure.backing_lasts(@given, before, @regions)
+  proof timeliness.backing_lasts(@given, before, @regions)
 }
 
 fn Cluster.confirm(edit self, to: RegionId, from: RegionId, journal_end: Size) {
@@ -224,8 +224,8 @@ fn Cluster.confirm(edit self, to: RegionId, from: RegionId, journal_end: Size) {
 fn Cluster.crash(edit self, id: RegionId) {
   spec before = @regions
   @regions[id].crash()
-  proof closure.backing_lasts(@given, before, @regions)
-  proof verdicts.stay_true(@given, before[id], @regions[id], @verdicts[id])
+  proof timeliness.backing_lasts(@given, before, @regions)
+  proof verdicts.are_up_to_date_after_a_crash(@given, before[id], @regions[id], @verdicts[id])
 }
 
 fn Cluster.deliver(edit self, input: Feed, take packet: Packet) {
@@ -257,14 +257,14 @@ fn Cluster.save(edit self, policy: Policy, id: RegionId) {
       @given.policy.statuses.order, @given.arrivals, before, @regions, id, saved,
     )
     proof agreement.vouching_lasts(@given.arrivals, before, @regions)
-    proof closure.saving_is_timely(@given, before, @regions, id, saved)
-    proof closure.backing_lasts(@given, before, @regions)
+    proof timeliness.saving_is_timely(@given, before, @regions, id, saved)
+    proof timeliness.backing_lasts(@given, before, @regions)
     if @wants_verdicts {
       spec earlier = @verdicts[id]
       own = @regions[id]
       added = own.journal[journal_size..]
       verdicts.record(edit @verdicts[id], policy, own, saved.entries, added, @now)
-      proof verdicts.are_true_after_saving(
+      proof verdicts.are_up_to_date_after_saving(
         @given,
         before[id],
         @regions[id],
@@ -284,7 +284,7 @@ fn Cluster.offer(edit self, id: RegionId) {
     proof agreement.offers_are_sound(
       @given.policy.statuses.order, @given.arrivals, @regions, id, peer,
     )
-    proof closure.offers_are_timely(@given, @regions, id, peer)
+    proof timeliness.offers_are_timely(@given, @regions, id, peer)
     @network.send(@now, :batch(peer, batch))
   }
 }

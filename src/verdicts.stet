@@ -1,6 +1,5 @@
 // The simulator's record of when a region first called each outcome final. No region reads it.
 import ./agreement
-import ./closure { Given }
 import ./definition { Definition, Outcome }
 import ./entries { Closing, Entry }
 import ./finality { Policy }
@@ -8,18 +7,20 @@ import ./finality_lemmas
 import ./ledger { Ledger, Message, Number, Slot }
 import ./outcome { is_outcome }
 import ./region { Batch, Region }
+import ./timeliness { Given }
 
 pub data Verdict { time: Int, outcome: Outcome }
 
 pub type Verdicts = Map<Message, Verdict>
 
-// True if there's a verdict on just what the region now calls final, with the true outcome.
-pub spec fn are_true(given: Given, own: Region, called: Verdicts) -> Bool {
+// True if there's a verdict on just what the region now calls final, with the merge's outcome.
+pub spec fn are_up_to_date(given: Given, own: Region, called: Verdicts) -> Bool {
   (every message: Message { called.has(message) == own.is_final(given.policy, message) })
-    and are_right(given, called)
+    and have_merged_outcomes(given, called)
 }
 
-spec fn are_right(given: Given, called: Verdicts) -> Bool {
+// True if each verdict's outcome is that of merging all the receipts.
+spec fn have_merged_outcomes(given: Given, called: Verdicts) -> Bool {
   every message: Message, whole: Ledger {
     if called.get(message) is some(verdict) and given.merges_to(whole) {
       is_outcome(given.policy.statuses, whole, message, verdict.outcome)
@@ -120,12 +121,17 @@ proof fn is_unaffected(policy: Policy, before: Region, after: Region, message: M
 }
 
 // A crash rebuilds the same statuses and keeps the closings, so it changes nothing that's final.
-pub proof fn stay_true(given: Given, before: Region, after: Region, called: Verdicts) {
+pub proof fn are_up_to_date_after_a_crash(
+  given: Given,
+  before: Region,
+  after: Region,
+  called: Verdicts,
+) {
   require after.confirmed.size == before.confirmed.size
     and before.order.value == given.policy.statuses.order
     and identical(after.closed_by, before.closed_by)
   require every slot: Slot { after.merged.status(slot) == before.merged.status(slot) }
-  claim if are_true(given, before, called) { are_true(given, after, called) }
+  claim if are_up_to_date(given, before, called) { are_up_to_date(given, after, called) }
 
   prove every message: Message {
     after.is_final(given.policy, message) == before.is_final(given.policy, message)
@@ -174,7 +180,7 @@ proof fn none_is_missed(
   }
 }
 
-pub proof fn are_true_after_saving(
+pub proof fn are_up_to_date_after_saving(
   given: Given,
   before: Region,
   after: Region,
@@ -182,7 +188,7 @@ pub proof fn are_true_after_saving(
   earlier: Verdicts,
   called: Verdicts,
 ) {
-  require after.has_saved(before, saved) and are_true(given, before, earlier)
+  require after.has_saved(before, saved) and are_up_to_date(given, before, earlier)
   require only_adds_finals(earlier, called, given.policy, after)
   require has_closed(called, after, saved.entries)
   require has_settled(called, given.policy, after, after.journal[before.journal.size..])
@@ -190,7 +196,7 @@ pub proof fn are_true_after_saving(
   require agreement.were_sent(given.arrivals, after.journal)
   require every arrival in given.arrivals { arrival.region < after.confirmed.size }
   require given.is_within_limit()
-  claim are_true(given, after, called)
+  claim are_up_to_date(given, after, called)
 
   prove every message: Message { called.has(message) == after.is_final(given.policy, message) } by {
     stays_final(given.policy, before, after, saved, message)
@@ -204,13 +210,13 @@ pub proof fn are_true_after_saving(
       is_outcome(given.policy.statuses, whole, message, verdict.outcome)
     }
   } by {
-    closure.finals_are_right(given, after, message, whole)
+    timeliness.finals_are_right(given, after, message, whole)
   }
 }
 
 // True if the verdicts are on just the messages that a merge calls final, with the same outcomes.
 pub spec fn match_merge(given: Given, called: Verdicts) -> Bool {
-  are_right(given, called) and every message: Message, whole: Ledger {
+  have_merged_outcomes(given, called) and every message: Message, whole: Ledger {
     if given.merges_to(whole) {
       called.has(message)
         == (given.closed.has(message) or finality.message_settled(given.policy, whole, message))
@@ -228,7 +234,7 @@ pub proof fn quiet_regions_match(given: Given, regions: [Region], id: Size, call
     every region in 0..regions.size { regions[region].holds(:closing(Closing { region, message })) }
   }
 
-  require are_true(given, regions[id], called)
+  require are_up_to_date(given, regions[id], called)
   claim match_merge(given, called)
 
   own = regions[id]
