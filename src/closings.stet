@@ -1,6 +1,7 @@
 // The carriers' record of the closed messages, which says when each closing may be sent.
 import ./entries { Closing }
-import ./feed { Arrival, Feed, RegionId }
+import ./feed { Arrival, RegionId }
+import ./job { Job }
 import ./ledger { Message }
 
 pub type Closings {
@@ -53,12 +54,12 @@ fn every_closing(closed: Set<Message>, region_count: Size) -> Set<Closing> {
   all
 }
 
-pub fn Closings.new(input: Feed, closed: Set<Message>) -> Closings {
-  claim result.is_for(input.arrivals, closed)
+pub fn Closings.new(job: Job) -> Closings {
+  claim result.is_for(job.arrivals, job.closed)
 
   Closings {
-    positions: positions_of(input.arrivals, closed),
-    unacknowledged: every_closing(closed, input.regions.all.size),
+    positions: positions_of(job.arrivals, job.closed),
+    unacknowledged: every_closing(job.closed, job.regions.size),
   }
 }
 

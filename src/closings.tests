@@ -10,7 +10,7 @@ test "a closing waits for every receipt to be sent, but only for its own region'
     closed: m1 ghost
 
     """)
-  closings = Closings.new(input, input.closed_messages())
+  closings = Closings.new(Job(samples.statuses(), input, wants_finality: true))
   cases: List<(Message, Size, List<Size>, List<Bool>)> = [
     (samples.message(1), 2, [], [false, false]),
     (samples.message(1), 3, [0, 2], [false, false]),

@@ -1,3 +1,5 @@
+import ./definition { Definition }
+import ./feed { Feed }
 import ./ledger { Message, Receipt }
 import ./samples { Few, Loss, OutageCount, Sample, feed_of }
 import ./sketches { Drawn, Model, Sketch }
@@ -44,9 +46,9 @@ fn expect_agreement_by(
   input: Feed,
   faults: Faults,
 ) -> Run {
-  ran = run(statuses, input, faults)
+  ran = run(Job(statuses, input), faults)
   expect ran.ledgers
-    == List.filled(input.regions.all.size, Ledger.of(statuses.order, input.receipts()))
+    == List.filled(input.regions.all.size, Ledger.of(statuses.order, ran.job.receipts()))
   expect_sound_histories(statuses, meanings, ran)
   for crash in ran.outages.filter(outage => outage.kind == :crash) {
     expect not ran.changes.any(
@@ -103,7 +105,7 @@ fn expect_model_agrees(model: Model, region_count: RegionCount, drawn: [Drawn], 
   meanings = model.statuses.map(status => status.meaning())
   input = feed_of(region_count, drawn.map(each => (each.region, each.receipt(model))))
   ran = expect_agreement_by(definition.parse(model.text), meanings, input, faults)
-  expect_only_what_was_sent(model, input.receipts(), ran)
+  expect_only_what_was_sent(model, ran.job.receipts(), ran)
 }
 
 test "by any definition, the regions agree and their histories are true" (
@@ -201,18 +203,22 @@ test "a run loses and repeats packets at the rates that were asked for" {
   expect traffic.repeated * 100 == (traffic.sent - traffic.lost) * repeats
 }
 
+// One region gets the receipts, and the message with one part is closed.
+fn closed_job(receipts: [(u8, Receipt)]) -> Job {
+  var input = feed_of(1, receipts)
+  input.closed_ids.add(samples.message(1).id)
+  Job(samples.statuses(), input, wants_finality: true)
+}
+
 test "a closing's packets are counted, and the run goes on until it's acknowledged" {
-  statuses = samples.statuses()
-  closed = Set.of([samples.message(1)])
   faults = Faults { seed: 1, loss: 0, repeats: 0, crashes: 0, partitions: 0 }
-  expect run(statuses, feed_of(1, []), faults, closed).traffic == Traffic { sent: 2 }
+  expect run(closed_job([]), faults).traffic == Traffic { sent: 2 }
 
   // The receipt and the closing are each sent once, arrive twice and are acknowledged twice.
-  input = feed_of(1, [(0, samples.receipt(1, 1, 1, :failed))])
-  expect run(statuses, input, Faults { ..faults, repeats: 100 }, closed).traffic
-    == Traffic { sent: 6, repeated: 6 }
+  job = closed_job([(0, samples.receipt(1, 1, 1, :failed))])
+  expect run(job, Faults { ..faults, repeats: 100 }).traffic == Traffic { sent: 6, repeated: 6 }
 
-  lossy = run(statuses, feed_of(1, []), Faults { ..faults, loss: 90 }, closed)
+  lossy = run(closed_job([]), Faults { ..faults, loss: 90 })
   expect lossy.traffic.lost > 0 and lossy.traffic.sent - lossy.traffic.lost >= 2
   expect lossy.duration > retry_interval
 }
@@ -226,35 +232,28 @@ test "a seed repeats its run, and another gives other histories" {
 }
 
 // Two regions, of which the first has a receipt waiting when its outage starts. It's now 2 ms.
-fn cluster_in(kind: Kind) -> Cluster {
-  statuses = samples.statuses()
-  input = feed_of(2, [(0, samples.receipt(1, 1, 1, :sent))])
+fn cluster_in(job: Job, kind: Kind) -> Cluster {
   var cluster = Cluster {
-    regions: List.filled_by(2, id => Region.new(Frozen.of(statuses.order), id, 2)),
+    job,
+    regions: List.filled_by(2, id => Region.new(Frozen.of(copy job.order()), id, 2)),
     network: Network.new<Packet>(random.new(1), 0, 0),
     schedule: Schedule.new([Outage { kind, region: 0, start: 1, end: 50 }], 2),
     now: 1,
-    wants_verdicts: false,
     verdicts: List.filled(2, Verdicts()),
-    closings: Closings.new(input, Set()),
-    given: proof_only(
-      Given { policy: Policy { statuses }, arrivals: input.arrivals, closed: Set() }
-    ),
+    closings: Closings.new(job),
   }
 
-  cluster.deliver(input, :batch(0, Batch {
-    entries: [:receipt(input.receipts()[0])],
-    ack: :to_carrier(0),
-  }))
+  cluster.deliver(:batch(0, Batch { entries: [:receipt(job.receipts()[0])], ack: :to_carrier(0) }))
 
-  cluster.tick(Policy { statuses }, input)
+  cluster.tick()
   cluster
 }
 
 // The regions would agree just as well if the outages did nothing, so this looks at them directly.
 test "a crash loses what wasn't saved, and a partition stops packets between regions both ways" {
-  down = cluster_in(:crash)
-  cut_off = cluster_in(:partition)
+  job = Job(samples.statuses(), feed_of(2, [(0, samples.receipt(1, 1, 1, :sent))]))
+  down = cluster_in(job, :crash)
+  cut_off = cluster_in(job, :partition)
   expect down.regions[0].inbox.is_empty() and cut_off.regions[0].inbox.size == 1
 
   ack = each(Ack.to_carrier(0), Ack.of_closing(samples.message(1)))

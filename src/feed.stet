@@ -13,20 +13,19 @@ pub data Feed {
   regions: Names,
   messages: Map<Text, Message> = Map(),  // by id, in the order of first mention
   arrivals: List<Arrival> = [],
-  closed: Set<Text> = Set(),     // the ids that have no receipts beyond these
-  max_attempts: Number? = none,  // no receipt, here or to come, is for an attempt above this
+  closed_ids: Set<Text> = Set(),  // the ids that have no receipts beyond these
+  max_attempts: Number? = none,   // no receipt, here or to come, is for an attempt above this
 }
-
-pub fn Feed.receipts(self) -> List<Receipt> { @arrivals.map(arrival => arrival.receipt) }
 
 // An id with no receipt is given one part. It's pending however many it really has.
 pub fn Feed.closed_messages(self) -> Set<Message> {
   claim every message: Message {
     result.has(message)
-      == (@closed.has(message.id) and message.parts == (@messages.get(message.id)?.parts else 1))
+      == (@closed_ids.has(message.id)
+        and message.parts == (@messages.get(message.id)?.parts else 1))
   }
 
-  Set.of(@closed.map(id => Message { id, parts: @messages.get(id)?.parts else 1 }))
+  Set.of(@closed_ids.map(id => Message { id, parts: @messages.get(id)?.parts else 1 }))
 }
 
 pub fn number_of(word: Str) -> Number? { Number.of(try word.parse_digits(10)) }
@@ -80,7 +79,7 @@ fn Feed.read(edit self, statuses: Definition, line: Line) {
     [] => {}
     ["regions:", _, ..] => @declare(line, line.words[1..])
     ["closed:"] => fail line.mistake("expected a message after `closed:`")
-    ["closed:", ..] => @closed.extend(line.words[1..])
+    ["closed:", ..] => @closed_ids.extend(line.words[1..])
     [region_name, id, fraction, attempt, status_name] => {
       region = @regions.find(line, region_name)
       slot = parse_slot(line, id, fraction, attempt)

@@ -1,5 +1,4 @@
-import ./finality { Policy }
-import ./ledger { Ledger }
+import ./job { Job }
 import ./report
 import ./samples { Few, Sample, Word, receipt }
 
@@ -25,7 +24,7 @@ test "a closing may stand anywhere, be repeated, look like a receipt or have non
     samples.statuses(),
     "closed: m2 m2 # m3\nregions: eu\neu m2 1/2 1 sent\nclosed: m2 1/2 1 closed:\n",
   )
-  expect feed.receipts() == [receipt(2, 1, 1, :sent)]
+  expect Job(samples.statuses(), feed).receipts() == [receipt(2, 1, 1, :sent)]
   expect feed.closed_messages().map(message => message.id) == ["m2", "1/2", "1", "closed:"]
   expect feed.closed_messages().has(samples.message(2))
 }
@@ -51,7 +50,7 @@ test "any receipts are read just as they were written" (written: List<Written>) 
 
   feed = parse(samples.statuses(), text)
   expect feed.regions.all == regions and feed.arrivals == expected
-  expect feed.receipts() == expected.map(arrival => arrival.receipt)
+  expect Job(samples.statuses(), feed).receipts() == expected.map(arrival => arrival.receipt)
 }
 
 // A `regions:` line, some closings, and then receipts for those regions.
@@ -94,12 +93,10 @@ fn merge_joined(first: Batches, second: Batches, start: Str) -> Text {
   expect feed.regions.all == Set.of(batches.flat_map(batch => batch.regions())).keys()
   expect feed.arrivals.map(arrival => (feed.regions.all[arrival.region], arrival.receipt))
     == batches.flat_map(batch => batch.arrivals())
-  expect feed.closed
+  expect feed.closed_ids
     == Set.of(batches.flat_map(batch => batch.closed.map(parts => samples.message(parts).id)))
 
-  merged = Ledger.of(statuses.order, feed.receipts())
-  policy = Policy { statuses }
-  report.outcomes(policy, merged) + report.outcomes(policy, merged, feed.closed_messages())
+  report.outcomes(Job(statuses, feed)) + report.outcomes(Job(statuses, feed, wants_finality: true))
 }
 
 test "any two files merge to the same result, joined in either order" (a: Batches, b: Batches) {

@@ -4,9 +4,9 @@ import io
 import system
 import ./cluster { Faults }
 import ./definition { Definition, Refused }
-import ./feed { Feed }
-import ./finality { Policy }
-import ./ledger { Ledger, Message, Number }
+import ./feed
+import ./job { Job }
+import ./ledger { Number }
 import ./lines { Mistake }
 import ./report
 import ./warnings
@@ -84,14 +84,11 @@ fn print_warnings(statuses: Definition) -> Bool {
   are_written
 }
 
-fn read_feed(statuses: Definition, path: Path, limit: Limit?) -> Feed {
+fn read_job(take statuses: Definition, path: Path, detail: Detail) -> Job {
   file = io.read(path) catch e { fail unreadable(e) }
-  feed.parse(statuses, file, limit?.attempts) catch mistake { fail mistake_in(path, mistake) }
-}
-
-// Without `--final`, closings are ignored.
-fn Detail.closed(self, input: Feed) -> Set<Message>? {
-  if @final { input.closed_messages() } else { none }
+  limit = detail.max_attempts?.attempts
+  input = feed.parse(statuses, file, limit) catch mistake { fail mistake_in(path, mistake) }
+  Job(statuses, input, wants_finality: detail.final)
 }
 
 fn run(command: Command) {
@@ -102,17 +99,9 @@ fn run(command: Command) {
   are_warnings_written = print_warnings(statuses)
   output = match command {
     :check(_) => report.combinations(statuses)
-    :merge(_, receipts_file, detail) => {
-      input = read_feed(statuses, receipts_file.path(), detail.max_attempts)
-      closed = detail.closed(input)
-      merged = Ledger.of(statuses.order, input.receipts())
-      report.outcomes(Policy { statuses, max_attempts: input.max_attempts }, merged, closed)
-    }
-    :simulate(_, receipts_file, faults, detail) => {
-      input = read_feed(statuses, receipts_file.path(), detail.max_attempts)
-      closed = detail.closed(input)
-      report.histories(statuses, input, cluster.run(statuses, input, faults, closed), closed)
-    }
+    :merge(_, file, detail) => report.outcomes(read_job(statuses, file.path(), detail))
+    :simulate(_, file, faults, detail) =>
+      report.histories(cluster.run(read_job(statuses, file.path(), detail), faults))
   }
 
   io.with_stdout(add => add(output)) catch e {

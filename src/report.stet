@@ -2,9 +2,9 @@
 import unicode
 import ./cluster { Change, Run }
 import ./definition { Definition, Outcome }
-import ./feed { Feed }
-import ./finality { Policy }
-import ./ledger { Attempts, Ledger, Message, Number }
+import ./finality
+import ./job { Job }
+import ./ledger { Attempts, Ledger, Message }
 import ./outcome
 import ./risks
 
@@ -34,13 +34,12 @@ type Standing = final | open
 // What a message's first line says of it. It only has a standing with `--final`.
 data Heading { outcome: Outcome, standing: Standing? }
 
-fn Heading.of(policy: Policy, merged: Ledger, message: Message, closed: Set<Message>?) -> Heading {
-  standing = closed.map(all => {
-    final = finality.final_outcome(policy, merged, message, all.has(message))
-    if final is none { Standing.open } else { Standing.final }
-  })
+fn Heading.of(job: Job, merged: Ledger, message: Message) -> Heading {
+  derived = outcome.of(job.policy.statuses, merged, message)
+  if not job.wants_finality { return Heading { outcome: derived, standing: none } }
 
-  Heading { outcome: outcome.of(policy.statuses, merged, message), standing }
+  final = finality.final_outcome(job.policy, merged, message, job.closed.has(message))
+  Heading { outcome: derived, standing: if final is none { :open } else { :final } }
 }
 
 // A message's outcome, and the merged status of each attempt at each of its parts.
@@ -72,12 +71,10 @@ fn describe_message(
 }
 
 // Everything is sorted, so that the text doesn't depend on the order of the receipts either.
-fn sorted_messages(merged: Ledger, closed: Set<Message>?) -> List<Message> {
+fn sorted_messages(merged: Ledger, closed: Set<Message>) -> List<Message> {
   var messages = merged.messages.keys()
-  if closed is some(all) {
-    for message in all {
-      if not merged.messages.has(message) { messages.push(message) }
-    }
+  for message in closed {
+    if not merged.messages.has(message) { messages.push(message) }
   }
 
   messages.sort_by(message => message.id[..])
@@ -97,20 +94,32 @@ fn describe_counts(counts: Map<Heading, Int>) -> Text {
   "{groups.join("; ")}\n"
 }
 
-// If it's told which messages are closed, it also says which outcomes are final.
-pub fn outcomes(policy: Policy, merged: Ledger, closed: Set<Message>? = none) -> Text {
-  var text = "", counts = Map<Heading, Int>()
-  for message in sorted_messages(merged, closed) {
-    heading = Heading.of(policy, merged, message, closed)
+// Calls `show` for each message, in order. Returns the line that counts them, which is empty
+// without `--final`.
+fn list_messages(job: Job, merged: Ledger, show: fn(Message, Heading)) -> Text {
+  var counts = Map<Heading, Int>()
+  for message in sorted_messages(merged, job.closed) {
+    heading = Heading.of(job, merged, message)
     counts.increment(heading)
-    text.add(describe_message(policy.statuses, merged, message, heading))
+    show(message, heading)
   }
 
-  if closed is not none { text.add(describe_counts(counts)) }
+  if job.wants_finality { describe_counts(counts) } else { "" }
+}
+
+// What became of each message, when all the receipts are merged in one place.
+pub fn outcomes(job: Job) -> Text {
+  merged = job.merge()
+  var text = ""
+  counts = list_messages(job, merged, (message, heading) => {
+    text.add(describe_message(job.policy.statuses, merged, message, heading))
+  })
+
+  text.add(counts)
   text
 }
 
-fn describe_faults(regions: [Text], ran: Run) -> Text {
+fn describe_faults(ran: Run) -> Text {
   traffic = ran.traffic
   var text =
     "packets: {traffic.sent} sent, {traffic.lost} lost at random, {traffic.repeated} repeated\n"
@@ -120,7 +129,7 @@ fn describe_faults(regions: [Text], ran: Run) -> Text {
       :partition => "cut off"
     }
 
-    text.add("{regions[outage.region]} is {state} from {outage.start} to {outage.end} ms\n")
+    text.add("{ran.job.regions[outage.region]} is {state} from {outage.start} to {outage.end} ms\n")
   }
 
   text
@@ -144,47 +153,38 @@ fn describe_history(statuses: Definition, regions: [Text], changes: [Change]) ->
 }
 
 // When each region first called the message's outcome final, and the outcome that it had then.
-fn describe_verdicts(regions: [Text], ran: Run, message: Message) -> Text {
+fn describe_verdicts(ran: Run, message: Message) -> Text {
   var rows = List<List<Text>>()
   for id, called in ran.verdicts {
     verdict = called.get(message) else panic("a region hasn't called a final outcome final")
-    rows.push(["    {regions[id]}", "{verdict.time} ms", verdict.outcome.name])
+    rows.push(["    {ran.job.regions[id]}", "{verdict.time} ms", verdict.outcome.name])
   }
 
   "  final:\n" + unicode.format_table(rows, [:left, :right])
 }
 
 // What went wrong in a run, and then each message's last statuses and its history in each region.
-// `closed` has to be what the run was given.
-pub fn histories(
-  statuses: Definition,
-  input: Feed,
-  ran: Run,
-  closed: Set<Message>? = none,
-) -> Text {
-  merged = Ledger.of(statuses.order, input.receipts())
+pub fn histories(ran: Run) -> Text {
+  merged = ran.job.merge()
   if ran.ledgers.any(held => held != merged) {
     panic("a region differs from the merge of all receipts")
   }
 
-  policy = Policy { statuses, max_attempts: input.max_attempts }
-  regions = input.regions.all
+  statuses = ran.job.policy.statuses
   by_message = ran.changes.group_by(change => change.slot.message)
-  var text = describe_faults(regions, ran), counts = Map<Heading, Int>()
-  for message in sorted_messages(merged, closed) {
-    heading = Heading.of(policy, merged, message, closed)
-    counts.increment(heading)
+  var text = describe_faults(ran)
+  counts = list_messages(ran.job, merged, (message, heading) => {
     text.add("\n{describe_message(statuses, merged, message, heading)}")
     if by_message.get(message) is some(changes) {
-      text.add(describe_history(statuses, regions, changes))
+      text.add(describe_history(statuses, ran.job.regions, changes))
     }
 
-    if heading.standing == :final { text.add(describe_verdicts(regions, ran, message)) }
-  }
+    if heading.standing == :final { text.add(describe_verdicts(ran, message)) }
+  })
 
   // The run goes on after the last change, until every acknowledgment is in and every outage over.
   agreed = ran.changes.last()?.time else 0
   text.add("\nAll regions agree after {agreed} ms. The run ends after {ran.duration} ms.\n")
-  if closed is not none { text.add(describe_counts(counts)) }
+  text.add(counts)
   text
 }

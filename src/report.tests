@@ -18,13 +18,13 @@ test "the table shows any definition's meanings and combinations" (sketch: Sketc
 
 test "messages are printed in the byte order of their ids" {
   statuses = samples.statuses()
-  var receipts = List<Receipt>()
+  var receipts = List<(u8, Receipt)>()
   for at, id in ["é", "m9", "m10", "a", "Z"] {
     slot = Slot { message: Message { id, parts: at + 1 }, part: 1, attempt: 1 }
-    receipts.push(Receipt { slot, status: 0 })
+    receipts.push((0, Receipt { slot, status: 0 }))
   }
 
-  printed = outcomes(Policy { statuses }, Ledger.of(statuses.order, receipts))
+  printed = outcomes(Job(statuses, samples.feed_of(1, receipts)))
   expect printed.lines().filter(line => not line.starts_with(" "))
     == ["Z: pending", "a: pending", "m10: pending", "m9: pending", "é: pending"]
 }
@@ -44,13 +44,13 @@ fn expect_history_is_printed(statuses: Definition, changes: [Change], printed: S
 }
 
 // True if, by that time, each region's history has reached the merge of all the receipts.
-fn have_agreed(statuses: Definition, input: Feed, ran: Run, time: Int) -> Bool {
-  var shown = List.filled(input.regions.all.size, Ledger.new())
+fn have_agreed(ran: Run, time: Int) -> Bool {
+  var shown = List.filled(ran.job.regions.size, Ledger.new())
   for change in ran.changes.filter(change => change.time <= time) {
-    shown[change.region].add(statuses.order, Receipt { slot: change.slot, status: change.status })
+    shown[change.region].add(ran.job.order(), Receipt { slot: change.slot, status: change.status })
   }
 
-  shown.all(held => held == Ledger.of(statuses.order, input.receipts()))
+  shown.all(held => held == Ledger.of(ran.job.order(), ran.job.receipts()))
 }
 
 test "a run's report has its histories, and the first time at which the regions agreed" (
@@ -60,12 +60,12 @@ test "a run's report has its histories, and the first time at which the regions 
   statuses = samples.statuses()
   input = samples.feed_of(3, drawn.map(((to, sample)) => (u8(to - 1), sample.receipt())))
   faults = Faults { seed, loss: 40, repeats: 30, crashes: 3, partitions: 2 }
-  ran = cluster.run(statuses, input, faults)
-  printed = histories(statuses, input, ran)
+  ran = cluster.run(Job(statuses, input), faults)
+  printed = histories(ran)
 
   // The faults come first, then a paragraph for each message, and then the time.
   paragraphs = printed.split_text("\n\n").list()
-  ids = Set.of(input.receipts().map(receipt => receipt.slot.message.id)).keys().sorted()
+  ids = Set.of(ran.job.receipts().map(receipt => receipt.slot.message.id)).keys().sorted()
   expect paragraphs.size == ids.size + 2
   for at, id in ids {
     own = ran.changes.filter(change => change.slot.message.id == id)
@@ -75,6 +75,6 @@ test "a run's report has its histories, and the first time at which the regions 
 
   rest = paragraphs[ids.size + 1].trim_prefix("All regions agree after ")
   time = rest.cut(' ').0.to_int() else panic("the last line has a time")
-  expect have_agreed(statuses, input, ran, time)
-  expect time == 0 or not have_agreed(statuses, input, ran, time - 1)
+  expect have_agreed(ran, time)
+  expect time == 0 or not have_agreed(ran, time - 1)
 }

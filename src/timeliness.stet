@@ -5,30 +5,19 @@
 import ./agreement { are_sound, only_changed, only_grew }
 import ./definition { Definition, Outcome }
 import ./entries { Closing, Entry, receipts_in }
-import ./feed { Arrival, RegionId }
-import ./finality { Policy }
+import ./feed { RegionId }
 import ./finality_lemmas
-import ./ledger { Ledger, Message, Number, Slot }
+import ./job { Job }
+import ./ledger { Ledger, Message, Slot }
 import ./order { Order }
 import ./outcome
 import ./region { Batch, Region }
 
-// What a run was given.
-pub spec data Given { policy: Policy, arrivals: List<Arrival>, closed: Set<Message> }
-
-pub spec fn Given.is_within_limit(self) -> Bool {
-  every arrival in @arrivals { arrival.receipt.slot.is_within(@policy.max_attempts) }
-}
-
-pub spec fn Given.merges_to(self, whole: Ledger) -> Bool {
-  whole.is_merge_of(@policy.statuses.order, @arrivals.map(arrival => arrival.receipt))
-}
-
 // True if the message is closed, and the ledger covers all that the closing's region gets for it.
-pub spec fn Given.backs(self, merged: Ledger, closing: Closing) -> Bool {
-  @closed.has(closing.message) and every arrival in @arrivals {
+pub spec fn backs(job: Job, merged: Ledger, closing: Closing) -> Bool {
+  job.closed.has(closing.message) and every arrival in job.arrivals {
     if arrival.region == closing.region and arrival.receipt.slot.message == closing.message {
-      merged.covers(@policy.statuses.order, arrival.receipt)
+      merged.covers(job.order(), arrival.receipt)
     }
   }
 }
@@ -40,22 +29,22 @@ spec fn covers_start(order: Order, merged: Ledger, journal: [Entry], end: Int) -
 }
 
 // True if whoever has saved the journal up to a closing has all that the closing speaks for.
-spec fn Given.is_in_order(self, journal: [Entry]) -> Bool {
+spec fn is_in_order(job: Job, journal: [Entry]) -> Bool {
   every at in 0..journal.size {
     if journal[at] is :closing(closing) {
       every merged: Ledger {
-        if covers_start(@policy.statuses.order, merged, journal, at) { @backs(merged, closing) }
+        if covers_start(job.order(), merged, journal, at) { backs(job, merged, closing) }
       }
     }
   }
 }
 
 // A carrier's closing is backed already. A peer's is in the part of its journal that's offered.
-pub spec fn Given.is_timely_batch(self, regions: [Region], to: RegionId, batch: Batch) -> Bool {
+pub spec fn is_timely_batch(job: Job, regions: [Region], to: RegionId, batch: Batch) -> Bool {
   to < regions.size and every entry in batch.entries {
     if entry is :closing(closing) {
       if closing.region == to {
-        @backs(regions[to].merged, closing)
+        backs(job, regions[to].merged, closing)
       } else {
         batch.ack is :to_peer(peer, end)
           and peer < regions.size
@@ -66,65 +55,64 @@ pub spec fn Given.is_timely_batch(self, regions: [Region], to: RegionId, batch: 
   }
 }
 
-pub spec fn Given.is_backed(self, own: Region) -> Bool {
+pub spec fn is_backed(job: Job, own: Region) -> Bool {
   every closing: Closing {
-    if own.holds(:closing(closing)) { @backs(own.merged, closing) }
+    if own.holds(:closing(closing)) { backs(job, own.merged, closing) }
   }
 }
 
-pub spec fn Given.are_timely(self, regions: [Region]) -> Bool {
+pub spec fn are_timely(job: Job, regions: [Region]) -> Bool {
   every id, own in regions {
-    @is_backed(own)
-      and @is_in_order(own.journal)
-      and every batch in own.inbox.items() { @is_timely_batch(regions, id, batch) }
+    is_backed(job, own)
+      and is_in_order(job, own.journal)
+      and every batch in own.inbox.items() { is_timely_batch(job, regions, id, batch) }
   }
 }
 
-pub proof fn backing_lasts(given: Given, before: [Region], after: [Region]) {
+pub proof fn backing_lasts(job: Job, before: [Region], after: [Region]) {
   require only_grew(before, after)
   require every id in 0..before.size {
-    before[id].order.value == given.policy.statuses.order
-      and after[id].order.value == given.policy.statuses.order
+    before[id].order.value == job.order() and after[id].order.value == job.order()
   }
 
   claim every id in 0..before.size {
     every closing: Closing {
-      if given.backs(before[id].merged, closing) { given.backs(after[id].merged, closing) }
+      if backs(job, before[id].merged, closing) { backs(job, after[id].merged, closing) }
     }
   }
 
   claim every to: RegionId, batch: Batch {
-    if given.is_timely_batch(before, to, batch) { given.is_timely_batch(after, to, batch) }
+    if is_timely_batch(job, before, to, batch) { is_timely_batch(job, after, to, batch) }
   }
 
-  prove every id in 0..before.size, arrival in given.arrivals {
+  prove every id in 0..before.size, arrival in job.arrivals {
     if before[id].holds(:receipt(arrival.receipt)) { after[id].holds(:receipt(arrival.receipt)) }
   }
 }
 
-pub proof fn offers_are_timely(given: Given, regions: [Region], id: RegionId, peer: RegionId) {
+pub proof fn offers_are_timely(job: Job, regions: [Region], id: RegionId, peer: RegionId) {
   require id < regions.size and peer < regions.size and regions[id].id == id
   claim if regions[id].offer(peer) returns some(batch) {
-    given.is_timely_batch(regions, peer, batch)
+    is_timely_batch(job, regions, peer, batch)
   }
 }
 
 // A region's own closing goes in its journal after all the receipts that back it.
-proof fn saving_keeps_order(given: Given, before: Region, after: Region, saved: Batch) {
-  require after.has_saved(before, saved) and before.order.value == given.policy.statuses.order
-  require given.is_in_order(before.journal)
+proof fn saving_keeps_order(job: Job, before: Region, after: Region, saved: Batch) {
+  require after.has_saved(before, saved) and before.order.value == job.order()
+  require is_in_order(job, before.journal)
   require every entry in saved.entries {
     if entry is :closing(closing) and closing.region == before.id {
-      given.backs(before.merged, closing)
+      backs(job, before.merged, closing)
     }
   }
 
-  claim given.is_in_order(after.journal)
+  claim is_in_order(job, after.journal)
 
   prove every at in 0..after.journal.size, merged: Ledger {
     if after.journal[at] is :closing(closing)
-        and covers_start(given.policy.statuses.order, merged, after.journal, at) {
-      given.backs(merged, closing)
+        and covers_start(job.order(), merged, after.journal, at) {
+      backs(job, merged, closing)
     }
   } by {
     if at >= before.journal.size { covers_what_it_holds(before, merged) }
@@ -147,55 +135,53 @@ proof fn covers_what_it_holds(own: Region, merged: Ledger) {
 }
 
 pub proof fn saving_is_timely(
-  given: Given,
+  job: Job,
   before: [Region],
   after: [Region],
   id: RegionId,
   saved: Batch,
 ) {
-  require are_sound(given.policy.statuses.order, given.arrivals, before)
-    and given.are_timely(before)
+  require are_sound(job.order(), job.arrivals, before) and are_timely(job, before)
   require only_changed(before, after, id) and after[id].has_saved(before[id], saved)
-  claim given.are_timely(after)
+  claim are_timely(job, after)
 
-  agreement.saving_is_sound(given.policy.statuses.order, given.arrivals, before, after, id, saved)
-  backing_lasts(given, before, after)
-  prove given.is_timely_batch(before, id, saved)
-  saving_keeps_order(given, before[id], after[id], saved)
+  agreement.saving_is_sound(job.order(), job.arrivals, before, after, id, saved)
+  backing_lasts(job, before, after)
+  prove is_timely_batch(job, before, id, saved)
+  saving_keeps_order(job, before[id], after[id], saved)
 
   // The acknowledgment is true, so the region has all that came before a peer's closing.
   if saved.ack is :to_peer(peer, end) {
     prove every at in 0..end { after[id].holds(before[peer].journal[at]) }
     prove every at in 0..end {
-      covers_start(given.policy.statuses.order, after[id].merged, before[peer].journal, at)
+      covers_start(job.order(), after[id].merged, before[peer].journal, at)
     }
   }
 
   prove every entry in saved.entries {
-    if entry is :closing(closing) { given.backs(after[id].merged, closing) }
+    if entry is :closing(closing) { backs(job, after[id].merged, closing) }
   }
 
-  prove given.is_backed(after[id])
+  prove is_backed(job, after[id])
 }
 
 // Whenever a region calls an outcome final, it's the outcome of merging all the receipts.
-pub proof fn finals_are_right(given: Given, own: Region, message: Message, whole: Ledger) {
-  require own.order.value == given.policy.statuses.order
-    and agreement.were_sent(given.arrivals, own.journal)
-  require every arrival in given.arrivals { arrival.region < own.confirmed.size }
-  require given.is_backed(own) and given.merges_to(whole) and given.is_within_limit()
-  require own.is_final(given.policy, message)
+pub proof fn finals_are_right(job: Job, own: Region, message: Message, whole: Ledger) {
+  require own.order.value == job.order() and agreement.were_sent(job.arrivals, own.journal)
+  require every arrival in job.arrivals { arrival.region < own.confirmed.size }
+  require is_backed(job, own) and job.merges_to(whole)
+  require own.is_final(job.policy, message)
   claim every derived: Outcome {
-    outcome.is_outcome(given.policy.statuses, own.merged, message, derived)
-      == outcome.is_outcome(given.policy.statuses, whole, message, derived)
+    outcome.is_outcome(job.policy.statuses, own.merged, message, derived)
+      == outcome.is_outcome(job.policy.statuses, whole, message, derived)
   }
 
-  order = given.policy.statuses.order
-  all = given.arrivals.map(arrival => arrival.receipt)
+  order = job.order()
+  all = job.arrivals.map(arrival => arrival.receipt)
   prove every receipt in receipts_in(own.journal) { all.has(receipt) }
   prove finality_lemmas.has_risen(order, own.merged, whole, message)
   if own.is_closed(message) {
-    prove every arrival in given.arrivals {
+    prove every arrival in job.arrivals {
       if arrival.receipt.slot.message == message { own.merged.covers(order, arrival.receipt) }
     } by {
       prove own.holds(:closing(Closing { region: arrival.region, message }))
@@ -211,11 +197,11 @@ pub proof fn finals_are_right(given: Given, own: Region, message: Message, whole
       }
     }
 
-    outcome.others_are_ignored(given.policy.statuses, own.merged, whole, message)
+    outcome.others_are_ignored(job.policy.statuses, own.merged, whole, message)
   } else {
-    finality_lemmas.lasting_stays(given.policy.statuses, own.merged, whole, message)
-    finality_lemmas.run_out_stays(given.policy, own.merged, whole, message)
-    finality_lemmas.run_out_is_failed(given.policy, own.merged, message)
-    finality_lemmas.run_out_is_failed(given.policy, whole, message)
+    finality_lemmas.lasting_stays(job.policy.statuses, own.merged, whole, message)
+    finality_lemmas.run_out_stays(job.policy, own.merged, whole, message)
+    finality_lemmas.run_out_is_failed(job.policy, own.merged, message)
+    finality_lemmas.run_out_is_failed(job.policy, whole, message)
   }
 }

@@ -4,26 +4,27 @@ import ./definition { Definition, Outcome }
 import ./entries { Closing, Entry }
 import ./finality { Policy }
 import ./finality_lemmas
+import ./job { Job }
 import ./ledger { Ledger, Message, Number, Slot }
 import ./outcome { is_outcome }
 import ./region { Batch, Region }
-import ./timeliness { Given }
+import ./timeliness
 
 pub data Verdict { time: Int, outcome: Outcome }
 
 pub type Verdicts = Map<Message, Verdict>
 
 // True if there's a verdict on just what the region now calls final, with the merge's outcome.
-pub spec fn are_up_to_date(given: Given, own: Region, called: Verdicts) -> Bool {
-  (every message: Message { called.has(message) == own.is_final(given.policy, message) })
-    and have_merged_outcomes(given, called)
+pub spec fn are_up_to_date(job: Job, own: Region, called: Verdicts) -> Bool {
+  (every message: Message { called.has(message) == own.is_final(job.policy, message) })
+    and have_merged_outcomes(job, called)
 }
 
 // True if each verdict's outcome is that of merging all the receipts.
-spec fn have_merged_outcomes(given: Given, called: Verdicts) -> Bool {
+spec fn have_merged_outcomes(job: Job, called: Verdicts) -> Bool {
   every message: Message, whole: Ledger {
-    if called.get(message) is some(verdict) and given.merges_to(whole) {
-      is_outcome(given.policy.statuses, whole, message, verdict.outcome)
+    if called.get(message) is some(verdict) and job.merges_to(whole) {
+      is_outcome(job.policy.statuses, whole, message, verdict.outcome)
     }
   }
 }
@@ -122,21 +123,21 @@ proof fn is_unaffected(policy: Policy, before: Region, after: Region, message: M
 
 // A crash rebuilds the same statuses and keeps the closings, so it changes nothing that's final.
 pub proof fn are_up_to_date_after_a_crash(
-  given: Given,
+  job: Job,
   before: Region,
   after: Region,
   called: Verdicts,
 ) {
   require after.confirmed.size == before.confirmed.size
-    and before.order.value == given.policy.statuses.order
+    and before.order.value == job.order()
     and identical(after.closed_by, before.closed_by)
   require every slot: Slot { after.merged.status(slot) == before.merged.status(slot) }
-  claim if are_up_to_date(given, before, called) { are_up_to_date(given, after, called) }
+  claim if are_up_to_date(job, before, called) { are_up_to_date(job, after, called) }
 
   prove every message: Message {
-    after.is_final(given.policy, message) == before.is_final(given.policy, message)
+    after.is_final(job.policy, message) == before.is_final(job.policy, message)
   } by {
-    is_unaffected(given.policy, before, after, message)
+    is_unaffected(job.policy, before, after, message)
   }
 }
 
@@ -181,83 +182,81 @@ proof fn none_is_missed(
 }
 
 pub proof fn are_up_to_date_after_saving(
-  given: Given,
+  job: Job,
   before: Region,
   after: Region,
   saved: Batch,
   earlier: Verdicts,
   called: Verdicts,
 ) {
-  require after.has_saved(before, saved) and are_up_to_date(given, before, earlier)
-  require only_adds_finals(earlier, called, given.policy, after)
+  require after.has_saved(before, saved) and are_up_to_date(job, before, earlier)
+  require only_adds_finals(earlier, called, job.policy, after)
   require has_closed(called, after, saved.entries)
-  require has_settled(called, given.policy, after, after.journal[before.journal.size..])
-  require after.order.value == given.policy.statuses.order and given.is_backed(after)
-  require agreement.were_sent(given.arrivals, after.journal)
-  require every arrival in given.arrivals { arrival.region < after.confirmed.size }
-  require given.is_within_limit()
-  claim are_up_to_date(given, after, called)
+  require has_settled(called, job.policy, after, after.journal[before.journal.size..])
+  require after.order.value == job.order() and timeliness.is_backed(job, after)
+  require agreement.were_sent(job.arrivals, after.journal)
+  require every arrival in job.arrivals { arrival.region < after.confirmed.size }
+  claim are_up_to_date(job, after, called)
 
-  prove every message: Message { called.has(message) == after.is_final(given.policy, message) } by {
-    stays_final(given.policy, before, after, saved, message)
-    if after.is_final(given.policy, message) and not called.has(message) {
-      none_is_missed(given.policy, before, after, saved, called, message)
+  prove every message: Message { called.has(message) == after.is_final(job.policy, message) } by {
+    stays_final(job.policy, before, after, saved, message)
+    if after.is_final(job.policy, message) and not called.has(message) {
+      none_is_missed(job.policy, before, after, saved, called, message)
     }
   }
 
   prove every message: Message, whole: Ledger {
-    if called.get(message) is some(verdict) and given.merges_to(whole) {
-      is_outcome(given.policy.statuses, whole, message, verdict.outcome)
+    if called.get(message) is some(verdict) and job.merges_to(whole) {
+      is_outcome(job.policy.statuses, whole, message, verdict.outcome)
     }
   } by {
-    timeliness.finals_are_right(given, after, message, whole)
+    timeliness.finals_are_right(job, after, message, whole)
   }
 }
 
 // True if the verdicts are on just the messages that a merge calls final, with the same outcomes.
-pub spec fn match_merge(given: Given, called: Verdicts) -> Bool {
-  have_merged_outcomes(given, called) and every message: Message, whole: Ledger {
-    if given.merges_to(whole) {
+pub spec fn match_merge(job: Job, called: Verdicts) -> Bool {
+  have_merged_outcomes(job, called) and every message: Message, whole: Ledger {
+    if job.merges_to(whole) {
       called.has(message)
-        == (given.closed.has(message) or finality.message_settled(given.policy, whole, message))
+        == (job.closed.has(message) or finality.message_settled(job.policy, whole, message))
     }
   }
 }
 
 // Once every closing and every journal is acknowledged, each region has every closing.
-pub proof fn quiet_regions_match(given: Given, regions: [Region], id: Size, called: Verdicts) {
-  require id < regions.size
-    and agreement.are_sound(given.policy.statuses.order, given.arrivals, regions)
-  require given.is_backed(regions[id]) and given.merges_to(regions[id].merged)
+pub proof fn quiet_regions_match(job: Job, regions: [Region], id: Size, called: Verdicts) {
+  require id < regions.size and agreement.are_sound(job.order(), job.arrivals, regions)
+  require timeliness.is_backed(job, regions[id]) and job.merges_to(regions[id].merged)
   require every own in regions { own.is_passed_on() }
-  require every message in given.closed {
+  require every message in job.closed {
     every region in 0..regions.size { regions[region].holds(:closing(Closing { region, message })) }
   }
 
-  require are_up_to_date(given, regions[id], called)
-  claim match_merge(given, called)
+  require are_up_to_date(job, regions[id], called)
+  claim match_merge(job, called)
 
   own = regions[id]
-  prove every message in given.closed, region in 0..regions.size {
+  prove every message in job.closed, region in 0..regions.size {
     own.holds(:closing(Closing { region, message }))
   } by {
     prove regions[region].journal.has(:closing(Closing { region, message }))
     prove agreement.is_true_ack(
-      given.arrivals,
+      job.arrivals,
       regions,
       id,
       :to_peer(region, regions[region].confirmed[id]),
     )
   }
 
-  prove every message: Message { own.is_closed(message) == given.closed.has(message) }
+  prove every message: Message { own.is_closed(message) == job.closed.has(message) }
 
   prove every message: Message, whole: Ledger {
-    if given.merges_to(whole) {
-      finality.message_settled(given.policy, own.merged, message)
-        == finality.message_settled(given.policy, whole, message)
+    if job.merges_to(whole) {
+      finality.message_settled(job.policy, own.merged, message)
+        == finality.message_settled(job.policy, whole, message)
     }
   } by {
-    finality_lemmas.others_are_ignored(given.policy, own.merged, whole, message)
+    finality_lemmas.others_are_ignored(job.policy, own.merged, whole, message)
   }
 }

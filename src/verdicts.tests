@@ -6,31 +6,33 @@ import ./samples { Few, Loss, OutageCount, feed_of }
 import ./sketches { Drawn, Sketch }
 
 // When the region's history first shows an outcome that's final with no closing.
-fn time_of_settling(policy: Policy, ran: Run, id: Size, message: Message) -> Int? {
+fn time_of_settling(ran: Run, id: Size, message: Message) -> Int? {
   var shown = Ledger.new()
   for change in ran.changes.filter(change => change.region == id) {
-    shown.add(policy.statuses.order, Receipt { slot: change.slot, status: change.status })
-    if finality.final_outcome(policy, shown, message, false) is not none { return change.time }
+    shown.add(ran.job.order(), Receipt { slot: change.slot, status: change.status })
+    if finality.final_outcome(ran.job.policy, shown, message, false) is not none {
+      return change.time
+    }
   }
 
   none
 }
 
 fn expect_true_verdicts(statuses: Definition, input: Feed, faults: Faults) -> ignorable Run {
-  policy = Policy { statuses, max_attempts: input.max_attempts }
+  job = Job(statuses, input, wants_finality: true)
   closed = input.closed_messages()
-  ran = cluster.run(statuses, input, faults, closed)
-  merged = Ledger.of(statuses.order, input.receipts())
+  ran = cluster.run(job, faults)
+  merged = Ledger.of(statuses.order, job.receipts())
   expect ran.verdicts.size == input.regions.all.size
   for id, called in ran.verdicts {
     for message in merged.messages.keys() + closed.keys() + called.keys() {
       expect called.get(message)?.outcome
-        == finality.final_outcome(policy, merged, message, closed.has(message))
+        == finality.final_outcome(job.policy, merged, message, closed.has(message))
     }
 
     // What needs no closing is called at once. Otherwise the region has had its last change.
     for message, verdict in called {
-      if time_of_settling(policy, ran, id, message) is some(time) {
+      if time_of_settling(ran, id, message) is some(time) {
         expect verdict.time == time
       } else {
         own = ran.changes.filter(change => change.region == id and change.slot.message == message)
@@ -57,7 +59,7 @@ test "whatever goes wrong, each region calls final just what a merge does, and n
   statuses = definition.parse(model.text)
   var input = feed_of(region_count, drawn.map(each => (each.region, each.receipt(model))))
   for parts in 1..=3 {
-    if is_closed[parts - 1] { input.closed.add(samples.message(parts).id) }
+    if is_closed[parts - 1] { input.closed_ids.add(samples.message(parts).id) }
   }
 
   faults = Faults { seed, loss, repeats, crashes, partitions }
@@ -65,7 +67,8 @@ test "whatever goes wrong, each region calls final just what a merge does, and n
 
   // A limit changes nothing in the run but its verdicts.
   input.max_attempts = drawn.map(each => each.attempt).max()
-  expect Run { ..expect_true_verdicts(statuses, input, faults), verdicts: ran.verdicts } == ran
+  limited = expect_true_verdicts(statuses, input, faults)
+  expect Run { ..limited, job: ran.job, verdicts: ran.verdicts } == ran
 }
 
 test "a region that hears of the last attempt first waits to hear of the earlier one" (seed: Int) {
