@@ -6,7 +6,7 @@ import ./entries { Closing, Entry, receipts_in }
 import ./feed { Arrival, RegionId }
 import ./ledger
 import ./order { Order }
-import ./region { Ack, Batch, Region }
+import ./region { Ack, Batch, Region, Saved }
 
 pub spec fn were_sent(arrivals: [Arrival], sent: [Entry]) -> Bool {
   every entry in sent {
@@ -105,7 +105,7 @@ pub proof fn saving_is_sound(
   before: [Region],
   after: [Region],
   id: RegionId,
-  saved: Batch,
+  saved: Saved,
 ) {
   require are_sound(order, arrivals, before) and only_changed(before, after, id)
   require after[id].has_saved(before[id], saved)
@@ -113,7 +113,7 @@ pub proof fn saving_is_sound(
   claim is_true_ack(arrivals, after, id, saved.ack)
 
   vouching_lasts(arrivals, before, after)
-  prove is_sound_batch(arrivals, before, id, saved)
+  prove is_sound_batch(arrivals, before, id, before[id].inbox[0])
 }
 
 // An offer starts where the peer's acknowledgments had reached, so the next one vouches for it all.

@@ -234,7 +234,6 @@ fn Cluster.deliver(edit self, take packet: Packet) {
 fn Cluster.save(edit self, id: RegionId) {
   loop {
     spec before = @regions
-    journal_size = @regions[id].journal.size
     saved = @regions[id].save_next((receipt, merged) => {
       slot = receipt.slot
       status = merged.status(slot) else panic("a saved receipt has a status")
@@ -248,9 +247,7 @@ fn Cluster.save(edit self, id: RegionId) {
     proof timeliness.backing_lasts(@job, before, @regions)
     if @job.wants_finality {
       spec earlier = @verdicts[id]
-      own = @regions[id]
-      added = own.journal[journal_size..]
-      verdicts.record(edit @verdicts[id], @job.policy, own, saved.entries, added, @now)
+      verdicts.record(edit @verdicts[id], @job.policy, @regions[id], saved.added, @now)
       proof verdicts.are_up_to_date_after_saving(
         @job,
         before[id],

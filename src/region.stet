@@ -26,6 +26,9 @@ pub type Ack =
 
 pub data Batch { entries: List<Entry>, ack: Ack }
 
+// What came of saving a batch. `added` has the entries that the region didn't already hold.
+pub data Saved { added: List<Entry>, ack: Ack }
+
 pub type Region {
   pub readonly id: RegionId,
   pub readonly order: Frozen<Order>,
@@ -91,8 +94,10 @@ fn Region.save_receipt(edit self, receipt: Receipt) -> Bool {
   true
 }
 
-// A peer's closing isn't passed on. If it were, each journal would grow with the number of regions.
-fn Region.save_closing(edit self, closing: Closing) {
+// Returns true if the closing is new. A peer's isn't passed on. If it were, each journal would grow
+// with the number of regions.
+fn Region.save_closing(edit self, closing: Closing) -> Bool {
+  claim result == not (old self).holds(:closing(closing))
   claim every entry: Entry {
     @holds(entry) == ((old self).holds(entry) or entry == :closing(closing))
   }
@@ -106,22 +111,25 @@ fn Region.save_closing(edit self, closing: Closing) {
 
   is_new = @closed_by.get_or_insert(closing.message, Set()).add(closing.region)
   if is_new and closing.region == @id { @journal.push(:closing(closing)) }
+  is_new
 }
 
 // True if this is what `before` becomes by saving the first batch in its inbox. All of that
 // batch is held, nothing that was held is lost, and nothing is made up.
-pub spec fn Region.has_saved(self, before: Region, saved: Batch) -> Bool {
+pub spec fn Region.has_saved(self, before: Region, saved: Saved) -> Bool {
   @id == before.id
     and @order.value == before.order.value
     and @confirmed == before.confirmed
-    and before.inbox.items().first() == saved
+    and before.inbox.items().first() is some(batch)
+    and saved.ack == batch.ack
     and @inbox.items() == before.inbox.items()[1..]
-    and (every entry in saved.entries { @holds(entry) })
+    and (every entry in batch.entries { @holds(entry) })
     and (every entry: Entry {
       if before.holds(entry) { @holds(entry) }
     })
     and before.journal.is_prefix_of(@journal)
-    and @has_only_added(before, saved.entries)
+    and (every entry in saved.added { batch.entries.has(entry) })
+    and @has_only_added(before, saved.added)
 }
 
 // True if nothing differs from `before` but what those entries are about.
@@ -140,9 +148,9 @@ spec fn Region.has_only_added(self, before: Region, added: [Entry]) -> Bool {
     }
 }
 
-// Saves the batch that has waited longest, and returns it to be acknowledged. `on_change` is told
-// of each receipt that adds something, along with the ledger just after it.
-pub fn Region.save_next(edit self, on_change: fn(Receipt, Ledger)) -> Batch? {
+// Saves the batch that has waited longest, so that it can be acknowledged. `on_change` is told of
+// each receipt that adds something, along with the ledger just after it.
+pub fn Region.save_next(edit self, on_change: fn(Receipt, Ledger)) -> Saved? {
   claim (result is none) == (old @inbox).is_empty()
   claim if result is none { identical(self, old self) }
   claim if result is some(saved) { @has_saved(old self, saved) }
@@ -154,25 +162,32 @@ pub fn Region.save_next(edit self, on_change: fn(Receipt, Ledger)) -> Batch? {
 
   batch = try @inbox.pop_front()
   spec before = @journal
-  for at, entry in batch.entries {
+  spec sent = batch.entries
+  var added = List<Entry>()
+  for at, entry in take batch.entries {
     invariant before.is_prefix_of(@journal)
-    invariant @has_only_added(old self, batch.entries)
-    invariant every done in batch.entries[..at] { @holds(done) }
-    invariant every kept in @journal { before.has(kept) or batch.entries.has(kept) }
+    invariant @has_only_added(old self, added)
+    invariant every done in sent[..at] { @holds(done) }
+    invariant every new in added { sent.has(new) }
+    invariant every kept in @journal { before.has(kept) or sent.has(kept) }
 
-    match entry {
-      :receipt(receipt) => if @save_receipt(receipt) { on_change(receipt, @merged) }
+    is_new = match entry {
+      :receipt(receipt) => @save_receipt(receipt)
       :closing(closing) => @save_closing(closing)
     }
+
+    if not is_new { continue }
+    if entry is :receipt(receipt) { on_change(receipt, @merged) }
+    added.push(entry)
   }
 
   proof ledger.is_merge_of_covered(
     @order.value,
     @merged,
     receipts_in(@journal),
-    receipts_in(before + batch.entries),
+    receipts_in(before + sent),
   )
-  batch
+  Saved { added, ack: batch.ack }
 }
 
 pub spec fn Region.is_closed(self, message: Message) -> Bool {

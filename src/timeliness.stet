@@ -11,7 +11,7 @@ import ./job { Job }
 import ./ledger { Ledger, Message, Slot }
 import ./order { Order }
 import ./outcome
-import ./region { Batch, Region }
+import ./region { Batch, Region, Saved }
 
 // True if the message is closed, and the ledger covers all that the closing's region gets for it.
 pub spec fn backs(job: Job, merged: Ledger, closing: Closing) -> Bool {
@@ -98,10 +98,10 @@ pub proof fn offers_are_timely(job: Job, regions: [Region], id: RegionId, peer: 
 }
 
 // A region's own closing goes in its journal after all the receipts that back it.
-proof fn saving_keeps_order(job: Job, before: Region, after: Region, saved: Batch) {
+proof fn saving_keeps_order(job: Job, before: Region, after: Region, saved: Saved) {
   require after.has_saved(before, saved) and before.order.value == job.order()
   require is_in_order(job, before.journal)
-  require every entry in saved.entries {
+  require every entry in saved.added {
     if entry is :closing(closing) and closing.region == before.id {
       backs(job, before.merged, closing)
     }
@@ -139,7 +139,7 @@ pub proof fn saving_is_timely(
   before: [Region],
   after: [Region],
   id: RegionId,
-  saved: Batch,
+  saved: Saved,
 ) {
   require are_sound(job.order(), job.arrivals, before) and are_timely(job, before)
   require only_changed(before, after, id) and after[id].has_saved(before[id], saved)
@@ -147,7 +147,7 @@ pub proof fn saving_is_timely(
 
   agreement.saving_is_sound(job.order(), job.arrivals, before, after, id, saved)
   backing_lasts(job, before, after)
-  prove is_timely_batch(job, before, id, saved)
+  prove is_timely_batch(job, before, id, before[id].inbox[0])
   saving_keeps_order(job, before[id], after[id], saved)
 
   // The acknowledgment is true, so the region has all that came before a peer's closing.
@@ -158,7 +158,7 @@ pub proof fn saving_is_timely(
     }
   }
 
-  prove every entry in saved.entries {
+  prove every entry in saved.added {
     if entry is :closing(closing) { backs(job, after[id].merged, closing) }
   }
 

@@ -7,7 +7,7 @@ import ./finality_lemmas
 import ./job { Job }
 import ./ledger { Ledger, Message, Number, Slot }
 import ./outcome { is_outcome }
-import ./region { Batch, Region }
+import ./region { Region, Saved }
 import ./timeliness
 
 pub data Verdict { time: Int, outcome: Outcome }
@@ -45,58 +45,48 @@ spec fn only_adds_finals(before: Verdicts, after: Verdicts, policy: Policy, own:
   }
 }
 
-// True if there's a verdict on each closed message that has a closing among the entries.
-spec fn has_closed(called: Verdicts, own: Region, saved: [Entry]) -> Bool {
-  every entry in saved {
-    if entry is :closing(closing) and own.is_closed(closing.message) { called.has(closing.message) }
+// True for a closing that leaves its message closed, or a receipt that leaves its part settled.
+// No other entry can make an outcome final.
+spec fn decisive(policy: Policy, own: Region, entry: Entry) -> Bool {
+  match entry {
+    :receipt(receipt) => finality.part_settled(policy, own.merged, receipt.slot)
+    :closing(closing) => own.is_closed(closing.message)
   }
 }
 
-// True if there's a verdict on each final message that has an entry for a settled part.
-spec fn has_settled(called: Verdicts, policy: Policy, own: Region, added: [Entry]) -> Bool {
+fn is_decisive(policy: Policy, own: Region, entry: Entry) -> Bool {
+  claim result == decisive(policy, own, entry)
+
+  match entry {
+    :receipt(receipt) => finality.is_part_settled(policy, own.merged, receipt.slot)
+    :closing(closing) => own.has_every_closing(closing.message)
+  }
+}
+
+// True if there's a verdict on each final message that has a decisive entry among those added.
+spec fn has_new_finals(called: Verdicts, policy: Policy, own: Region, added: [Entry]) -> Bool {
   every entry in added {
-    if entry is :receipt(receipt)
-        and finality.part_settled(policy, own.merged, receipt.slot)
-        and own.is_final(policy, receipt.slot.message) {
-      called.has(receipt.slot.message)
+    if decisive(policy, own, entry) and own.is_final(policy, entry.message()) {
+      called.has(entry.message())
     }
   }
 }
 
-// Asks the region about each message that a save could have made final. `saved` is the batch, and
-// `added` is what that put in the journal.
+// Asks the region about each message that a save could have made final, given what it added.
 //
 // An answer can take a look at every part, and a lossy network brings each receipt many times. So
-// only a new receipt, for a part that's now settled, is a reason to ask.
-pub fn record(
-  edit called: Verdicts,
-  policy: Policy,
-  own: Region,
-  saved: [Entry],
-  added: [Entry],
-  time: Int,
-) {
+// only an entry that's both new and decisive is a reason to ask.
+pub fn record(edit called: Verdicts, policy: Policy, own: Region, added: [Entry], time: Int) {
   claim only_adds_finals(old called, called, policy, own)
-  claim has_closed(called, own, saved) and has_settled(called, policy, own, added)
+  claim has_new_finals(called, policy, own, added)
 
-  for at, entry in saved {
+  for at, entry in added {
     invariant only_adds_finals(old called, called, policy, own)
-    invariant has_closed(called, own, saved[..at])
+    invariant has_new_finals(called, policy, own, added[..at])
 
     message = entry.message()
-    if entry is :closing(_)
-        and not called.has(message)
-        and own.has_every_closing(message)
-        and own.final_outcome(policy, message) is some(final) {
-      called[message] = Verdict { time, outcome: final }
-    }
-  }
-
-  for entry in added {
-    message = entry.message()
-    if entry is :receipt(receipt)
-        and not called.has(message)
-        and finality.is_part_settled(policy, own.merged, receipt.slot)
+    if not called.has(message)
+        and is_decisive(policy, own, entry)
         and own.final_outcome(policy, message) is some(final) {
       called[message] = Verdict { time, outcome: final }
     }
@@ -146,7 +136,7 @@ proof fn stays_final(
   policy: Policy,
   before: Region,
   after: Region,
-  saved: Batch,
+  saved: Saved,
   message: Message,
 ) {
   require after.has_saved(before, saved) and before.order.value == policy.statuses.order
@@ -166,12 +156,11 @@ proof fn none_is_missed(
   policy: Policy,
   before: Region,
   after: Region,
-  saved: Batch,
+  saved: Saved,
   called: Verdicts,
   message: Message,
 ) {
-  require after.has_saved(before, saved) and has_closed(called, after, saved.entries)
-  require has_settled(called, policy, after, after.journal[before.journal.size..])
+  require after.has_saved(before, saved) and has_new_finals(called, policy, after, saved.added)
   require after.is_final(policy, message) and not called.has(message)
   claim before.is_final(policy, message)
 
@@ -185,14 +174,13 @@ pub proof fn are_up_to_date_after_saving(
   job: Job,
   before: Region,
   after: Region,
-  saved: Batch,
+  saved: Saved,
   earlier: Verdicts,
   called: Verdicts,
 ) {
   require after.has_saved(before, saved) and are_up_to_date(job, before, earlier)
   require only_adds_finals(earlier, called, job.policy, after)
-  require has_closed(called, after, saved.entries)
-  require has_settled(called, job.policy, after, after.journal[before.journal.size..])
+  require has_new_finals(called, job.policy, after, saved.added)
   require after.order.value == job.order() and timeliness.is_backed(job, after)
   require agreement.were_sent(job.arrivals, after.journal)
   require every arrival in job.arrivals { arrival.region < after.confirmed.size }
