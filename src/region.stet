@@ -163,23 +163,29 @@ pub fn Region.save_next(edit self, on_change: fn(Receipt, Ledger)) -> Saved? {
   batch = try @inbox.pop_front()
   spec before = @journal
   spec sent = batch.entries
-  var added = List<Entry>()
-  for at, entry in take batch.entries {
-    invariant before.is_prefix_of(@journal)
-    invariant @has_only_added(old self, added)
-    invariant every done in sent[..at] { @holds(done) }
-    invariant every new in added { sent.has(new) }
-    invariant every kept in @journal { before.has(kept) or sent.has(kept) }
 
-    is_new = match entry {
+  // The new entries are gathered at the front of the batch's own list, to save making another.
+  var listed = take batch.entries, new_count = 0
+  for at in 0..listed.size {
+    invariant 0 <= new_count <= at and listed.size == sent.size
+    invariant every later in at..sent.size { listed[later] == sent[later] }
+    invariant every new in listed[..new_count] { sent.has(new) }
+    invariant before.is_prefix_of(@journal)
+    invariant @has_only_added(old self, listed[..new_count])
+    invariant every done in sent[..at] { @holds(done) }
+
+    is_new = match listed[at] {
       :receipt(receipt) => @save_receipt(receipt)
       :closing(closing) => @save_closing(closing)
     }
 
     if not is_new { continue }
-    if entry is :receipt(receipt) { on_change(receipt, @merged) }
-    added.push(entry)
+    if listed[at] is :receipt(receipt) { on_change(receipt, @merged) }
+    listed.swap(new_count, at)
+    new_count += 1
   }
+
+  listed.truncate(new_count)
 
   proof ledger.is_merge_of_covered(
     @order.value,
@@ -187,7 +193,7 @@ pub fn Region.save_next(edit self, on_change: fn(Receipt, Ledger)) -> Saved? {
     receipts_in(@journal),
     receipts_in(before + sent),
   )
-  Saved { added, ack: batch.ack }
+  Saved { added: listed, ack: batch.ack }
 }
 
 pub spec fn Region.is_closed(self, message: Message) -> Bool {
