@@ -2,12 +2,12 @@
 import cli
 import random
 import ./agreement
-import ./closings { Closings }
+import ./carriers { Carriers, Notice, receipt_interval }
 import ./definition { Outcome }
 import ./entries { Closing }
 import ./feed { RegionId }
 import ./job { Job }
-import ./ledger { Ledger, Message, Slot }
+import ./ledger { Ledger, Slot }
 import ./network { LossPercent, Network, Percent, Traffic }
 import ./outages { Kind, Outage, Schedule }
 import ./outcome
@@ -16,11 +16,9 @@ import ./region { Ack, Batch, Region }
 import ./timeliness
 import ./verdicts { Verdicts }
 
-// In milliseconds. Carriers send their receipts one after another, in the file's order.
-const receipt_interval = 10
+// In milliseconds.
 const save_interval = 20
 const offer_interval = 100
-const retry_interval = 200
 
 // Outages can start until this long after the last receipt is sent, while it's still spreading.
 const spreading_time = 300
@@ -50,52 +48,27 @@ pub data Run {
 
 type Packet = batch(to: RegionId, Batch) | ack(from: RegionId, Ack)
 
-data Retry<T> { due: Int, item: T }
-
 type Cluster {
   job: read Job,
   regions: List<Region>,
+  carriers: Carriers,
   network: Network<Packet>,
   schedule: Schedule,
   now: Int = 0,
   changes: List<Change> = [],
   verdicts: List<Verdicts>,
-
-  // The carriers' side. Each receipt or closing is sent again until its region acknowledges it.
-  next_arrival: Size = 0,
-  unacknowledged: Set<Size> = Set(),
-  retries: Deque<Retry<Size>> = Deque(),
-  closings: Closings,
-  closing_retries: Deque<Retry<Closing>> = Deque(),
 }
-  claim @regions.size == @job.regions.size
+  claim @regions.size == @job.regions.size and identical(@carriers.job, @job)
   claim agreement.are_sound(@job.order(), @job.arrivals, @regions)
   claim timeliness.are_timely(@job, @regions)
   claim every packet: Packet {
     if @network.carries(packet) { packet.is_sound(@job, @regions) }
   }
 
-  claim @closings.is_for(@job.arrivals, @job.closed)
-  claim every retry in @closing_retries.items() { may_close(@job, @regions, retry.item) }
-
-  // Once a carrier has stopped sending a closing, its region holds it.
-  claim every message in @job.closed {
-    every region in 0..@regions.size {
-      closing = Closing { region, message }
-      @closings.unacknowledged.has(closing) or @regions[region].holds(:closing(closing))
-    }
-  }
-
-  // Once a carrier has stopped sending a receipt, its region holds it, whatever happens afterward.
-  claim every index in 0..@next_arrival {
-    index < @job.arrivals.size
-      and (@unacknowledged.has(index)
-        or agreement.is_true_ack(
-          @job.arrivals,
-          @regions,
-          @job.arrivals[index].region,
-          :to_carrier(index),
-        ))
+  // Once a carrier has stopped sending a receipt or a closing, its region holds it, whatever
+  // happens afterward.
+  claim every notice: Notice {
+    if @carriers.is_done_with(notice) { is_held(@job, @regions, notice) }
   }
 
   // A region calls final just what it has a verdict on, and no step takes a verdict back.
@@ -109,8 +82,18 @@ type Cluster {
       and every id in 0..@verdicts.size { verdicts.are_kept((old @verdicts)[id], @verdicts[id]) }
   }
 
-spec fn may_close(job: Job, regions: [Region], closing: Closing) -> Bool {
-  closing.region < regions.size and timeliness.backs(job, regions[closing.region].merged, closing)
+spec fn is_held(job: Job, regions: [Region], notice: Notice) -> Bool {
+  match notice {
+    :receipt(index) => index < job.arrivals.size
+      and agreement.is_true_ack(
+        job.arrivals,
+        regions,
+        job.arrivals[index].region,
+        :to_carrier(index),
+      )
+    :closing(closing) =>
+      agreement.is_true_ack(job.arrivals, regions, closing.region, :of_closing(closing.message))
+  }
 }
 
 spec fn Packet.is_sound(self, job: Job, regions: [Region]) -> Bool {
@@ -121,68 +104,47 @@ spec fn Packet.is_sound(self, job: Job, regions: [Region]) -> Bool {
   }
 }
 
-fn Cluster.send_receipt(edit self, index: Size) {
-  arrival = @job.arrivals[index]
-  batch = Batch { entries: [:receipt(arrival.receipt)], ack: :to_carrier(index) }
-  @network.send(@now, :batch(arrival.region, batch))
-  @retries.push_back(Retry { due: @now + retry_interval, item: index })
-}
-
-fn Cluster.send_closing(edit self, take closing: Closing) {
-  proved require may_close(@job, @regions, closing)
-
-  batch = Batch { entries: [:closing(closing)], ack: :of_closing(closing.message) }
-  @network.send(@now, :batch(closing.region, batch))
-  @closing_retries.push_back(Retry { due: @now + retry_interval, item: closing })
-}
-
-fn Cluster.close_if_due(edit self, id: RegionId, message: Message) {
-  proved require id < @regions.size
-
-  if @closings.is_due(id, message, @job.arrivals, @next_arrival, @unacknowledged) {
-    @send_closing(Closing { region: id, message })
+fn Packet.of(job: Job, take notice: Notice) -> Packet {
+  match take notice {
+    :receipt(index) => {
+      arrival = job.arrivals[index]
+      :batch(arrival.region, Batch {
+        entries: [:receipt(arrival.receipt)],
+        ack: :to_carrier(index),
+      })
+    }
+    :closing(closing) => {
+      ack = Ack.of_closing(closing.message)
+      :batch(closing.region, Batch { entries: [:closing(closing)], ack })
+    }
   }
 }
 
-fn Cluster.close_wherever_due(edit self, message: Message) {
-  for id in 0..@regions.size { @close_if_due(id, message) }
+fn Cluster.send_notice(edit self, take notice: Notice) {
+  proved require @carriers.may_send(notice)
+
+  // The carriers are done with the receipts that a closing speaks for, so its region holds them.
+  prove every index, arrival in @job.arrivals {
+    if notice
+        == :closing(Closing { region: arrival.region, message: arrival.receipt.slot.message }) {
+      @carriers.is_done_with(:receipt(index)) and is_held(@job, @regions, :receipt(index))
+    }
+  }
+
+  @network.send(@now, Packet.of(@job, notice))
 }
 
 fn Cluster.run_carriers(edit self) {
-  if @now % receipt_interval == 0 and @next_arrival < @job.arrivals.size {
-    @unacknowledged.add(@next_arrival)
-    @send_receipt(@next_arrival)
-    message = @job.arrivals[@next_arrival].receipt.slot.message
-    @next_arrival += 1
-    @close_wherever_due(message)
-  }
-
-  while @retries.first() is some(retry) and retry.due <= @now {
-    index = retry.item
-    _ = @retries.pop_front()
-    if @unacknowledged.has(index) { @send_receipt(index) }
-  }
-
-  while @closing_retries.first() is some(retry) and retry.due <= @now {
-    closing = retry.item
-    _ = @closing_retries.pop_front()
-    if @closings.unacknowledged.has(closing) { @send_closing(closing) }
-  }
+  while @carriers.next_to_send(@now) is some(notice) { @send_notice(notice) }
 }
 
-fn Cluster.acknowledge(edit self, index: Size) {
-  proved require index < @job.arrivals.size
-  proved require agreement.is_true_ack(
-    @job.arrivals,
-    @regions,
-    @job.arrivals[index].region,
-    :to_carrier(index),
-  )
+fn Cluster.acknowledge(edit self, notice: Notice) {
+  proved require is_held(@job, @regions, notice)
 
-  // A repeated acknowledgment mustn't start a closing again.
-  if not @unacknowledged.swap_remove(index) { return }
-  arrival = @job.arrivals[index]
-  @close_if_due(arrival.region, arrival.receipt.slot.message)
+  @carriers.acknowledge(notice)
+
+  // That may have made a closing due, which doesn't wait for the next tick.
+  @run_carriers()
 }
 
 // A partition only separates regions. Each region's carriers can still reach it.
@@ -225,8 +187,8 @@ fn Cluster.deliver(edit self, take packet: Packet) {
   if not @can_arrive(packet) { return }
   match take packet {
     :batch(to, batch) => @receive(to, batch)
-    :ack(_, :to_carrier(index)) => @acknowledge(index)
-    :ack(from, :of_closing(message)) => @closings.acknowledge(Closing { region: from, message })
+    :ack(_, :to_carrier(index)) => @acknowledge(:receipt(index))
+    :ack(from, :of_closing(message)) => @acknowledge(:closing(Closing { region: from, message }))
     :ack(from, :to_peer(to, journal_end)) => @confirm(to, from, journal_end)
   }
 }
@@ -273,11 +235,7 @@ fn Cluster.offer(edit self, id: RegionId) {
 
 // This asks only what the senders know. It doesn't look at whether the regions agree.
 fn Cluster.is_quiet(self) -> Bool {
-  @next_arrival == @job.arrivals.size
-    and @unacknowledged.is_empty()
-    and @closings.unacknowledged.is_empty()
-    and @regions.all(each => each.is_passed_on())
-    and @schedule.is_over(@now)
+  @carriers.are_done() and @regions.all(each => each.is_passed_on()) and @schedule.is_over(@now)
 }
 
 fn Cluster.tick(edit self) {
@@ -322,17 +280,19 @@ pub fn run(take job: Job, faults: Faults) -> Run {
   var cluster = Cluster {
     job,
     regions: List.filled_by(count, id => Region.new(order, id, count)),
+    carriers: Carriers(job),
     network: Network.new<Packet>(random.stream(faults.seed, 0), faults.loss, faults.repeats),
     schedule: Schedule.new(plan_outages(job, faults), count),
     verdicts: List.filled(count, Verdicts()),
-    closings: Closings.new(job),
   }
 
-  // A message with no receipts has nothing to wait for.
-  for message in job.closed { cluster.close_wherever_due(message) }
   while not cluster.is_quiet() { cluster.tick() }
 
   proof agreement.quiet_regions_agree(job.order(), job.arrivals, cluster.regions)
+  prove every message in job.closed, id in 0..count {
+    is_held(job, cluster.regions, :closing(Closing { region: id, message }))
+  }
+
   prove every id in 0..count {
     if job.wants_finality { verdicts.match_merge(job, cluster.verdicts[id]) }
   } by {

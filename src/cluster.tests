@@ -1,6 +1,7 @@
 import ./definition { Definition }
 import ./feed { Feed }
 import ./ledger { Message, Receipt }
+import ./outbox { retry_interval }
 import ./samples { Few, Loss, OutageCount, Sample, feed_of }
 import ./sketches { Drawn, Model, Sketch }
 
@@ -236,11 +237,11 @@ fn cluster_in(job: Job, kind: Kind) -> Cluster {
   var cluster = Cluster {
     job,
     regions: List.filled_by(2, id => Region.new(Frozen.of(copy job.order()), id, 2)),
+    carriers: Carriers(job),
     network: Network.new<Packet>(random.new(1), 0, 0),
     schedule: Schedule.new([Outage { kind, region: 0, start: 1, end: 50 }], 2),
     now: 1,
     verdicts: List.filled(2, Verdicts()),
-    closings: Closings.new(job),
   }
 
   cluster.deliver(:batch(0, Batch { entries: [:receipt(job.receipts()[0])], ack: :to_carrier(0) }))
