@@ -35,11 +35,15 @@ type Standing = final | open
 data Heading { outcome: Outcome, standing: Standing? }
 
 fn Heading.of(job: Job, merged: Ledger, message: Message) -> Heading {
-  derived = outcome.of(job.policy.statuses, merged, message)
-  if not job.wants_finality { return Heading { outcome: derived, standing: none } }
+  if job.wants_finality {
+    final = finality.final_outcome(job.policy, merged, message, job.closed.has(message))
+    if final is some(derived) { return Heading { outcome: derived, standing: :final } }
+  }
 
-  final = finality.final_outcome(job.policy, merged, message, job.closed.has(message))
-  Heading { outcome: derived, standing: if final is none { :open } else { :final } }
+  Heading {
+    outcome: outcome.of(job.policy.statuses, merged, message),
+    standing: if job.wants_finality { :open } else { none },
+  }
 }
 
 // A message's outcome, and the merged status of each attempt at each of its parts.
