@@ -3,8 +3,8 @@
 // It's final if the message is closed or settled, and otherwise it's open. A message is settled if
 // each of its parts has a lasting delivery, or one of them has run out of attempts.
 //
-// As in outcome.stet, a spec has a bare name, such as `part_run_out`. The function that works it
-// out has that name after `is_` or `has_`.
+// Each spec here has a bare name, such as `part_run_out`. The function that works it out has that
+// name after `is_` or `has_`.
 import ./definition { Definition, Outcome }
 import ./finality_lemmas
 import ./ledger { Attempts, Ledger, Message, Number, Slot }

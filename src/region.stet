@@ -7,7 +7,7 @@
 //
 // The region's own closings go in the journal too. So a peer that saves one has by then saved all
 // that came before it.
-import ./definition { Definition, Outcome }
+import ./definition { Outcome }
 import ./entries { Closing, Entry, receipts_in }
 import ./feed { RegionId }
 import ./finality { Policy }

@@ -3,7 +3,7 @@
 // `are_timely` always holds among the regions: none has a closing before it has the receipts that
 // the closing speaks for. Every step of a Cluster has to keep it.
 import ./agreement { are_sound, only_changed, only_grew }
-import ./definition { Definition, Outcome }
+import ./definition { Outcome }
 import ./entries { Closing, Entry, receipts_in }
 import ./feed { RegionId }
 import ./finality_lemmas

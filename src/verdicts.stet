@@ -5,7 +5,7 @@ import ./entries { Closing, Entry }
 import ./finality { Policy }
 import ./finality_lemmas
 import ./job { Job }
-import ./ledger { Ledger, Message, Number, Slot }
+import ./ledger { Ledger, Message, Slot }
 import ./outcome { is_outcome }
 import ./region { Region, Saved }
 import ./timeliness
@@ -164,7 +164,7 @@ proof fn none_is_missed(
   require after.is_final(policy, message) and not called.has(message)
   claim before.is_final(policy, message)
 
-  // If it's closed, none of its closings was in this batch, so it was closed before.
+  // If it's closed, this save added none of its closings, so it was closed before.
   if not after.is_closed(message) {
     finality_lemmas.unsettled_parts_settle_nothing(policy, before.merged, after.merged, message)
   }
