@@ -161,8 +161,6 @@ pub proof fn saving_is_timely(
   prove every entry in saved.added {
     if entry is :closing(closing) { backs(job, after[id].merged, closing) }
   }
-
-  prove is_backed(job, after[id])
 }
 
 // Whenever a region calls an outcome final, it's the outcome of merging all the receipts.

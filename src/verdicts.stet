@@ -80,10 +80,7 @@ pub fn record(edit called: Verdicts, policy: Policy, own: Region, added: [Entry]
   claim only_adds_finals(old called, called, policy, own)
   claim has_new_finals(called, policy, own, added)
 
-  for at, entry in added {
-    invariant only_adds_finals(old called, called, policy, own)
-    invariant has_new_finals(called, policy, own, added[..at])
-
+  for entry in added {
     message = entry.message()
     if not called.has(message)
         and is_decisive(policy, own, entry)
