@@ -83,7 +83,8 @@ combine into the least status that covers both.
     read means delivered   # or failed, or pending
 
 The statuses called `delivered` and `failed` mean just that, and the rest mean pending, unless a line
-says otherwise. A risky definition, such as one that can take a delivery back, gets a warning.
+says otherwise. Statuses that supersede each other form a *circle*, and are refused. A definition
+that's usable but risky, such as one that can take a delivery back, gets a warning.
 
 A **receipts file** declares its regions, and then has a line for each receipt, as in the first run.
 A part is delivered if any attempt at it is. Otherwise it has failed if its highest-numbered attempt
