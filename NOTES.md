@@ -32,7 +32,8 @@ These are the ones that neither SPEC.md nor README.md gives.
 - Refusals and warnings go to standard error. All three commands give them, and a warning doesn't
   stop a run.
 - A warning about a pair names the earlier-declared status first. A status that takes back a delivery
-  or a failure is named with the first-declared one that it covers.
+  or a failure is named with the first-declared one that it covers. If it does both, it gets only
+  the warning about the delivery.
 - Warnings come in this order: nothing means delivered, pairs that combine into a delivery,
   deliveries taken back, failures taken back. Within a kind, they follow the declaration order of
   the first status named, and then of the second.
@@ -45,7 +46,8 @@ These are the ones that neither SPEC.md nor README.md gives.
 - A status that's declared twice is a mistake, and so is a region twice on one line.
 - A line ends with LF or CR LF. Any other line break inside one, such as a bare CR, is a mistake,
   even in a comment.
-- Parts and attempts count from 1, and attempts may skip numbers.
+- Parts and attempts count from 1, and attempts may skip numbers. Lines that disagree about a
+  message's number of parts are a mistake.
 - A `closed:` line with no id is a mistake, with or without `--final`.
 - An earlier line's mistake comes first. On one line, the order is a missing last line ending (even
   after half a character), a stray line break, a control character in any word, an unusual space in
